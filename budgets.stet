@@ -1,0 +1,3 @@
+// Gives each class of work a time budget per period.
+
+pub module
