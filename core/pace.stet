@@ -1,0 +1,57 @@
+// The constant-bandwidth rule, after Abeni and Buttazzo. It gives a reservation deadlines that
+// advance by a period for each budget that it spends. If the earliest deadline always runs first,
+// no reservation can then take more than its rate at the expense of the others.
+
+import ./rate { Rate }
+
+// The credit is the time that may still be spent under the current deadline.
+pub type Pace {
+  pub readonly rate: Rate,
+  pub readonly credit: Duration,
+  pub readonly deadline: MonotonicTime,
+}
+  claim 0s < @credit <= @rate.budget
+
+pub fn Pace.new(rate: Rate, now: MonotonicTime) -> Pace {
+  Pace { rate, credit: rate.budget, deadline: now + rate.period }
+}
+
+// Call this when a reservation that had nothing to run becomes ready. If spending the old credit
+// by the old deadline would take at least its rate, it starts afresh.
+pub fn Pace.wake(edit self, now: MonotonicTime) {
+  claim @rate == old @rate and @credit >= old @credit
+
+  // Pausing never wins an earlier deadline, or more than its rate until that deadline.
+  claim @deadline >= old @deadline
+  claim @credit.micros() * @rate.period.micros()
+      <= (@deadline - now).micros() * @rate.budget.micros()
+    or @deadline == MonotonicTime.distant_future()
+
+  if product(@credit, @rate.period) >= product(@deadline - now, @rate.budget) {
+    self = Pace.new(@rate, now)
+  }
+}
+
+// Each time that the credit runs out, it's refilled at once and the deadline moves a period later.
+pub fn Pace.charge(edit self, used: Duration) {
+  require used >= 0s
+
+  claim @rate == old @rate and @deadline >= old @deadline
+  claim if used < old @credit { @deadline == old @deadline and @credit == old @credit - used }
+
+  // Every microsecond is paid for, with credit or with a later deadline at the reservation's rate.
+  claim (used.micros() + @credit.micros() - (old @credit).micros()) * @rate.period.micros()
+      == (@deadline - old @deadline).micros() * @rate.budget.micros()
+    or @deadline == MonotonicTime.distant_future()
+
+  if used < @credit {
+    @credit -= used
+    return
+  }
+
+  excess = used - @credit
+  @deadline += @rate.period * (excess / @rate.budget + 1)
+  @credit = @rate.budget - excess % @rate.budget
+}
+
+fn product(a: Duration, b: Duration) -> i128 { i128(a.micros()) * i128(b.micros()) }
