@@ -1,3 +1,159 @@
-// Gives each class of work a time budget per period.
+// Shares one processor among classes of work, each of which has a time budget per period.
+//
+// Make a reservation for each class, and `submit` its jobs. Then ask `next` what to run, run it,
+// and report the time that it used with `finish` or `pause`. The scheduler reads no clock and runs
+// nothing itself. A time that's earlier than one it has already seen counts as that later time.
 
 pub module
+
+import ./core/agenda { Agenda, Entry }
+import ./core/capacity { Capacity }
+import ./core/rate { Rate }
+import ./core/reservation { Reservation }
+
+// How much of the processor may be reserved, from 1 to 100.
+pub type Percent = capacity.Percent
+
+// How spent budget comes back.
+pub type Policy =
+  | constant_bandwidth  // At once, with a deadline that's a period later.
+
+// Nothing ties an id to one scheduler, so use it only with the one that it came from.
+pub type ReservationId { index: Size }
+
+ReservationId is Equal
+
+// Permission to run one job from `start`, for at most `length`.
+pub data TimeSlice { reservation: ReservationId, start: MonotonicTime, length: Duration }
+
+pub type Decision<Job> =
+  | run(TimeSlice, Job)
+  | wait_until(MonotonicTime)  // There are jobs, but none can run before then.
+  | idle                       // There are no jobs.
+
+// A call that fails changes nothing.
+pub table Problem     | message: Str {
+  invalid_budget      | "a budget has to be positive, and no longer than its period"
+  over_capacity       | "the reservations would total more than the capacity"
+  unknown_reservation | "the reservation isn't one of this scheduler's"
+  slice_running       | "the last slice hasn't been reported yet"
+  no_slice            | "there's no slice to report"
+  negative_time       | "the time used can't be negative"
+  end_of_time         | "the time has to be before the distant future"
+}
+
+Problem is Shown {
+  fn text(self) -> Text { @message }
+}
+
+// A ready reservation is in `ready` under its deadline, and a waiting one is in `waiting` under the
+// end of its wait. Neither time changes until the reservation has been taken out again.
+pub type Scheduler<Job: Owned> {
+  capacity: Capacity,
+  now: MonotonicTime = MonotonicTime.distant_past(),
+  reservations: List<Reservation<Job>> = [],
+  ready: Agenda = Agenda.new(),
+  waiting: Agenda = Agenda.new(),
+  running: TimeSlice? = none,
+}
+
+// Time between slices is charged to nobody, so leave room for it in the capacity.
+pub fn Scheduler.new(capacity: Percent = 100) -> Scheduler<Job> {
+  Scheduler { capacity: Capacity.new(capacity) }
+}
+
+// Reserves `budget` in each `period`, starting with a full budget at `now`.
+pub fn Scheduler.reserve(
+  edit self,
+  budget: Duration,
+  period: Duration,
+  _policy: Policy,
+  now: MonotonicTime,
+) -> ReservationId fails Problem {
+  if not 0s < budget <= period { fail :invalid_budget }
+  check_time(now)
+  rate = Rate { budget, period }
+  if not @capacity.admit(rate) { fail :over_capacity }
+
+  @advance(now)
+  @reservations.push(Reservation.new(rate, @now))
+  ReservationId { index: @reservations.size - 1 }
+}
+
+// Queues a job behind the reservation's others, to run no earlier than `arrival`. If that's in the
+// future, as a control loop's next tick is, slices are cut short so that it can start on time.
+pub fn Scheduler.submit(edit self, id: ReservationId, take job: Job, arrival: MonotonicTime)
+    fails Problem {
+  edit reservation = @reservations.get(id.index) else fail :unknown_reservation
+  check_time(arrival)
+
+  was_idle = reservation.state is :idle
+  reservation.enqueue(job, max(arrival, @now))
+  if was_idle { @add_to_agenda(id.index) }
+  @advance(@now)
+}
+
+// Says what to do at `now`. Of the reservations that can run, the one with the earliest deadline
+// hands over its first job. The slice ends with its budget, or when another reservation can start.
+pub fn Scheduler.next(edit self, now: MonotonicTime) -> Decision<Job> fails Problem {
+  if @running is not none { fail :slice_running }
+  check_time(now)
+
+  @advance(now)
+  wakeup = @waiting.first()?.time
+  chosen = @ready.take_first() else {
+    return if wakeup is some(time) { :wait_until(time) } else { :idle }
+  }
+
+  (job, allowed) = @reservations[chosen.index].start()
+  length = if wakeup is some(time) { min(allowed, time - @now) } else { allowed }
+  slice = TimeSlice { reservation: ReservationId { index: chosen.index }, start: @now, length }
+  @running = slice
+  :run(slice, job)
+}
+
+// Reports that the job is over, and how long it ran from the start of its slice. All of that is
+// charged to its reservation, even if it's more than the slice allowed.
+pub fn Scheduler.finish(edit self, used: Duration) fails Problem { @report(used, none) }
+
+// Like `finish`, for a job that has more to do. It goes back to the front of its queue.
+pub fn Scheduler.pause(edit self, used: Duration, take job: Job) fails Problem {
+  @report(used, some(job))
+}
+
+fn Scheduler.report(edit self, used: Duration, take unfinished: Job?) fails Problem {
+  slice = @running else fail :no_slice
+  if used < 0s { fail :negative_time }
+  end = slice.start + used
+  check_time(end)
+
+  @running = none
+  @reservations[slice.reservation.index].stop(used, end, unfinished)
+  @add_to_agenda(slice.reservation.index)
+  @advance(end)
+}
+
+// Moves the clock on, and wakes each reservation whose wait is over.
+fn Scheduler.advance(edit self, now: MonotonicTime) {
+  @now = max(@now, now)
+  while @waiting.first() is some(entry) and entry.time <= @now {
+    _ = @waiting.take_first()
+    @reservations[entry.index].wake()
+    @add_to_agenda(entry.index)
+  }
+}
+
+fn Scheduler.add_to_agenda(edit self, index: Size) {
+  reservation = @reservations[index]
+  match reservation.state {
+    :ready => @ready.add(Entry { time: reservation.pace.deadline, index })
+    :waiting(until) => @waiting.add(Entry { time: until, index })
+    :idle | :running => {}
+  }
+}
+
+// A refill or a deadline that's beyond the clock's range is kept as the distant future. If that
+// time could come, such a refill would arrive early.
+fn check_time(time: MonotonicTime) fails Problem {
+  if time == MonotonicTime.distant_future() { fail :end_of_time }
+}
