@@ -6,6 +6,7 @@
 
 pub module
 
+import ./core/account
 import ./core/agenda { Agenda, Entry }
 import ./core/capacity { Capacity }
 import ./core/rate { Rate }
@@ -15,8 +16,9 @@ import ./core/reservation { Reservation }
 pub type Percent = capacity.Percent
 
 // How spent budget comes back.
-pub type Policy =
-  | constant_bandwidth  // At once, with a deadline that's a period later.
+// - :deferrable: in full at the start of each period.
+// - :constant_bandwidth: at once, with a deadline that's a period later.
+pub type Policy = account.Policy
 
 // Nothing ties an id to one scheduler, so use it only with the one that it came from.
 pub type ReservationId { index: Size }
@@ -67,7 +69,7 @@ pub fn Scheduler.reserve(
   edit self,
   budget: Duration,
   period: Duration,
-  _policy: Policy,
+  policy: Policy,
   now: MonotonicTime,
 ) -> ReservationId fails Problem {
   if not 0s < budget <= period { fail :invalid_budget }
@@ -76,7 +78,7 @@ pub fn Scheduler.reserve(
   if not @capacity.admit(rate) { fail :over_capacity }
 
   @advance(now)
-  @reservations.push(Reservation.new(rate, @now))
+  @reservations.push(Reservation.new(rate, policy, @now))
   ReservationId { index: @reservations.size - 1 }
 }
 
@@ -105,7 +107,7 @@ pub fn Scheduler.next(edit self, now: MonotonicTime) -> Decision<Job> fails Prob
     return if wakeup is some(time) { :wait_until(time) } else { :idle }
   }
 
-  (job, allowed) = @reservations[chosen.index].start()
+  (job, allowed) = @reservations[chosen.index].start(@now)
   length = if wakeup is some(time) { min(allowed, time - @now) } else { allowed }
   slice = TimeSlice { reservation: ReservationId { index: chosen.index }, start: @now, length }
   @running = slice
@@ -128,7 +130,7 @@ fn Scheduler.report(edit self, used: Duration, take unfinished: Job?) fails Prob
   check_time(end)
 
   @running = none
-  @reservations[slice.reservation.index].stop(used, end, unfinished)
+  @reservations[slice.reservation.index].stop(slice.start, used, unfinished)
   @add_to_agenda(slice.reservation.index)
   @advance(end)
 }

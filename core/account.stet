@@ -1,0 +1,50 @@
+// A reservation's budget, kept by the rules of its policy. An account only learns the time from
+// `advance`, so a reservation costs nothing while it has nothing to do.
+
+import ./deferrable { Deferrable }
+import ./pace { Pace }
+import ./rate { Rate }
+
+pub type Policy = deferrable | constant_bandwidth
+
+// A constant-bandwidth reservation has no limit but its Pace, whose credit is its budget.
+pub type Account = deferrable(Deferrable) | constant_bandwidth
+
+pub fn Account.new(rate: Rate, policy: Policy, now: MonotonicTime) -> Account {
+  match policy {
+    :deferrable => :deferrable(Deferrable.new(rate, now))
+    :constant_bandwidth => :constant_bandwidth
+  }
+}
+
+pub fn Account.remaining(self, pace: Pace) -> Duration {
+  match self {
+    :deferrable(budget) => budget.remaining()
+    :constant_bandwidth => pace.credit
+  }
+}
+
+// If the budget is exhausted, returns when there will be some again.
+pub fn Account.resumes_at(self) -> MonotonicTime? {
+  match self {
+    :deferrable(budget) => budget.resumes_at()
+    :constant_bandwidth => none
+  }
+}
+
+pub fn Account.advance(edit self, now: MonotonicTime) {
+  match edit self {
+    :deferrable(budget) => budget.advance(now)
+    :constant_bandwidth => {}
+  }
+}
+
+// Charges a slice that began at the time that the account was last advanced to.
+pub fn Account.charge(edit self, used: Duration) {
+  require used >= 0s
+
+  match edit self {
+    :deferrable(budget) => budget.charge(used)
+    :constant_bandwidth => {}
+  }
+}

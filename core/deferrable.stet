@@ -1,0 +1,54 @@
+// The deferrable policy: the budget is full again at the start of each period. It can be spent at
+// any time in that period, and what's left then is lost.
+
+import ./rate { Rate }
+
+// An overrun makes the balance negative, and the following periods' budgets pay that off.
+pub type Deferrable {
+  pub readonly rate: Rate,
+  pub readonly balance: Duration,
+  pub readonly now: MonotonicTime,
+  pub readonly period_end: MonotonicTime,
+}
+  claim @balance <= @rate.budget and @now <= @period_end
+
+pub fn Deferrable.new(rate: Rate, now: MonotonicTime) -> Deferrable {
+  Deferrable { rate, balance: rate.budget, now, period_end: now + rate.period }
+}
+
+pub fn Deferrable.remaining(self) -> Duration { max(@balance, 0s) }
+
+// If there's no budget, returns the start of the first period that has some.
+pub fn Deferrable.resumes_at(self) -> MonotonicTime? {
+  if @balance > 0s { none } else { @period_end + @rate.period * (-@balance / @rate.budget) }
+}
+
+// Adds a budget for each period that has begun by `now`.
+pub fn Deferrable.advance(edit self, now: MonotonicTime) {
+  claim @rate == old @rate and @balance >= old @balance
+  claim if now < old @period_end { @balance == old @balance and @period_end == old @period_end }
+  claim if now >= old @period_end and old @balance >= 0s { @balance == @rate.budget }
+  claim if now < MonotonicTime.distant_future() { now < @period_end }
+
+  @now = max(@now, now)
+  if now < @period_end { return }
+  periods = (now - @period_end) / @rate.period + 1
+  @balance = min(@balance + @rate.budget * periods, @rate.budget)
+  @period_end += @rate.period * periods
+}
+
+// Charges a slice that begins now. What runs past the end of this period comes out of the next
+// budget, or the next period could have that much on top of its own.
+pub fn Deferrable.charge(edit self, used: Duration) {
+  require used >= 0s
+
+  claim @rate == old @rate
+  claim if used <= old (@period_end - @now) { @balance == old @balance - used }
+
+  in_period = min(used, @period_end - @now)
+  @balance -= in_period
+  if used > in_period {
+    @advance(@period_end)
+    @balance -= used - in_period
+  }
+}
