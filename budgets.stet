@@ -17,6 +17,7 @@ pub type Percent = capacity.Percent
 
 // How spent budget comes back.
 // - :deferrable: in full at the start of each period.
+// - :sporadic: one period after the slice that spent it began.
 // - :constant_bandwidth: at once, with a deadline that's a period later.
 pub type Policy = account.Policy
 

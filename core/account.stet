@@ -4,15 +4,17 @@
 import ./deferrable { Deferrable }
 import ./pace { Pace }
 import ./rate { Rate }
+import ./sporadic { Sporadic }
 
-pub type Policy = deferrable | constant_bandwidth
+pub type Policy = deferrable | sporadic | constant_bandwidth
 
 // A constant-bandwidth reservation has no limit but its Pace, whose credit is its budget.
-pub type Account = deferrable(Deferrable) | constant_bandwidth
+pub type Account = deferrable(Deferrable) | sporadic(Sporadic) | constant_bandwidth
 
 pub fn Account.new(rate: Rate, policy: Policy, now: MonotonicTime) -> Account {
   match policy {
     :deferrable => :deferrable(Deferrable.new(rate, now))
+    :sporadic => :sporadic(Sporadic.new(rate, now))
     :constant_bandwidth => :constant_bandwidth
   }
 }
@@ -20,6 +22,7 @@ pub fn Account.new(rate: Rate, policy: Policy, now: MonotonicTime) -> Account {
 pub fn Account.remaining(self, pace: Pace) -> Duration {
   match self {
     :deferrable(budget) => budget.remaining()
+    :sporadic(budget) => budget.remaining
     :constant_bandwidth => pace.credit
   }
 }
@@ -28,6 +31,7 @@ pub fn Account.remaining(self, pace: Pace) -> Duration {
 pub fn Account.resumes_at(self) -> MonotonicTime? {
   match self {
     :deferrable(budget) => budget.resumes_at()
+    :sporadic(budget) => budget.resumes_at()
     :constant_bandwidth => none
   }
 }
@@ -35,6 +39,7 @@ pub fn Account.resumes_at(self) -> MonotonicTime? {
 pub fn Account.advance(edit self, now: MonotonicTime) {
   match edit self {
     :deferrable(budget) => budget.advance(now)
+    :sporadic(budget) => budget.advance(now)
     :constant_bandwidth => {}
   }
 }
@@ -45,6 +50,7 @@ pub fn Account.charge(edit self, used: Duration) {
 
   match edit self {
     :deferrable(budget) => budget.charge(used)
+    :sporadic(budget) => budget.charge(used)
     :constant_bandwidth => {}
   }
 }

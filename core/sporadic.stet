@@ -1,0 +1,77 @@
+// The sporadic policy: the time that a slice used comes back one period after the slice began.
+
+import ./rate { Rate }
+
+pub data Refill { at: MonotonicTime, amount: Duration } where amount > 0s
+
+pub type Sporadic {
+  pub readonly rate: Rate,
+  pub readonly remaining: Duration,
+  pub readonly refills: Deque<Refill>,
+  pub readonly now: MonotonicTime,
+}
+  // Budget is never made or lost, even by an overrun.
+  claim @remaining >= 0s and @remaining.micros() + total(@refills.items()) == @rate.budget.micros()
+
+pub fn Sporadic.new(rate: Rate, now: MonotonicTime) -> Sporadic {
+  Sporadic { rate, remaining: rate.budget, refills: Deque(), now }
+}
+
+// If there's no budget, returns the time of the first refill.
+pub fn Sporadic.resumes_at(self) -> MonotonicTime? {
+  if @remaining > 0s { none } else { @refills[0].at }
+}
+
+// Takes in the refills that are due by `now`.
+pub fn Sporadic.advance(edit self, now: MonotonicTime) {
+  claim @rate == old @rate and @remaining >= old @remaining
+
+  @now = max(@now, now)
+  while @refills.first() is some(refill) and refill.at <= @now {
+    @remaining += refill.amount
+    @refills.pop_front()
+  }
+}
+
+// Charges a slice that begins now.
+pub fn Sporadic.charge(edit self, used: Duration) {
+  require used >= 0s
+
+  claim @rate == old @rate and @remaining == max(old @remaining - used, 0s)
+
+  spent = min(used, @remaining)
+  if spent > 0s {
+    @remaining -= spent
+    @refills.push_back(Refill { at: @now + @rate.period, amount: spent })
+  }
+
+  if used > spent { @borrow(used - spent) }
+}
+
+// Pays for an overrun by spending the earliest refills in advance. Each then comes a period later.
+fn Sporadic.borrow(edit self, overrun: Duration) {
+  require overrun > 0s, @remaining == 0s
+
+  claim @rate == old @rate and @remaining == 0s
+
+  // The refills hold the whole budget, so each budget's worth of overrun moves all of them.
+  rounds = overrun / @rate.budget
+  if rounds > 0 {
+    for i in 0..@refills.size { @refills[i].at += @rate.period * rounds }
+  }
+
+  var owed = overrun % @rate.budget
+  while owed > 0s {
+    first = @refills.pop_front() else panic("an exhausted budget has a refill")
+    borrowed = min(owed, first.amount)
+    if borrowed < first.amount {
+      @refills.push_front(Refill { at: first.at, amount: first.amount - borrowed })
+    }
+
+    @refills.push_back(Refill { at: first.at + @rate.period, amount: borrowed })
+    owed -= borrowed
+  }
+}
+
+// In microseconds, since a sum of Durations would be clamped.
+pub spec fn total(refills: [Refill]) -> Int { refills.sum(refill => refill.amount.micros()) }
