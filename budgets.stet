@@ -11,6 +11,7 @@ import ./core/agenda { Agenda, Entry }
 import ./core/capacity { Capacity }
 import ./core/rate { Rate }
 import ./core/reservation { Reservation }
+import ./core/sporadic
 
 // How much of the processor may be reserved, from 1 to 100.
 pub type Percent = capacity.Percent
@@ -20,6 +21,13 @@ pub type Percent = capacity.Percent
 // - :sporadic: one period after the slice that spent it began.
 // - :constant_bandwidth: at once, with a deadline that's a period later.
 pub type Policy = account.Policy
+
+// An `amount` of a sporadic budget that comes back `at` a time.
+pub type Refill = sporadic.Refill
+
+// A reservation's `remaining` budget, the time that it `resumes_at` if that's exhausted, its
+// pending `refills`, its `deadline` and its number of `queued_jobs`.
+pub type Status = reservation.Status
 
 // Nothing ties an id to one scheduler, so use it only with the one that it came from.
 pub type ReservationId { index: Size }
@@ -122,6 +130,13 @@ pub fn Scheduler.finish(edit self, used: Duration) fails Problem { @report(used,
 // Like `finish`, for a job that has more to do. It goes back to the front of its queue.
 pub fn Scheduler.pause(edit self, used: Duration, take job: Job) fails Problem {
   @report(used, some(job))
+}
+
+// Describes a reservation at the latest time that the scheduler has seen. A slice that's still
+// running hasn't been charged.
+pub fn Scheduler.status(self, id: ReservationId) -> Status fails Problem {
+  reservation = @reservations.get(id.index) else fail :unknown_reservation
+  reservation.status(@now)
 }
 
 fn Scheduler.report(edit self, used: Duration, take unfinished: Job?) fails Problem {

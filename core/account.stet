@@ -4,7 +4,7 @@
 import ./deferrable { Deferrable }
 import ./pace { Pace }
 import ./rate { Rate }
-import ./sporadic { Sporadic }
+import ./sporadic { Refill, Sporadic }
 
 pub type Policy = deferrable | sporadic | constant_bandwidth
 
@@ -34,6 +34,10 @@ pub fn Account.resumes_at(self) -> MonotonicTime? {
     :sporadic(budget) => budget.resumes_at()
     :constant_bandwidth => none
   }
+}
+
+pub fn Account.pending_refills(self) -> List<Refill> {
+  if self is :sporadic(budget) { budget.refills.into_list() } else { [] }
 }
 
 pub fn Account.advance(edit self, now: MonotonicTime) {

@@ -3,9 +3,18 @@
 import ./account { Account, Policy }
 import ./pace { Pace }
 import ./rate { Rate }
+import ./sporadic { Refill }
 
 // A reservation is idle if it has no job, and waiting until a time if its first job can't run yet.
 pub type State = idle | waiting(MonotonicTime) | ready | running
+
+pub data Status {
+  remaining: Duration,
+  resumes_at: MonotonicTime?,  // When there will be budget again, or none if there is some.
+  refills: List<Refill>,       // A sporadic reservation's pending refills, earliest first.
+  deadline: MonotonicTime?,    // None unless a job is running, or is ready to.
+  queued_jobs: Size,           // This doesn't count a job that's running.
+}
 
 type Queued<Job: Owned> { job: Job, arrival: MonotonicTime }
 
@@ -42,7 +51,7 @@ pub fn Reservation.start(edit self, now: MonotonicTime) -> (Job, Duration) {
   @state = :running
 
   // The deadline moves when the credit runs out, and it may then be another reservation's turn.
-  (take first.job, min(@remaining(), @pace.credit))
+  (take first.job, min(@account.remaining(@pace), @pace.credit))
 }
 
 // Charges a slice. A job that's unfinished goes back to the front of the queue.
@@ -62,7 +71,21 @@ pub fn Reservation.stop(edit self, start: MonotonicTime, used: Duration, take un
   }
 }
 
-fn Reservation.remaining(self) -> Duration { @account.remaining(@pace) }
+// A running reservation is shown as it was when its slice began, since that isn't charged yet.
+pub fn Reservation.status(self, now: MonotonicTime) -> Status {
+  has_deadline = @state is :ready | :running
+  var account = copy @account, pace = copy @pace
+  if @state is not :running { account.advance(now) }
+  if not has_deadline { pace.wake(now) }
+
+  Status {
+    remaining: account.remaining(pace),
+    resumes_at: account.resumes_at(),
+    refills: account.pending_refills(),
+    deadline: if has_deadline { pace.deadline } else { none },
+    queued_jobs: @queue.size,
+  }
+}
 
 // The time from which a job has both arrived and has budget.
 fn Reservation.earliest_start(self, arrival: MonotonicTime) -> MonotonicTime {

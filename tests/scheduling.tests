@@ -83,6 +83,7 @@ test "an id that's beyond the scheduler's reservations is refused" {
   var scheduler = Scheduler<Text>.new(), other = Scheduler<Text>.new()
   id = other.reserve(1ms, 5ms, :constant_bandwidth, at(0s))
   expect scheduler.submit(id, "job", at(0s)) fails :unknown_reservation
+  expect scheduler.status(id) fails :unknown_reservation
 }
 
 test "the distant future never comes" {
