@@ -1,0 +1,253 @@
+// Compares the scheduler with a model that has no heaps and no division. The model steps through
+// every microsecond, and looks at every reservation.
+
+import budgets { Policy, ReservationId, Scheduler }
+import random
+import ./helpers { at, offset_of }
+
+type Class {
+  policy: Policy,
+  budget: Int,
+  period: Int,
+  credit: Int,
+  deadline: Int,
+  balance: Int,                 // Deferrable only.
+  period_end: Int,              // Deferrable only.
+  tokens: List<Int>,            // Sporadic only: when each microsecond of the budget is available.
+  jobs: List<(Int, Int)> = [],  // Each job and its arrival, including one that's running.
+  is_active: Bool = false,
+}
+
+fn Class.remaining(self, now: Int) -> Int {
+  match @policy {
+    :deferrable => max(@balance, 0)
+    :sporadic => @tokens.count(time => time <= now)
+    :constant_bandwidth => @credit
+  }
+}
+
+fn Class.can_run(self, now: Int) -> Bool {
+  @jobs.first() is some((_, arrival)) and arrival <= now and @remaining(now) > 0
+}
+
+fn Class.reach(edit self, now: Int) {
+  if now == @period_end {
+    @balance = min(@balance + @budget, @budget)
+    @period_end += @period
+  }
+
+  if not @is_active and @can_run(now) {
+    @is_active = true
+    if @credit * @period >= (@deadline - now) * @budget {
+      @credit = @budget
+      @deadline = now + @period
+    }
+  }
+}
+
+fn Class.spend_one(edit self, slice_start: Int) {
+  @balance -= 1
+  @tokens.push(max(@tokens.remove(0), slice_start) + @period)
+  @credit -= 1
+  if @credit == 0 {
+    @credit = @budget
+    @deadline += @period
+  }
+}
+
+// The first time, from now on, at which the class has budget and it's no earlier than `arrival`.
+fn Class.first_time_with_budget(self, now: Int, arrival: Int) -> Int {
+  var future = copy self, time = now
+  while time < arrival or future.remaining(time) == 0 {
+    time += 1
+    future.reach(time)
+  }
+
+  time
+}
+
+type Model { now: Int = 0, classes: List<Class> = [], running: Int? = none }
+
+fn Model.pass(edit self, micros: Int) {
+  for _ in 0..micros {
+    @now += 1
+    for edit class in @classes { class.reach(@now) }
+  }
+}
+
+// Every period that a step can have divides 2520.
+fn Model.fits(self, budget: Int, period: Int) -> Bool {
+  @classes.sum(class => class.budget * 2520 / class.period) + budget * 2520 / period <= 2520
+}
+
+fn Model.next(edit self) -> Text {
+  wakeup = @classes
+    .filter(class => not class.is_active)
+    .filter_map(class => class.first_time_with_budget(@now, (try class.jobs.first()).1))
+    .min()
+
+  var chosen: Int? = none
+  for index, class in @classes {
+    if class.is_active and (chosen is not some(best) or class.deadline < @classes[best].deadline) {
+      chosen = index
+    }
+  }
+
+  @running = chosen
+  index = chosen else return if wakeup is some(time) { "wait until {time}" } else { "idle" }
+  class = @classes[index]
+  var length = min(class.remaining(@now), class.credit)
+  if wakeup is some(time) { length = min(length, time - @now) }
+  "run {class.jobs[0].0} of {index} from {@now} for {length}"
+}
+
+fn Model.report(edit self, index: Int, used: Int, is_finished: Bool) {
+  start = @now
+  for _ in 0..used {
+    @classes[index].spend_one(start)
+    @pass(1)
+  }
+
+  edit class = @classes[index]
+  if is_finished { _ = class.jobs.remove(0) }
+  class.is_active = class.can_run(@now)
+  @running = none
+}
+
+type Small = Int where 0 <= it <= 9
+type Use = whole_slice | exactly(Small) | runaway
+
+type Step =
+  | reserve(Policy, Small, Small)  // These give the budget and the period.
+  | submit(Small, Small)  // These pick a reservation and an arrival, which may be in the past.
+  | next(Small)  // This much time passes first.
+  | report(Use, Bool)
+
+type Pair {
+  scheduler: Scheduler<Int> = Scheduler.new(),
+  model: Model = Model {},
+  ids: List<ReservationId> = [],
+  jobs_made: Int = 0,
+  granted: Int = 0,
+}
+
+fn micros(time: MonotonicTime) -> Int { offset_of(time).micros() }
+
+fn Pair.reserve(edit self, policy: Policy, budget: Int, period: Int) {
+  now = @model.now
+  if budget > period or not @model.fits(budget, period) {
+    _ = @scheduler.reserve(budget * 1us, period * 1us, policy, at(now * 1us)) catch problem {
+      expect problem == if budget > period { :invalid_budget } else { :over_capacity }
+      return
+    }
+
+    panic("it should have been refused")
+  }
+
+  @ids.push(@scheduler.reserve(budget * 1us, period * 1us, policy, at(now * 1us)))
+  @model.classes.push(Class {
+    policy,
+    budget,
+    period,
+    credit: budget,
+    deadline: now + period,
+    balance: budget,
+    period_end: now + period,
+    tokens: List.filled(budget, now),
+  })
+}
+
+fn Pair.submit(edit self, index: Int, arrival: Int) {
+  @jobs_made += 1
+  @scheduler.submit(@ids[index], @jobs_made, at(arrival * 1us))
+  @model.classes[index].jobs.push((@jobs_made, arrival))
+  @model.classes[index].reach(@model.now)
+}
+
+fn Pair.next(edit self, delay: Int) {
+  @model.pass(delay)
+  answer = match @scheduler.next(at(@model.now * 1us)) {
+    :run(slice, job) => {
+      @granted = slice.length.micros()
+      index = @ids.find(slice.reservation) else panic("an unknown id")
+      "run {job} of {index} from {micros(slice.start)} for {@granted}"
+    }
+    :wait_until(time) => "wait until {micros(time)}"
+    :idle => "idle"
+  }
+
+  expect answer == @model.next()
+}
+
+fn Pair.report(edit self, index: Int, use: Use, is_finished: Bool) {
+  used = match use {
+    :whole_slice => @granted
+    :exactly(n) => n
+    :runaway => 23
+  }
+
+  job = @model.classes[index].jobs[0].0
+  if is_finished { @scheduler.finish(used * 1us) } else { @scheduler.pause(used * 1us, job) }
+  @model.report(index, used, is_finished)
+}
+
+fn Pair.compare_statuses(self) {
+  now = @model.now
+  for index, class in @model.classes {
+    status = @scheduler.status(@ids[index])
+    expect status.queued_jobs == class.jobs.size - Int(@model.running == index)
+    expect status.deadline.map(micros) == if class.is_active { some(class.deadline) } else { none }
+
+    // A constant-bandwidth reservation that isn't active shows what a job would get if it came now.
+    starts_afresh = class.policy is :constant_bandwidth
+      and not class.is_active
+      and class.credit * class.period >= (class.deadline - now) * class.budget
+
+    expect status.remaining.micros()
+      == if starts_afresh { class.budget } else { class.remaining(now) }
+
+    resumes_at = class.first_time_with_budget(now, now)
+    expect status.resumes_at.map(micros) == if resumes_at > now { some(resumes_at) } else { none }
+
+    pending = status.refills.flat_map(each => List.filled(each.amount.micros(), micros(each.at)))
+    expect pending == class.tokens.filter(time => class.policy is :sporadic and time > now)
+  }
+}
+
+fn Pair.apply(edit self, step: Step) {
+  match step {
+    :reserve(policy, a, b) => @reserve(policy, a / 2 + 1, b + 1)
+    :submit(pick, offset) => if not @ids.is_empty() {
+      @submit(pick % @ids.size, max(@model.now + 2 * offset - 8, 0))
+    }
+    :next(delay) => if @model.running is none { @next(max(delay - 5, 0)) }
+    :report(use, is_finished) => if @model.running is some(index) {
+      @report(index, use, is_finished)
+    }
+  }
+
+  @compare_statuses()
+}
+
+test "the scheduler agrees with the model" (steps: List<Step>) {
+  var pair = Pair {}
+  for step in steps { pair.apply(step) }
+}
+
+// Generated lists are short, so few of them get as far as several busy reservations.
+test "the scheduler agrees with the model over long runs" {
+  for seed in 0..100 {
+    var pair = Pair {}, rng = random.new(u64(seed))
+    for _ in 0..500 {
+      (a, b) = (rng.below(10), rng.below(10))
+      pair.apply(match rng.below(20) {
+        0..=1 => :reserve(Policy.all[rng.below(3)], a / 2, max(b, 5))
+        2..=5 => :submit(a, b)
+        6..=12 => :next(a)
+        13 => :report(if a == 0 { :runaway } else { :exactly(b) }, b < 5)
+        14 => :report(:exactly(b / 4), a < 5)
+        else => :report(:whole_slice, a < 6)
+      })
+    }
+  }
+}
