@@ -13,7 +13,7 @@
 ## Rules that must always hold
 1. I'm never granted a slice that's longer than my reservation's remaining budget.
 2. A sporadic reservation's remaining budget and pending refills add up to its full budget.
-3. An overrun is paid for by the reservation that overran, and by no other.
+3. An overrun is charged in full to the reservation that overran, and to no other.
 4. Reservations that total more than the capacity are refused, and those that fit are accepted.
 5. While jobs keep to their slices, no flood of other work makes my regular work late.
 6. An exhausted reservation resumes when I was told that it would, and no queued job is lost.
