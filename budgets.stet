@@ -18,7 +18,7 @@ pub type Percent = capacity.Percent
 
 // How spent budget comes back.
 // - :deferrable: in full at the start of each period.
-// - :sporadic: one period after the slice that spent it began.
+// - :sporadic: one period after the slice that spent it began. Slices with no gap count as one.
 // - :constant_bandwidth: at once, with a deadline that's a period later.
 pub type Policy = account.Policy
 

@@ -41,11 +41,20 @@ pub fn Sporadic.charge(edit self, used: Duration) {
 
   spent = min(used, @remaining)
   if spent > 0s {
+    at = @return_time()
     @remaining -= spent
-    @refills.push_back(Refill { at: @now + @rate.period, amount: spent })
+    add_refill(edit @refills, Refill { at, amount: spent })
   }
 
   if used > spent { @borrow(used - spent) }
+}
+
+// When the time that's spent from now comes back. Slices with no gap between them count as one, or
+// each cut would split the budget for good. That's safe, since the later part can't be spent again
+// until the earlier part has been.
+fn Sporadic.return_time(self) -> MonotonicTime {
+  due = @now + @rate.period
+  if @refills.last() is some(last) and last.at + last.amount == due { last.at } else { due }
 }
 
 // Pays for an overrun by spending the earliest refills in advance. Each then comes a period later.
@@ -68,8 +77,20 @@ fn Sporadic.borrow(edit self, overrun: Duration) {
       @refills.push_front(Refill { at: first.at, amount: first.amount - borrowed })
     }
 
-    @refills.push_back(Refill { at: first.at + @rate.period, amount: borrowed })
+    add_refill(edit @refills, Refill { at: first.at + @rate.period, amount: borrowed })
     owed -= borrowed
+  }
+}
+
+fn add_refill(edit refills: Deque<Refill>, refill: Refill) {
+  claim if total(old refills.items()) + refill.amount.micros() <= 1 << 60 {
+    total(refills.items()) == total(old refills.items()) + refill.amount.micros()
+  }
+
+  if edit refills.last() is some(last) and last.at == refill.at {
+    last.amount += refill.amount
+  } else {
+    refills.push_back(refill)
   }
 }
 

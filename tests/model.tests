@@ -45,9 +45,17 @@ fn Class.reach(edit self, now: Int) {
   }
 }
 
-fn Class.spend_one(edit self, slice_start: Int) {
+// A slice that follows on from the last one counts as having begun when that did.
+fn Class.spent_from(self, now: Int) -> Int {
+  last = @tokens[@budget - 1]
+  began = last - @period
+  if last > now and began + @tokens.count(time => time == last) == now { began } else { now }
+}
+
+fn Class.spend_one(edit self, slice_start: Int, spent_from: Int) {
   @balance -= 1
-  @tokens.push(max(@tokens.remove(0), slice_start) + @period)
+  available = @tokens.remove(0)
+  @tokens.push(@period + if available <= slice_start { spent_from } else { available })
   @credit -= 1
   if @credit == 0 {
     @credit = @budget
@@ -103,8 +111,9 @@ fn Model.next(edit self) -> Text {
 
 fn Model.report(edit self, index: Int, used: Int, is_finished: Bool) {
   start = @now
+  spent_from = @classes[index].spent_from(start)
   for _ in 0..used {
-    @classes[index].spend_one(start)
+    @classes[index].spend_one(start, spent_from)
     @pass(1)
   }
 

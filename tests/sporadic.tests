@@ -1,4 +1,4 @@
-import ./helpers { ask, four_in_ten }
+import ./helpers { ask, at, four_in_ten }
 
 test "each piece of budget returns one period after it was spent" {
   var (scheduler, _) = four_in_ten(:sporadic, 2ms)
@@ -36,4 +36,31 @@ test "a slice that used no time costs nothing" {
   expect ask(edit scheduler, 0s) == "run job for 4ms"
   scheduler.pause(0s, "job")
   expect ask(edit scheduler, 0s) == "run job for 4ms"
+}
+
+// Each tick cuts a slice short at a new point in the period, without getting to run first. If every
+// cut left a refill of its own, the slices would shrink toward a microsecond.
+test "a busy reservation's budget doesn't crumble into tiny slices" {
+  var (scheduler, id) = four_in_ten(:sporadic, 0s)
+  logger = scheduler.reserve(1ms, 30_007us, :constant_bandwidth, at(0s))
+  for tick in 0..2_000 { scheduler.submit(logger, "tick", at(30_007us * tick)) }
+
+  var now = at(0s)
+  while now < at(60s) {
+    match scheduler.next(now) {
+      :run(slice, job) => {
+        if job == "tick" {
+          scheduler.finish(slice.length)
+        } else {
+          scheduler.pause(slice.length, job)
+        }
+
+        now += slice.length
+      }
+      :wait_until(time) => now = time
+      :idle => panic("the sporadic job never finishes")
+    }
+  }
+
+  expect scheduler.status(id).refills.size == 1
 }
