@@ -86,7 +86,7 @@ pub fn Scheduler.reserve(
   rate = Rate { budget, period }
   if not @capacity.admit(rate) { fail :over_capacity }
 
-  @advance(now)
+  @now = max(@now, now)
   @reservations.push(Reservation.new(rate, policy, @now))
   ReservationId { index: @reservations.size - 1 }
 }
@@ -101,7 +101,6 @@ pub fn Scheduler.submit(edit self, id: ReservationId, take job: Job, arrival: Mo
   was_idle = reservation.state is :idle
   reservation.enqueue(job, max(arrival, @now))
   if was_idle { @add_to_agenda(id.index) }
-  @advance(@now)
 }
 
 // Says what to do at `now`. Of the reservations that can run, the one with the earliest deadline
@@ -110,7 +109,8 @@ pub fn Scheduler.next(edit self, now: MonotonicTime) -> Decision<Job> fails Prob
   if @running is not none { fail :slice_running }
   check_time(now)
 
-  @advance(now)
+  @now = max(@now, now)
+  @wake_due()
   wakeup = @waiting.first()?.time
   chosen = @ready.take_first() else {
     return if wakeup is some(time) { :wait_until(time) } else { :idle }
@@ -145,15 +145,14 @@ fn Scheduler.report(edit self, used: Duration, take unfinished: Job?) fails Prob
   end = slice.start + used
   check_time(end)
 
+  @now = max(@now, end)
   @running = none
   @reservations[slice.reservation.index].stop(slice.start, used, unfinished)
   @add_to_agenda(slice.reservation.index)
-  @advance(end)
 }
 
-// Moves the clock on, and wakes each reservation whose wait is over.
-fn Scheduler.advance(edit self, now: MonotonicTime) {
-  @now = max(@now, now)
+// Wakes each reservation whose wait is over.
+fn Scheduler.wake_due(edit self) {
   while @waiting.first() is some(entry) and entry.time <= @now {
     _ = @waiting.take_first()
     @reservations[entry.index].wake()

@@ -73,11 +73,15 @@ pub fn Reservation.stop(edit self, start: MonotonicTime, used: Duration, take un
 
 // A running reservation is shown as it was when its slice began, since that isn't charged yet.
 pub fn Reservation.status(self, now: MonotonicTime) -> Status {
-  has_deadline = @state is :ready | :running
   var account = copy @account, pace = copy @pace
   if @state is not :running { account.advance(now) }
-  if not has_deadline { pace.wake(now) }
+  match @state {
+    :idle => pace.wake(now)
+    :waiting(until) => pace.wake(min(until, now))
+    :ready | :running => {}
+  }
 
+  has_deadline = @state is :running or @can_run(now)
   Status {
     remaining: account.remaining(pace),
     resumes_at: account.resumes_at(),
@@ -85,6 +89,10 @@ pub fn Reservation.status(self, now: MonotonicTime) -> Status {
     deadline: if has_deadline { pace.deadline } else { none },
     queued_jobs: @queue.size,
   }
+}
+
+pub fn Reservation.can_run(self, now: MonotonicTime) -> Bool {
+  @state is :ready or (@state is :waiting(until) and until <= now)
 }
 
 // The time from which a job has both arrived and has budget.
