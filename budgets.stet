@@ -6,9 +6,11 @@
 
 pub module
 
+must only panic explicitly
+
 import ./core/account
 import ./core/agenda { Agenda, Entry }
-import ./core/capacity { Capacity }
+import ./core/capacity { Capacity, fit_within }
 import ./core/rate { Rate }
 import ./core/reservation { Reservation }
 import ./core/sporadic
@@ -67,9 +69,34 @@ pub type Scheduler<Job: Owned> {
   waiting: Agenda = Agenda.new(),
   running: TimeSlice? = none,
 }
+  claim @now < MonotonicTime.distant_future()
+
+  // The capacity's total is that of the reservations, and it's within the limit.
+  claim @capacity.is_sum_of(@rates()) and fit_within(@rates(), @capacity.limit)
+  claim every pub method { @capacity.limit == old @capacity.limit }
+  claim every pub method except [reserve] { @rates() == (old self).rates() }
+
+  // Each reservation is listed where its state says, just once, and nowhere else.
+  claim every entry: Entry {
+    @ready.count(entry)
+      == Int(@reservations.get(entry.index) is some(listed) and listed.is_ready_by(entry.time))
+  }
+
+  claim every entry: Entry {
+    @waiting.count(entry) == Int(
+      @reservations.get(entry.index) is some(listed) and listed.state == :waiting(entry.time)
+    )
+  }
+
+  claim if @running is some(slice) { slice.reservation.index < @reservations.size }
+  claim every index, each in @reservations {
+    (each.state is :running) == (@running is some(slice) and slice.reservation.index == index)
+  }
 
 // Time between slices is charged to nobody, so leave room for it in the capacity.
 pub fn Scheduler.new(capacity: Percent = 100) -> Scheduler<Job> {
+  claim result.capacity.limit == capacity and result.rates() == []
+
   Scheduler { capacity: Capacity.new(capacity) }
 }
 
@@ -81,6 +108,23 @@ pub fn Scheduler.reserve(
   policy: Policy,
   now: MonotonicTime,
 ) -> ReservationId fails Problem {
+  claim if fails { identical(self, old self) }
+  claim if succeeds {
+    result.index == old @reservations.size
+      and @reservations[result.index].account.policy() == policy
+  }
+
+  claim if 0s < budget <= period and now < MonotonicTime.distant_future() {
+    spec wanted = (old self).rates() + [Rate { budget, period }]
+    if fit_within(wanted, @capacity.limit) {
+      succeeds and @rates() == wanted
+    } else {
+      fails :over_capacity
+    }
+  } else {
+    fails
+  }
+
   if not 0s < budget <= period { fail :invalid_budget }
   check_time(now)
   rate = Rate { budget, period }
@@ -100,17 +144,52 @@ pub fn Scheduler.submit(edit self, id: ReservationId, take job: Job, arrival: Mo
 
   was_idle = reservation.state is :idle
   reservation.enqueue(job, max(arrival, @now))
-  if was_idle { @add_to_agenda(id.index) }
+  if was_idle {
+    add_to_agenda(id.index, reservation, edit @ready, edit @waiting)
+  }
 }
 
 // Says what to do at `now`. Of the reservations that can run, the one with the earliest deadline
 // hands over its first job. The slice ends with its budget, or when another reservation can start.
 pub fn Scheduler.next(edit self, now: MonotonicTime) -> Decision<Job> fails Problem {
+  claim fails == (old @running is not none or now == MonotonicTime.distant_future())
+  claim if fails { identical(self, old self) }
+
+  // A slice is never empty, and never longer than the remaining budget.
+  claim if succeeds and result is :run(slice, _) {
+    0s < slice.length <= @reservations[slice.reservation.index].status(@now).remaining
+      and slice.length <= @rates()[slice.reservation.index].budget
+  }
+
+  // No reservation that could run is passed over, except for one whose deadline is no later.
+  claim if succeeds {
+    every other in @reservations {
+      if other.can_run(@now) {
+        result is :run(slice, _)
+          and @reservations[slice.reservation.index].pace.deadline <= other.pace.deadline
+      }
+    }
+  }
+
+  // No slice or wait goes on past the time when another reservation can start.
+  claim if succeeds {
+    every other in @reservations {
+      if other.state is :waiting(until) {
+        match result {
+          :run(slice, _) => slice.start + slice.length <= until
+          :wait_until(time) => @now < time <= until
+          :idle => false
+        }
+      }
+    }
+  }
+
   if @running is not none { fail :slice_running }
   check_time(now)
 
   @now = max(@now, now)
   @wake_due()
+  proof @firsts_are_earliest()
   wakeup = @waiting.first()?.time
   chosen = @ready.take_first() else {
     return if wakeup is some(time) { :wait_until(time) } else { :idle }
@@ -135,11 +214,33 @@ pub fn Scheduler.pause(edit self, used: Duration, take job: Job) fails Problem {
 // Describes a reservation at the latest time that the scheduler has seen. A slice that's still
 // running hasn't been charged.
 pub fn Scheduler.status(self, id: ReservationId) -> Status fails Problem {
+  claim fails == (id.index >= @reservations.size)
+  claim if succeeds and @reservations[id.index].account.policy() == :sporadic {
+    result.remaining.micros() + sporadic.total(result.refills) == @rates()[id.index].budget.micros()
+  }
+
   reservation = @reservations.get(id.index) else fail :unknown_reservation
   reservation.status(@now)
 }
 
 fn Scheduler.report(edit self, used: Duration, take unfinished: Job?) fails Problem {
+  claim if fails { identical(self, old self) }
+
+  // The reservation that ran pays for all of it, and no other is touched.
+  claim if old @running is some(slice)
+      and used >= 0s
+      and slice.start + used < MonotonicTime.distant_future() {
+    succeeds and every index, before in old @reservations {
+      if index == slice.reservation.index {
+        @reservations[index].pace.has_paid(before.pace, used)
+      } else {
+        identical(@reservations[index], before)
+      }
+    }
+  } else {
+    fails
+  }
+
   slice = @running else fail :no_slice
   if used < 0s { fail :negative_time }
   end = slice.start + used
@@ -147,24 +248,33 @@ fn Scheduler.report(edit self, used: Duration, take unfinished: Job?) fails Prob
 
   @now = max(@now, end)
   @running = none
-  @reservations[slice.reservation.index].stop(slice.start, used, unfinished)
-  @add_to_agenda(slice.reservation.index)
+  edit reservation = @reservations[slice.reservation.index]
+  reservation.stop(slice.start, used, unfinished)
+  add_to_agenda(slice.reservation.index, reservation, edit @ready, edit @waiting)
 }
 
 // Wakes each reservation whose wait is over.
 fn Scheduler.wake_due(edit self) {
+  claim @now == old @now and @running == old @running and @rates() == (old self).rates()
+  claim @waiting.first() is not some(entry) or entry.time > @now
+
   while @waiting.first() is some(entry) and entry.time <= @now {
     _ = @waiting.take_first()
-    @reservations[entry.index].wake()
-    @add_to_agenda(entry.index)
+    edit reservation = @reservations[entry.index]
+    reservation.wake()
+    @ready.add(Entry { time: reservation.pace.deadline, index: entry.index })
   }
 }
 
-fn Scheduler.add_to_agenda(edit self, index: Size) {
-  reservation = @reservations[index]
+fn add_to_agenda<Job: Owned>(
+  index: Size,
+  reservation: Reservation<Job>,
+  edit ready: Agenda,
+  edit waiting: Agenda,
+) {
   match reservation.state {
-    :ready => @ready.add(Entry { time: reservation.pace.deadline, index })
-    :waiting(until) => @waiting.add(Entry { time: until, index })
+    :ready => ready.add(Entry { time: reservation.pace.deadline, index })
+    :waiting(until) => waiting.add(Entry { time: until, index })
     :idle | :running => {}
   }
 }
@@ -173,4 +283,26 @@ fn Scheduler.add_to_agenda(edit self, index: Size) {
 // time could come, such a refill would arrive early.
 fn check_time(time: MonotonicTime) fails Problem {
   if time == MonotonicTime.distant_future() { fail :end_of_time }
+}
+
+spec fn Scheduler.rates(self) -> [Rate] { @reservations.map(each => each.pace.rate) }
+
+proof fn Scheduler.firsts_are_earliest(self) {
+  claim every each in @reservations {
+    if each.state is :ready {
+      @ready.first() is some(first) and first.time <= each.pace.deadline
+    }
+  }
+
+  claim every each in @reservations {
+    if each.state is :waiting(until) { @waiting.first() is some(first) and first.time <= until }
+  }
+
+  prove every index, each in @reservations {
+    if each.state is :ready { @ready.count(Entry { time: each.pace.deadline, index }) == 1 }
+  }
+
+  prove every index, each in @reservations {
+    if each.state is :waiting(until) { @waiting.count(Entry { time: until, index }) == 1 }
+  }
 }

@@ -36,6 +36,11 @@ pub fn Account.resumes_at(self) -> MonotonicTime? {
   }
 }
 
+// The time from which a job has both arrived and has budget.
+pub fn Account.earliest_start(self, arrival: MonotonicTime) -> MonotonicTime {
+  if @resumes_at() is some(time) { max(arrival, time) } else { arrival }
+}
+
 pub fn Account.pending_refills(self) -> List<Refill> {
   if self is :sporadic(budget) { budget.refills.into_list() } else { [] }
 }
@@ -56,5 +61,21 @@ pub fn Account.charge(edit self, used: Duration) {
     :deferrable(budget) => budget.charge(used)
     :sporadic(budget) => budget.charge(used)
     :constant_bandwidth => {}
+  }
+}
+
+pub spec fn Account.has_rate(self, rate: Rate) -> Bool {
+  match self {
+    :deferrable(budget) => budget.rate == rate
+    :sporadic(budget) => budget.rate == rate
+    :constant_bandwidth => true
+  }
+}
+
+pub spec fn Account.policy(self) -> Policy {
+  match self {
+    :deferrable(_) => :deferrable
+    :sporadic(_) => :sporadic
+    :constant_bandwidth => :constant_bandwidth
   }
 }

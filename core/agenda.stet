@@ -3,14 +3,44 @@
 pub data Entry { time: MonotonicTime, index: Size }
 
 pub type Agenda { entries: Heap<Entry> = Heap() }
+  claim is_heap(@entries.items(), is_before)
 
-pub fn Agenda.new() -> Agenda { Agenda {} }
+pub fn Agenda.new() -> Agenda {
+  claim every entry: Entry { result.count(entry) == 0 }
 
-pub fn Agenda.add(edit self, entry: Entry) { @entries.push(entry, is_before) }
+  Agenda {}
+}
 
-pub fn Agenda.first(self) -> Entry? { @entries.peek() }
+pub fn Agenda.add(edit self, added: Entry) {
+  claim every entry: Entry {
+    @count(entry) == (old self).count(entry) + Int(entry == added)
+  }
 
-pub fn Agenda.take_first(edit self) -> Entry? { @entries.pop(is_before) }
+  @entries.push(added, is_before)
+}
+
+pub fn Agenda.first(self) -> Entry? {
+  claim if result is some(first) { @count(first) > 0 }
+  claim every entry: Entry {
+    @count(entry) == 0 or (result is some(first) and first.time <= entry.time)
+  }
+
+  proof heap_root_is_minimum(@entries.items(), is_before)
+  @entries.peek()
+}
+
+pub fn Agenda.take_first(edit self) -> Entry? {
+  claim result == (old self).first()
+  claim every entry: Entry {
+    @count(entry) == (old self).count(entry) - Int(result == entry)
+  }
+
+  @entries.pop(is_before)
+}
+
+pub spec fn Agenda.count(self, entry: Entry) -> Int {
+  @entries.items().count(each => each == entry)
+}
 
 // A tie goes to the reservation that was made first, so the schedule doesn't depend on the heap.
 fn is_before(a: Entry, b: Entry) -> Bool {

@@ -11,6 +11,7 @@ pub type Deferrable {
   pub readonly period_end: MonotonicTime,
 }
   claim @balance <= @rate.budget and @now <= @period_end
+  claim @period_end >= MonotonicTime.distant_past() + @rate.period
 
 pub fn Deferrable.new(rate: Rate, now: MonotonicTime) -> Deferrable {
   Deferrable { rate, balance: rate.budget, now, period_end: now + rate.period }
@@ -28,6 +29,12 @@ pub fn Deferrable.advance(edit self, now: MonotonicTime) {
   claim @rate == old @rate and @balance >= old @balance
   claim if now < old @period_end { @balance == old @balance and @period_end == old @period_end }
   claim if now >= old @period_end and old @balance >= 0s { @balance == @rate.budget }
+
+  // Budget is back exactly when `resumes_at` said that it would be.
+  claim if now < MonotonicTime.distant_future() and (old self).resumes_at() is some(time) {
+    (@balance > 0s) == (now >= time)
+  }
+
   claim if now < MonotonicTime.distant_future() { now < @period_end }
 
   @now = max(@now, now)
@@ -43,7 +50,11 @@ pub fn Deferrable.charge(edit self, used: Duration) {
   require used >= 0s
 
   claim @rate == old @rate
-  claim if used <= old (@period_end - @now) { @balance == old @balance - used }
+  claim if used <= old (@period_end - @now) {
+    @balance == old @balance - used and @period_end == old @period_end
+  } else if old @balance >= 0s {
+    @balance <= old @balance - used + @rate.budget
+  }
 
   in_period = min(used, @period_end - @now)
   @balance -= in_period

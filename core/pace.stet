@@ -38,11 +38,7 @@ pub fn Pace.charge(edit self, used: Duration) {
 
   claim @rate == old @rate and @deadline >= old @deadline
   claim if used < old @credit { @deadline == old @deadline and @credit == old @credit - used }
-
-  // Every microsecond is paid for, with credit or with a later deadline at the reservation's rate.
-  claim (used.micros() + @credit.micros() - (old @credit).micros()) * @rate.period.micros()
-      == (@deadline - old @deadline).micros() * @rate.budget.micros()
-    or @deadline == MonotonicTime.distant_future()
+  claim @has_paid(old self, used)
 
   if used < @credit {
     @credit -= used
@@ -55,3 +51,12 @@ pub fn Pace.charge(edit self, used: Duration) {
 }
 
 fn product(a: Duration, b: Duration) -> i128 { i128(a.micros()) * i128(b.micros()) }
+
+// Whether every microsecond that was used since `before` has been paid for, with credit or with a
+// later deadline at the reservation's rate.
+pub spec fn Pace.has_paid(self, before: Pace, used: Duration) -> Bool {
+  on_deadline = used.micros() - (before.credit.micros() - @credit.micros())
+  on_deadline * @rate.period.micros()
+      == (@deadline - before.deadline).micros() * @rate.budget.micros()
+    or @deadline == MonotonicTime.distant_future()
+}

@@ -25,6 +25,13 @@ pub type Reservation<Job: Owned> {
   pub readonly account: Account,
   queue: Deque<Queued<Job>>,
 }
+  claim @state is :running or (@state is :idle) == (@queue.size == 0)
+  claim if @state is :ready { @account.resumes_at() is none }
+  claim if @state is :waiting(until) and @account.resumes_at() is some(time) { time <= until }
+  claim @account.has_rate(@pace.rate)
+  claim every method {
+    @pace.rate == old @pace.rate and @account.policy() == (old @account).policy()
+  }
 
 pub fn Reservation.new(rate: Rate, policy: Policy, now: MonotonicTime) -> Reservation<Job> {
   account = Account.new(rate, policy, now)
@@ -33,11 +40,15 @@ pub fn Reservation.new(rate: Rate, policy: Policy, now: MonotonicTime) -> Reserv
 
 pub fn Reservation.enqueue(edit self, take job: Job, arrival: MonotonicTime) {
   @queue.push_back(Queued { job, arrival })
-  if @state is :idle { @state = :waiting(@earliest_start(arrival)) }
+  if @state is :idle { @state = :waiting(@account.earliest_start(arrival)) }
 }
 
 // Ends a wait. The deadline counts from when the wait was over, however late that was noticed.
 pub fn Reservation.wake(edit self) {
+  proved require @state is :waiting(until) and until < MonotonicTime.distant_future()
+
+  claim @state is :ready
+
   :waiting(until) = @state else panic("only a waiting reservation is woken")
   @account.advance(until)
   @pace.wake(until)
@@ -46,6 +57,11 @@ pub fn Reservation.wake(edit self) {
 
 // Returns the first job, and the longest that it may run.
 pub fn Reservation.start(edit self, now: MonotonicTime) -> (Job, Duration) {
+  proved require @state is :ready
+
+  claim @state is :running and @pace == old @pace
+  claim 0s < result.1 <= @account.remaining(@pace)
+
   first = @queue.pop_front() else panic("a ready reservation has a job")
   @account.advance(now)
   @state = :running
@@ -57,6 +73,9 @@ pub fn Reservation.start(edit self, now: MonotonicTime) -> (Job, Duration) {
 // Charges a slice. A job that's unfinished goes back to the front of the queue.
 pub fn Reservation.stop(edit self, start: MonotonicTime, used: Duration, take unfinished: Job?) {
   require used >= 0s
+  proved require start + used < MonotonicTime.distant_future()
+
+  claim @state is not :running and @pace.has_paid(old @pace, used)
 
   end = start + used
   @pace.charge(used)
@@ -64,7 +83,7 @@ pub fn Reservation.stop(edit self, start: MonotonicTime, used: Duration, take un
   @account.advance(end)
   if take unfinished is some(job) { @queue.push_front(Queued { job, arrival: end }) }
   @state = if @queue.first() is some(first) {
-    time = @earliest_start(first.arrival)
+    time = @account.earliest_start(first.arrival)
     if time <= end { :ready } else { :waiting(time) }
   } else {
     :idle
@@ -95,7 +114,7 @@ pub fn Reservation.can_run(self, now: MonotonicTime) -> Bool {
   @state is :ready or (@state is :waiting(until) and until <= now)
 }
 
-// The time from which a job has both arrived and has budget.
-fn Reservation.earliest_start(self, arrival: MonotonicTime) -> MonotonicTime {
-  if @account.resumes_at() is some(time) { max(arrival, time) } else { arrival }
+// Whether it belongs in the agenda of ready reservations, under this time.
+pub spec fn Reservation.is_ready_by(self, time: MonotonicTime) -> Bool {
+  @state is :ready and @pace.deadline == time
 }

@@ -26,6 +26,10 @@ pub fn Sporadic.resumes_at(self) -> MonotonicTime? {
 pub fn Sporadic.advance(edit self, now: MonotonicTime) {
   claim @rate == old @rate and @remaining >= old @remaining
 
+  // Budget is back exactly when `resumes_at` said that it would be.
+  claim if (old self).resumes_at() is some(time) { (@remaining > 0s) == (@now >= time) }
+  claim @now == max(old @now, now) and (@refills.size == 0 or @refills[0].at > @now)
+
   @now = max(@now, now)
   while @refills.first() is some(refill) and refill.at <= @now {
     @remaining += refill.amount
