@@ -25,7 +25,6 @@ pub fn Agenda.first(self) -> Entry? {
     @count(entry) == 0 or (result is some(first) and first.time <= entry.time)
   }
 
-  proof heap_root_is_minimum(@entries.items(), is_before)
   @entries.peek()
 }
 
