@@ -139,6 +139,9 @@ pub fn Scheduler.reserve(
 // future, as a control loop's next tick is, slices are cut short so that it can start on time.
 pub fn Scheduler.submit(edit self, id: ReservationId, take job: Job, arrival: MonotonicTime)
     fails Problem {
+  claim fails == (id.index >= old @reservations.size or arrival == MonotonicTime.distant_future())
+  claim if fails { identical(self, old self) }
+
   edit reservation = @reservations.get(id.index) else fail :unknown_reservation
   check_time(arrival)
 
