@@ -155,6 +155,7 @@ pub fn Scheduler.submit(edit self, id: ReservationId, take job: Job, arrival: Mo
 // Says what to do at `now`. Of the reservations that can run, the one with the earliest deadline
 // hands over its first job. The slice ends with its budget, or when another reservation can start.
 pub fn Scheduler.next(edit self, now: MonotonicTime) -> Decision<Job> fails Problem {
+  claim terminates
   claim fails == (old @running is not none or now == MonotonicTime.distant_future())
   claim if fails { identical(self, old self) }
 
@@ -227,6 +228,7 @@ pub fn Scheduler.status(self, id: ReservationId) -> Status fails Problem {
 }
 
 fn Scheduler.report(edit self, used: Duration, take unfinished: Job?) fails Problem {
+  claim terminates
   claim if fails { identical(self, old self) }
 
   // The reservation that ran pays for all of it, and no other is touched.
@@ -262,6 +264,8 @@ fn Scheduler.wake_due(edit self) {
   claim @waiting.first() is not some(entry) or entry.time > @now
 
   while @waiting.first() is some(entry) and entry.time <= @now {
+    decreases @waiting.size()
+
     _ = @waiting.take_first()
     edit reservation = @reservations[entry.index]
     reservation.wake()

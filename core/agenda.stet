@@ -11,6 +11,8 @@ pub fn Agenda.new() -> Agenda {
   Agenda {}
 }
 
+pub fn Agenda.size(self) -> Size { @entries.size }
+
 pub fn Agenda.add(edit self, added: Entry) {
   claim every entry: Entry {
     @count(entry) == (old self).count(entry) + Int(entry == added)

@@ -45,7 +45,7 @@ pub fn Reservation.enqueue(edit self, take job: Job, arrival: MonotonicTime) {
 
 // Ends a wait. The deadline counts from when the wait was over, however late that was noticed.
 pub fn Reservation.wake(edit self) {
-  proved require @state is :waiting(until) and until < MonotonicTime.distant_future()
+  require @state is :waiting(until) and until < MonotonicTime.distant_future()
 
   claim @state is :ready
 
@@ -57,7 +57,7 @@ pub fn Reservation.wake(edit self) {
 
 // Returns the first job, and the longest that it may run.
 pub fn Reservation.start(edit self, now: MonotonicTime) -> (Job, Duration) {
-  proved require @state is :ready
+  require @state is :ready
 
   claim @state is :running and @pace == old @pace
   claim 0s < result.1 <= @account.remaining(@pace)
@@ -73,7 +73,7 @@ pub fn Reservation.start(edit self, now: MonotonicTime) -> (Job, Duration) {
 // Charges a slice. A job that's unfinished goes back to the front of the queue.
 pub fn Reservation.stop(edit self, start: MonotonicTime, used: Duration, take unfinished: Job?) {
   require used >= 0s
-  proved require start + used < MonotonicTime.distant_future()
+  require start + used < MonotonicTime.distant_future()
 
   claim @state is not :running and @pace.has_paid(old @pace, used)
 
