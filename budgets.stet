@@ -208,10 +208,18 @@ pub fn Scheduler.next(edit self, now: MonotonicTime) -> Decision<Job> fails Prob
 
 // Reports that the job is over, and how long it ran from the start of its slice. All of that is
 // charged to its reservation, even if it's more than the slice allowed.
-pub fn Scheduler.finish(edit self, used: Duration) fails Problem { @report(used, none) }
+pub fn Scheduler.finish(edit self, used: Duration) fails Problem {
+  claim fails == not (old self).can_report(used)
+  claim if fails { identical(self, old self) } else { @has_charged(old self, used) }
+
+  @report(used, none)
+}
 
 // Like `finish`, for a job that has more to do. It goes back to the front of its queue.
 pub fn Scheduler.pause(edit self, used: Duration, take job: Job) fails Problem {
+  claim fails == not (old self).can_report(used)
+  claim if fails { identical(self, old self) } else { @has_charged(old self, used) }
+
   @report(used, some(job))
 }
 
@@ -219,6 +227,7 @@ pub fn Scheduler.pause(edit self, used: Duration, take job: Job) fails Problem {
 // running hasn't been charged.
 pub fn Scheduler.status(self, id: ReservationId) -> Status fails Problem {
   claim fails == (id.index >= @reservations.size)
+  claim if succeeds { result == @reservations[id.index].status(@now) }
   claim if succeeds and @reservations[id.index].account.policy() == :sporadic {
     result.remaining.micros() + sporadic.total(result.refills) == @rates()[id.index].budget.micros()
   }
@@ -229,22 +238,8 @@ pub fn Scheduler.status(self, id: ReservationId) -> Status fails Problem {
 
 fn Scheduler.report(edit self, used: Duration, take unfinished: Job?) fails Problem {
   claim terminates
-  claim if fails { identical(self, old self) }
-
-  // The reservation that ran pays for all of it, and no other is touched.
-  claim if old @running is some(slice)
-      and used >= 0s
-      and slice.start + used < MonotonicTime.distant_future() {
-    succeeds and every index, before in old @reservations {
-      if index == slice.reservation.index {
-        @reservations[index].pace.has_paid(before.pace, used)
-      } else {
-        identical(@reservations[index], before)
-      }
-    }
-  } else {
-    fails
-  }
+  claim fails == not (old self).can_report(used)
+  claim if fails { identical(self, old self) } else { @has_charged(old self, used) }
 
   slice = @running else fail :no_slice
   if used < 0s { fail :negative_time }
@@ -293,6 +288,23 @@ fn check_time(time: MonotonicTime) fails Problem {
 }
 
 spec fn Scheduler.rates(self) -> [Rate] { @reservations.map(each => each.pace.rate) }
+
+spec fn Scheduler.can_report(self, used: Duration) -> Bool {
+  @running is some(slice) and used >= 0s and slice.start + used < MonotonicTime.distant_future()
+}
+
+// The reservation that was running has paid for all of the time, and no other has been touched.
+spec fn Scheduler.has_charged(self, before: Scheduler<Job>, used: Duration) -> Bool {
+  before.running is some(slice)
+    and @reservations.size == before.reservations.size
+    and every index, each in before.reservations {
+      if index == slice.reservation.index {
+        @reservations[index].pace.has_paid(each.pace, used)
+      } else {
+        identical(@reservations[index], each)
+      }
+    }
+}
 
 proof fn Scheduler.firsts_are_earliest(self) {
   claim every each in @reservations {
