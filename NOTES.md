@@ -17,3 +17,21 @@
 4. Reservations that total more than the capacity are refused, and those that fit are accepted.
 5. While jobs keep to their slices, no flood of other work makes my regular work late.
 6. An exhausted reservation resumes when I was told that it would, and no queued job is lost.
+
+## Other rules that a user would notice
+- Rule 5 doesn't cover regular work on a sporadic reservation, because of the first open question.
+- Time never goes back. A `now` or an arrival that's earlier than the latest time seen counts as
+  that time, and reporting a slice moves the time on to its end.
+- A call that's given the distant future fails. A refill or a deadline that would be beyond the
+  clock's range is kept as the distant future, so it never comes.
+- Equal deadlines go to the reservation that was made first.
+- A slice may be shorter than the remaining budget. It ends when another reservation can start, even
+  one that won't go first, and when its own deadline is about to move.
+- A job that hasn't arrived yet holds up those that were submitted after it to that reservation.
+- A deferrable reservation's periods count from when it was made. A slice that crosses into a new
+  period is charged to each period for its part.
+- A deferrable budget that isn't spent in its period is lost, even if another's overrun was the cause.
+- Sporadic slices with no gap between them come back as one refill, a period after the first began.
+- A constant-bandwidth reservation that uses spare time keeps its later deadline afterward.
+- A reservation that had to wait catches up first, since its deadline stayed where it was.
+- The capacity only limits what may be reserved. Constant-bandwidth work may use all the spare time.
