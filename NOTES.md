@@ -32,6 +32,8 @@
   period is charged to each period for its part.
 - A deferrable budget that isn't spent in its period is lost, even if another's overrun was the cause.
 - Sporadic slices with no gap between them come back as one refill, a period after the first began.
+  A slice that starts once that refill has come begins a new one. An overrun among them still comes
+  back a period after the refills that it spent in advance.
 - A constant-bandwidth reservation that uses spare time keeps its later deadline afterward.
 - A reservation that had to wait catches up first, since its deadline stayed where it was.
 - The capacity only limits what may be reserved. Constant-bandwidth work may use all the spare time.

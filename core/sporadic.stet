@@ -4,17 +4,29 @@ import ./rate { Rate }
 
 pub data Refill { at: MonotonicTime, amount: Duration } where amount > 0s
 
+// Slices with no gap between them make up a streak, whose time comes back as one refill. Otherwise
+// each cut would split the budget for good. That's safe, since the later part can't be spent again
+// until the earlier part has been.
 pub type Sporadic {
   pub readonly rate: Rate,
   pub readonly remaining: Duration,
   pub readonly refills: Deque<Refill>,
   pub readonly now: MonotonicTime,
+  streak_start: MonotonicTime,
+  streak_end: MonotonicTime,
 }
   // Budget is never made or lost, even by an overrun.
   claim @remaining >= 0s and @remaining.micros() + total(@refills.items()) == @rate.budget.micros()
 
 pub fn Sporadic.new(rate: Rate, now: MonotonicTime) -> Sporadic {
-  Sporadic { rate, remaining: rate.budget, refills: Deque(), now }
+  Sporadic {
+    rate,
+    remaining: rate.budget,
+    refills: Deque(),
+    now,
+    streak_start: now,
+    streak_end: now,
+  }
 }
 
 // If there's no budget, returns the time of the first refill.
@@ -43,22 +55,21 @@ pub fn Sporadic.charge(edit self, used: Duration) {
 
   claim @rate == old @rate and @remaining == max(old @remaining - used, 0s)
 
+  @streak_start = @spent_from()
+  @streak_end = @now + used
   spent = min(used, @remaining)
   if spent > 0s {
-    at = @return_time()
     @remaining -= spent
-    add_refill(edit @refills, Refill { at, amount: spent })
+    add_refill(edit @refills, Refill { at: @streak_start + @rate.period, amount: spent })
   }
 
   if used > spent { @borrow(used - spent) }
 }
 
-// When the time that's spent from now comes back. Slices with no gap between them count as one, or
-// each cut would split the budget for good. That's safe, since the later part can't be spent again
-// until the earlier part has been.
-fn Sporadic.return_time(self) -> MonotonicTime {
-  due = @now + @rate.period
-  if @refills.last() is some(last) and last.at + last.amount == due { last.at } else { due }
+// The start of the streak that a slice would be in if it began now. A streak is over once its
+// refill has come.
+fn Sporadic.spent_from(self) -> MonotonicTime {
+  if @now == @streak_end and @now < @streak_start + @rate.period { @streak_start } else { @now }
 }
 
 // Pays for an overrun by spending the earliest refills in advance. Each then comes a period later.
@@ -86,15 +97,18 @@ fn Sporadic.borrow(edit self, overrun: Duration) {
   }
 }
 
+// A new refill is the latest, unless its streak has had an overrun, which put off earlier ones.
 fn add_refill(edit refills: Deque<Refill>, refill: Refill) {
   claim if total(old refills.items()) + refill.amount.micros() <= 1 << 60 {
     total(refills.items()) == total(old refills.items()) + refill.amount.micros()
   }
 
-  if edit refills.last() is some(last) and last.at == refill.at {
-    last.amount += refill.amount
+  var place = refills.size
+  while place > 0 and refills[place - 1].at > refill.at { place -= 1 }
+  if place > 0 and refills[place - 1].at == refill.at {
+    refills[place - 1].amount += refill.amount
   } else {
-    refills.push_back(refill)
+    refills.insert(place, refill)
   }
 }
 

@@ -15,6 +15,7 @@ type Class {
   period_end: Int,              // Deferrable only.
   tokens: List<Int>,            // Sporadic only: when each microsecond of the budget is available.
   jobs: List<(Int, Int)> = [],  // Each job and its arrival, including one that's running.
+  ran: List<(Int, Int)> = [],   // The start and end of each slice that used any time.
   is_active: Bool = false,
 }
 
@@ -45,17 +46,23 @@ fn Class.reach(edit self, now: Int) {
   }
 }
 
-// A slice that follows on from the last one counts as having begun when that did.
+// A slice that follows on from others counts as having begun when the first of them did, unless
+// that was a whole period ago. This looks only at when they ran.
 fn Class.spent_from(self, now: Int) -> Int {
-  last = @tokens[@budget - 1]
-  began = last - @period
-  if last > now and began + @tokens.count(time => time == last) == now { began } else { now }
+  starts = @ran.map(((start, _)) => start) + [now]
+  var began = starts[0]
+  for i, (_, end) in @ran {
+    if starts[i + 1] > end or starts[i + 1] - began >= @period { began = starts[i + 1] }
+  }
+
+  began
 }
 
 fn Class.spend_one(edit self, slice_start: Int, spent_from: Int) {
   @balance -= 1
   available = @tokens.remove(0)
   @tokens.push(@period + if available <= slice_start { spent_from } else { available })
+  @tokens.sort()
   @credit -= 1
   if @credit == 0 {
     @credit = @budget
@@ -118,6 +125,7 @@ fn Model.report(edit self, index: Int, used: Int, is_finished: Bool) {
   }
 
   edit class = @classes[index]
+  if used > 0 { class.ran.push((start, @now)) }
   if is_finished { _ = class.jobs.remove(0) }
   class.is_active = class.can_run(@now)
   @running = none
@@ -257,6 +265,24 @@ test "the scheduler agrees with the model over long runs" {
         14 => :report(:exactly(b / 4), a < 5)
         else => :report(:whole_slice, a < 6)
       })
+    }
+  }
+}
+
+// Few random runs have a sporadic overrun that's followed at once by another slice, or by one just
+// a microsecond later.
+test "a sporadic reservation agrees with the model in every run of three short slices" {
+  (budget, period) = each((2, 2), (2, 3), (3, 4), (2, 5))
+  for gaps in 0..4 * 4 {
+    for lengths in 0..5 * 5 * 5 {
+      var pair = Pair {}
+      pair.reserve(:sporadic, budget, period)
+      pair.submit(0, 0)
+      for i, gap in [0, gaps / 4, gaps % 4] {
+        pair.next(gap)
+        while pair.model.running is none { pair.next(1) }
+        pair.apply(:report(:exactly(lengths / 5.pow(i) % 5), false))
+      }
     }
   }
 }

@@ -1,4 +1,15 @@
-import ./helpers { ask, at, four_in_ten }
+import budgets { ReservationId, Scheduler }
+import ./helpers { ask, at, four_in_ten, offset_of }
+
+// Runs the job over each span of milliseconds, and describes the refills that are then pending.
+fn refills_after(edit scheduler: Scheduler<Text>, id: ReservationId, spans: [(Int, Int)]) -> Text {
+  for (start, end) in spans {
+    :run(_, job) = scheduler.next(at(start * 1ms)) else panic("it had to wait")
+    scheduler.pause((end - start) * 1ms, job)
+  }
+
+  scheduler.status(id).refills.map(each => "{each.amount} at {offset_of(each.at)}").join(", ")
+}
 
 test "each piece of budget returns one period after it was spent" {
   var (scheduler, _) = four_in_ten(:sporadic, 2ms)
@@ -36,6 +47,33 @@ test "a slice that used no time costs nothing" {
   expect ask(edit scheduler, 0s) == "run job for 4ms"
   scheduler.pause(0s, "job")
   expect ask(edit scheduler, 0s) == "run job for 4ms"
+}
+
+test "slices with no gap come back together, and a microsecond's gap parts them" {
+  var (scheduler, id) = four_in_ten(:sporadic, 0s)
+  expect refills_after(edit scheduler, id, [(0, 1), (1, 1), (1, 3)]) == "3ms at 10ms"
+  expect ask(edit scheduler, 3001us) == "run job for 1ms"
+  scheduler.pause(1ms, "job")
+  expect scheduler.status(id).refills.map(each => each.at) == [at(10ms), at(13_001us)]
+}
+
+// The overrun's refill looks just like that of a slice from 10 to 11 ms.
+test "a slice after a gap doesn't join the refill of an earlier overrun" {
+  var (scheduler, id) = four_in_ten(:sporadic, 0s)
+  expect refills_after(edit scheduler, id, [(0, 5), (11, 14)]) == "1ms at 20ms, 3ms at 21ms"
+}
+
+test "a slice straight after an overrun joins that slice's refill, ahead of the overrun's own" {
+  var (scheduler, id) = four_in_ten(:sporadic, 0s)
+  expect refills_after(edit scheduler, id, [(0, 3), (9, 11), (11, 13)])
+    == "3ms at 19ms, 1ms at 20ms"
+}
+
+test "slices that have gone on for a whole period start a new refill" {
+  var scheduler = Scheduler<Text>.new()
+  id = scheduler.reserve(10ms, 10ms, :sporadic, at(0s))
+  scheduler.submit(id, "job", at(0s))
+  expect refills_after(edit scheduler, id, [(0, 7), (7, 10), (10, 12), (12, 13)]) == "3ms at 20ms"
 }
 
 // Each tick cuts a slice short at a new point in the period, without getting to run first. If every
