@@ -59,7 +59,8 @@ fn main() {
 | `status(id)` | Gives the remaining budget, when it resumes, the pending refills and the deadline. |
 
 If a job turns up during a slice, submit it, pause the running job and ask `next` again. The
-scheduler can't interrupt a job, so an overrun delays everyone once, before it's charged.
+scheduler can't interrupt a job, so an overrun delays everyone once, before it's charged. Submit
+what turned up during an overrun before you report it, or its deadline counts from the overrun's end.
 
 | Policy | Budget returns | An overrun | Suits |
 |-|-|-|-|

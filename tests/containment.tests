@@ -7,93 +7,213 @@ import ./helpers { ask, at, offset_of }
 data Job { left: Int, due: Int? }  // Times are in microseconds. Only regular jobs are due.
 
 type Class {
-  id: ReservationId,
   policy: Policy,
   budget: Int,
   period: Int,
-  ran: List<Int> = [],  // Each microsecond in which it had the processor.
-  lateness: Int = 0,    // The most that one of its jobs was late by.
+  made_at: Int = 0,
+  is_runaway: Bool = false,
+  id: ReservationId? = none,  // None until it's made.
+  ran: List<Int> = [],        // Each microsecond in which it had the processor.
+  lateness: Int = 0,          // The most that one of its jobs was late by.
 }
 
-type Run { scheduler: Scheduler<Job> = Scheduler.new(), classes: List<Class> = [] }
+fn Class.period_of(self, time: Int) -> Int { (time - @made_at) / @period }
+
+// Something that the scheduler is told at a time, about the class with this index.
+data Event { time: Int, index: Int, action: Action }
+type Action = reserve | submit(Job, Int)  // This holds the job's arrival.
+
+// How the caller treats slices.
+data Caller {
+  overrun: Int = 0,  // A runaway keeps the processor for up to this long after each slice.
+  pauses_early: Bool = false,
+  pauses_for_new_jobs: Bool = true,
+}
+
+type Run {
+  rng: random.Rng,
+  scheduler: Scheduler<Job> = Scheduler.new(),
+  classes: List<Class> = [],
+  events: List<Event> = [],
+}
 
 const horizon = 1200
 
-// Reserves a number of twelfths of the processor, with a random period.
-fn Run.add_class(edit self, twelfths: Int, policy: Policy, edit rng: random.Rng) -> Class {
-  scale = 1 + rng.below(8)
-  (budget, period) = (twelfths * scale, 12 * scale)
-  id = @scheduler.reserve(budget * 1us, period * 1us, policy, at(0s))
-  class = Class { id, policy, budget, period }
+// Plans to reserve `share` parts of the `whole` processor, with a random period.
+fn Run.add_class(edit self, share: Int, whole: Int, policy: Policy, made_at: Int) -> Class {
+  scale = 1 + @rng.below(8)
+  class = Class { policy, budget: share * scale, period: whole * scale, made_at }
+  @events.push(Event { time: made_at, index: @classes.size, action: :reserve })
   @classes.push(class)
   class
 }
 
-// Fills the whole processor with three hostile classes and two regular ones.
-fn Run.new(seed: Int) -> Run {
-  var run = Run {}, rng = random.new(u64(seed))
-  for twelfths in [1, 2, 3] {
-    class = run.add_class(twelfths, Policy.all[rng.below(3)], edit rng)
-    var arrival = 0
-    while arrival < horizon {
-      arrival += rng.below(6 * class.period)
-      job = Job { left: 1 + rng.below(5 * class.budget), due: none }
-      run.scheduler.submit(class.id, job, at(arrival * 1us))
-    }
-  }
+// Plans a job for the latest class, which is submitted up to `notice` before it arrives.
+fn Run.add_job(edit self, job: Job, arrival: Int, notice: Int) {
+  index = @classes.size - 1
+  time = max(arrival - notice, @classes[index].made_at)
+  @events.push(Event { time, index, action: :submit(job, arrival) })
+}
 
-  for twelfths in [2, 4] {
-    policy: Policy = if rng.below(2) == 0 { :deferrable } else { :constant_bandwidth }
-    class = run.add_class(twelfths, policy, edit rng)
-    phase = if policy is :deferrable { 0 } else { rng.below(class.period) }
-    for tick in 0..horizon / class.period {
-      arrival = phase + tick * class.period
-      left = if rng.below(4) == 0 { 1 + rng.below(class.budget) } else { class.budget }
-      run.scheduler.submit(class.id, Job { left, due: arrival + class.period }, at(arrival * 1us))
-    }
+fn Run.add_hostile(edit self, share: Int, whole: Int, made_at: Int, notice: Int) {
+  policy = Policy.all[@rng.below(3)]
+  class = @add_class(share, whole, policy, made_at)
+  var arrival = made_at
+  while arrival < horizon {
+    arrival += @rng.below(6 * class.period)
+    job = Job { left: 1 + @rng.below(5 * class.budget), due: none }
+    @add_job(job, arrival, notice)
   }
+}
 
+fn Run.add_regular(edit self, share: Int, whole: Int, made_at: Int, notice: Int) {
+  policy: Policy = if @rng.below(2) == 0 { :deferrable } else { :constant_bandwidth }
+  class = @add_class(share, whole, policy, made_at)
+  phase = if policy is :deferrable { 0 } else { @rng.below(class.period) }
+  for tick in 0..(horizon - made_at) / class.period {
+    arrival = made_at + phase + tick * class.period
+    left = if @rng.below(4) == 0 { 1 + @rng.below(class.budget) } else { class.budget }
+    @add_job(Job { left, due: arrival + class.period }, arrival, notice)
+  }
+}
+
+// Fills the whole processor with three hostile classes and two regular ones. All of them are made
+// at the start, and all their jobs are queued then.
+fn Run.queued_ahead(seed: u64) -> Run {
+  var run = Run { rng: random.new(seed) }
+  for twelfths in [1, 2, 3] { run.add_hostile(twelfths, 12, 0, 2 * horizon) }
+  for twelfths in [2, 4] { run.add_regular(twelfths, 12, 0, 2 * horizon) }
+  run.classes[2].is_runaway = true
   run
 }
 
-// Runs every job. The third hostile class keeps the processor for up to `overrun` after each slice.
-fn Run.run_all(edit self, overrun: Int) {
+// Splits the whole processor at random, among a hostile class, a regular one and any more of each.
+// Some are made while others are busy, and most jobs turn up with little or no notice.
+fn Run.live(seed: u64) -> Run {
+  var run = Run { rng: random.new(seed) }
+  whole = 2 + run.rng.below(19)
+  var left = whole
+  while left > 0 {
+    index = run.classes.size
+    share = 1 + run.rng.below(if index == 0 { left - 1 } else { left })
+    made_at = run.rng.below(2) * run.rng.below(horizon / 2)
+    notice = [0, 0, 3, 2 * horizon][run.rng.below(4)]
+    if index == 0 or (index > 1 and run.rng.below(2) == 0) {
+      run.add_hostile(share, whole, made_at, notice)
+    } else {
+      run.add_regular(share, whole, made_at, notice)
+    }
+
+    left -= share
+  }
+
+  run.classes[0].is_runaway = true
+  run
+}
+
+// Tells the scheduler of each event up to `until`. If it `stops_at_job`, it returns the time of the
+// first job that's submitted. Otherwise it returns `until`.
+fn Run.tell(edit self, until: Int, stops_at_job: Bool) -> Int {
+  while @events.last() is some(event) and event.time <= until {
+    _ = @events.pop()
+    edit class = @classes[event.index]
+    match event.action {
+      :reserve => {
+        now = at(event.time * 1us)
+        class.id = @scheduler.reserve(class.budget * 1us, class.period * 1us, class.policy, now)
+      }
+      :submit(job, arrival) => {
+        @scheduler.submit(class.id else panic("it isn't made yet"), job, at(arrival * 1us))
+        if stops_at_job { return event.time }
+      }
+    }
+  }
+
+  until
+}
+
+// Runs a job from `start`, reports it, and returns the time that it stopped.
+fn Run.perform(edit self, index: Int, job: Job, start: Int, allowed: Int, caller: Caller) -> Int {
+  overrun = if @classes[index].is_runaway { caller.overrun } else { 0 }
+  var length = min(job.left, allowed + overrun)
+  if caller.pauses_early and @rng.below(3) == 0 { length = @rng.below(length) }
+
+  // A job that turns up shortens the slice, but a runaway still goes on beyond that.
+  interrupted = @tell(start + min(length, allowed), caller.pauses_for_new_jobs)
+  end = @tell(min(interrupted + overrun, start + length), false)
+
+  used = end - start
+  edit class = @classes[index]
+  for time in start..end { class.ran.push(time) }
+  if used < job.left {
+    @scheduler.pause(used * 1us, Job { ..job, left: job.left - used })
+  } else {
+    @scheduler.finish(used * 1us)
+    if job.due is some(due) { class.lateness = max(class.lateness, end - due) }
+  }
+
+  end
+}
+
+// Runs every job, and returns the classes with what they got.
+fn Run.run_all(take self, caller: Caller) -> List<Class> {
+  work = @events.sum(event => if event.action is :submit(job, _) { job.left } else { 0 })
+  @events.sort_by(event => event.time)
+  @events.reverse()
   var now = 0
   loop {
+    _ = @tell(now, false)
+    next_event = @events.last()?.time
     match @scheduler.next(at(now * 1us)) {
       :run(slice, job) => {
         index = @classes.find_where(class => class.id == slice.reservation) else panic("unknown id")
-        used = min(job.left, slice.length.micros() + if index == 2 { overrun } else { 0 })
-        edit class = @classes[index]
-        for time in now..now + used { class.ran.push(time) }
-        now += used
-        if used < job.left {
-          @scheduler.pause(used * 1us, Job { ..job, left: job.left - used })
-        } else {
-          @scheduler.finish(used * 1us)
-          if job.due is some(due) { class.lateness = max(class.lateness, now - due) }
-        }
+        now = @perform(index, job, now, slice.length.micros(), caller)
       }
-      :wait_until(time) => now = offset_of(time).micros()
-      :idle => return
+      :wait_until(time) => {
+        resumes = offset_of(time).micros()
+        now = min(resumes, next_event else resumes)
+      }
+      :idle => now = next_event else break
     }
   }
+
+  // A job that was lost would never count as late.
+  expect @classes.sum(class => class.ran.size) == work
+  @classes
+}
+
+// Runs the seed's work when it's all queued ahead, and its live work with and without early pauses.
+fn classes_of_each_run(seed: u64, overrun: Int) -> List<Class> {
+  Run.queued_ahead(seed).run_all(Caller { overrun })
+    + Run.live(seed).run_all(Caller { overrun })
+    + Run.live(seed).run_all(Caller { overrun, pauses_early: true })
 }
 
 test "with the processor fully reserved, no flood makes regular work late" {
   for seed in 0..300 {
-    var run = Run.new(seed)
-    run.run_all(0)
-    expect run.classes.all(class => class.lateness == 0)
+    expect classes_of_each_run(u64(seed), 0).all(class => class.lateness == 0)
   }
+}
+
+test "no flood makes regular work late, from a generated seed" (seed: u64) {
+  expect classes_of_each_run(seed, 0).all(class => class.lateness == 0)
+}
+
+// This shows that the runs are tight enough for a mistake to make something late.
+test "regular work is often late if the caller doesn't pause for a job that turns up" {
+  var late_runs = 0
+  for seed in 0..100 {
+    classes = Run.live(u64(seed)).run_all(Caller { pauses_for_new_jobs: false })
+    if classes.any(class => class.lateness > 0) { late_runs += 1 }
+  }
+
+  expect late_runs >= 10
 }
 
 test "repeated overruns delay regular constant-bandwidth work by one overrun at most" {
   for seed in 0..300 {
-    var run = Run.new(seed)
     overrun = 1 + seed % 20
-    run.run_all(overrun)
-    for class in run.classes {
+    for class in classes_of_each_run(u64(seed), overrun) {
       if class.policy is :constant_bandwidth { expect class.lateness <= overrun }
     }
   }
@@ -115,13 +235,11 @@ test "a deferrable budget is lost if another's overrun takes up its whole period
 
 test "a deferrable class gets one budget in each period, and a sporadic one in any such window" {
   for seed in 0..100 {
-    var run = Run.new(seed)
-    run.run_all(0)
-    for class in run.classes {
+    for class in classes_of_each_run(u64(seed), 0) {
       for i in class.budget..class.ran.size {
         (first, one_too_many) = (class.ran[i - class.budget], class.ran[i])
         match class.policy {
-          :deferrable => expect first / class.period < one_too_many / class.period
+          :deferrable => expect class.period_of(first) < class.period_of(one_too_many)
           :sporadic => expect one_too_many - first >= class.period
           :constant_bandwidth => {}
         }
