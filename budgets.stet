@@ -232,6 +232,8 @@ pub fn Scheduler.status(self, id: ReservationId) -> Status fails Problem {
     result.remaining.micros() + sporadic.total(result.refills) == @rates()[id.index].budget.micros()
   }
 
+  claim if succeeds { sporadic.is_in_order(result.refills) }
+
   reservation = @reservations.get(id.index) else fail :unknown_reservation
   reservation.status(@now)
 }

@@ -18,6 +18,19 @@ pub type Sporadic {
   // Budget is never made or lost, even by an overrun.
   claim @remaining >= 0s and @remaining.micros() + total(@refills.items()) == @rate.budget.micros()
 
+  // The first refill is the earliest, and none is overdue.
+  claim is_in_order(@refills.items())
+  claim every refill in @refills {
+    @now < refill.at or refill.at == MonotonicTime.distant_future()
+  }
+
+  // No refill is more than a period after the first of the budget is available.
+  claim is_within_period(@refills.items(), @rate.period)
+  claim if @remaining > 0s {
+    every refill in @refills { refill.at <= @now + @rate.period }
+  }
+  claim @streak_start <= @now
+
 pub fn Sporadic.new(rate: Rate, now: MonotonicTime) -> Sporadic {
   Sporadic {
     rate,
@@ -80,12 +93,16 @@ fn Sporadic.borrow(edit self, overrun: Duration) {
 
   // The refills hold the whole budget, so each budget's worth of overrun moves all of them.
   rounds = overrun / @rate.budget
-  if rounds > 0 {
-    for i in 0..@refills.size { @refills[i].at += @rate.period * rounds }
-  }
+  if rounds > 0 { put_off(edit @refills, @rate.period * rounds) }
 
   var owed = overrun % @rate.budget
   while owed > 0s {
+    invariant total(@refills.items()) == @rate.budget.micros()
+    invariant is_in_order(@refills.items()) and is_within_period(@refills.items(), @rate.period)
+    invariant every refill in @refills {
+      @now < refill.at or refill.at == MonotonicTime.distant_future()
+    }
+
     first = @refills.pop_front() else panic("an exhausted budget has a refill")
     borrowed = min(owed, first.amount)
     if borrowed < first.amount {
@@ -97,14 +114,42 @@ fn Sporadic.borrow(edit self, overrun: Duration) {
   }
 }
 
+fn put_off(edit refills: Deque<Refill>, delay: Duration) {
+  claim refills.size == old refills.size and total(refills.items()) == total(old refills.items())
+  claim every i, was in old refills.items() {
+    refills[i].at == was.at + delay and refills[i].amount == was.amount
+  }
+
+  for done in 0..refills.size {
+    invariant refills.size == old refills.size
+    invariant total(refills.items()) == total(old refills.items())
+    invariant every i, was in old refills.items() {
+      refills[i].at == (if i < done { was.at + delay } else { was.at })
+        and refills[i].amount == was.amount
+    }
+
+    refills[done].at += delay
+  }
+}
+
 // A new refill is the latest, unless its streak has had an overrun, which put off earlier ones.
 fn add_refill(edit refills: Deque<Refill>, refill: Refill) {
   claim if total(old refills.items()) + refill.amount.micros() <= 1 << 60 {
     total(refills.items()) == total(old refills.items()) + refill.amount.micros()
   }
 
+  claim if is_in_order(old refills.items()) { is_in_order(refills.items()) }
+  claim every each in refills {
+    each.at == refill.at or any was in old refills { was.at == each.at }
+  }
+
   var place = refills.size
-  while place > 0 and refills[place - 1].at > refill.at { place -= 1 }
+  while place > 0 and refills[place - 1].at > refill.at {
+    invariant every i in place..refills.size { refills[i].at > refill.at }
+
+    place -= 1
+  }
+
   if place > 0 and refills[place - 1].at == refill.at {
     refills[place - 1].amount += refill.amount
   } else {
@@ -114,3 +159,15 @@ fn add_refill(edit refills: Deque<Refill>, refill: Refill) {
 
 // In microseconds, since a sum of Durations would be clamped.
 pub spec fn total(refills: [Refill]) -> Int { refills.sum(refill => refill.amount.micros()) }
+
+pub spec fn is_in_order(refills: [Refill]) -> Bool {
+  every j in 0..refills.size {
+    every i in 0..j { refills[i].at <= refills[j].at }
+  }
+}
+
+spec fn is_within_period(refills: [Refill], period: Duration) -> Bool {
+  every a in refills {
+    every b in refills { b.at <= a.at + period }
+  }
+}
