@@ -70,6 +70,7 @@ pub type Scheduler<Job: Owned> {
   running: TimeSlice? = none,
 }
   claim @now < MonotonicTime.distant_future()
+  claim every each in @reservations { each.is_no_later_than(@now) }
 
   // The capacity's total is that of the reservations, and it's within the limit.
   claim @capacity.is_sum_of(@rates()) and fit_within(@rates(), @capacity.limit)
@@ -88,7 +89,11 @@ pub type Scheduler<Job: Owned> {
     )
   }
 
-  claim if @running is some(slice) { slice.reservation.index < @reservations.size }
+  claim if @running is some(slice) {
+    slice.reservation.index < @reservations.size
+      and @reservations[slice.reservation.index].account.is_at(slice.start)
+  }
+
   claim every index, each in @reservations {
     (each.state is :running) == (@running is some(slice) and slice.reservation.index == index)
   }
@@ -233,6 +238,11 @@ pub fn Scheduler.status(self, id: ReservationId) -> Status fails Problem {
   }
 
   claim if succeeds { sporadic.is_in_order(result.refills) }
+
+  // An exhausted reservation has budget again exactly at `resumes_at`.
+  claim if succeeds and @reservations[id.index].state is not :running {
+    @reservations[id.index].is_described_by(result, @now)
+  }
 
   reservation = @reservations.get(id.index) else fail :unknown_reservation
   reservation.status(@now)

@@ -29,6 +29,12 @@ pub fn Account.remaining(self, pace: Pace) -> Duration {
 
 // If the budget is exhausted, returns when there will be some again.
 pub fn Account.resumes_at(self) -> MonotonicTime? {
+  claim every time: MonotonicTime {
+    if time < MonotonicTime.distant_future() {
+      @has_budget_at(time) == (result is not some(resumes) or resumes <= time)
+    }
+  }
+
   match self {
     :deferrable(budget) => budget.resumes_at()
     :sporadic(budget) => budget.resumes_at()
@@ -61,6 +67,40 @@ pub fn Account.charge(edit self, used: Duration) {
     :deferrable(budget) => budget.charge(used)
     :sporadic(budget) => budget.charge(used)
     :constant_bandwidth => {}
+  }
+}
+
+// The microseconds of budget that it will have at a time, if it spends none before then. A debt is
+// negative.
+pub spec fn Account.balance_at(self, pace: Pace, time: MonotonicTime) -> Int {
+  match self {
+    :deferrable(budget) => budget.balance_at(time)
+    :sporadic(budget) => budget.remaining_at(time)
+    :constant_bandwidth => pace.credit.micros()
+  }
+}
+
+pub spec fn Account.has_budget_at(self, time: MonotonicTime) -> Bool {
+  match self {
+    :deferrable(budget) => budget.balance_at(time) > 0
+    :sporadic(budget) => budget.remaining_at(time) > 0
+    :constant_bandwidth => true
+  }
+}
+
+pub spec fn Account.is_at(self, time: MonotonicTime) -> Bool {
+  match self {
+    :deferrable(budget) => budget.now == time
+    :sporadic(budget) => budget.now == time
+    :constant_bandwidth => true
+  }
+}
+
+pub spec fn Account.is_no_later_than(self, time: MonotonicTime) -> Bool {
+  match self {
+    :deferrable(budget) => budget.now <= time
+    :sporadic(budget) => budget.now <= time
+    :constant_bandwidth => true
   }
 }
 

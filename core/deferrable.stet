@@ -21,6 +21,12 @@ pub fn Deferrable.remaining(self) -> Duration { max(@balance, 0s) }
 
 // If there's no budget, returns the start of the first period that has some.
 pub fn Deferrable.resumes_at(self) -> MonotonicTime? {
+  claim every time: MonotonicTime {
+    if time < MonotonicTime.distant_future() {
+      (@balance_at(time) > 0) == (result is not some(resumes) or resumes <= time)
+    }
+  }
+
   if @balance > 0s { none } else { @period_end + @rate.period * (-@balance / @rate.budget) }
 }
 
@@ -36,6 +42,14 @@ pub fn Deferrable.advance(edit self, now: MonotonicTime) {
   }
 
   claim if now < MonotonicTime.distant_future() { now < @period_end }
+  claim @now == max(old @now, now)
+
+  // Nothing about the future changes.
+  claim every time: MonotonicTime {
+    if now <= time < MonotonicTime.distant_future() {
+      @balance_at(time) == (old self).balance_at(time)
+    }
+  }
 
   @now = max(@now, now)
   if now < @period_end { return }
@@ -62,4 +76,11 @@ pub fn Deferrable.charge(edit self, used: Duration) {
     @advance(@period_end)
     @balance -= used - in_period
   }
+}
+
+// The balance that it will have at a time, in microseconds, if it spends none before then.
+pub spec fn Deferrable.balance_at(self, time: MonotonicTime) -> Int {
+  if time < @period_end { return @balance.micros() }
+  periods = (time - @period_end).micros() / @rate.period.micros() + 1
+  min(@balance.micros() + periods * @rate.budget.micros(), @rate.budget.micros())
 }

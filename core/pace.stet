@@ -21,6 +21,8 @@ pub fn Pace.new(rate: Rate, now: MonotonicTime) -> Pace {
 pub fn Pace.wake(edit self, now: MonotonicTime) {
   claim @rate == old @rate and @credit >= old @credit
 
+  claim self == (old self).woken_at(now)
+
   // Pausing never wins an earlier deadline, or more than its rate until that deadline.
   claim @deadline >= old @deadline
   claim @credit.micros() * @rate.period.micros()
@@ -51,6 +53,16 @@ pub fn Pace.charge(edit self, used: Duration) {
 }
 
 fn product(a: Duration, b: Duration) -> i128 { i128(a.micros()) * i128(b.micros()) }
+
+pub spec fn Pace.woken_at(self, now: MonotonicTime) -> Pace {
+  is_behind =
+    @credit.micros() * @rate.period.micros() >= (@deadline - now).micros() * @rate.budget.micros()
+  if is_behind {
+    Pace { rate: @rate, credit: @rate.budget, deadline: now + @rate.period }
+  } else {
+    self
+  }
+}
 
 // Whether every microsecond that was used since `before` has been paid for, with credit or with a
 // later deadline at the reservation's rate.

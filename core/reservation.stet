@@ -28,6 +28,12 @@ pub type Reservation<Job: Owned> {
   claim @state is :running or (@state is :idle) == (@queue.size == 0)
   claim if @state is :ready { @account.resumes_at() is none }
   claim if @state is :waiting(until) and @account.resumes_at() is some(time) { time <= until }
+
+  // A wait is no shorter and no longer than the first job needs.
+  claim if @state is :waiting(until) {
+    @queue.first() is some(first) and until == @account.earliest_start(first.arrival)
+  }
+
   claim @account.has_rate(@pace.rate)
   claim every method {
     @pace.rate == old @pace.rate and @account.policy() == (old @account).policy()
@@ -48,6 +54,11 @@ pub fn Reservation.wake(edit self) {
   require @state is :waiting(until) and until < MonotonicTime.distant_future()
 
   claim @state is :ready
+  claim every now: MonotonicTime {
+    if (old self).is_no_later_than(now) and (old self).can_run(now) {
+      @is_no_later_than(now) and @has_future_of(old self, now)
+    }
+  }
 
   :waiting(until) = @state else panic("only a waiting reservation is woken")
   @account.advance(until)
@@ -61,6 +72,9 @@ pub fn Reservation.start(edit self, now: MonotonicTime) -> (Job, Duration) {
 
   claim @state is :running and @pace == old @pace
   claim 0s < result.1 <= @account.remaining(@pace)
+  claim if (old self).is_no_later_than(now) {
+    @account.is_at(now) and @has_future_of(old self, now)
+  }
 
   first = @queue.pop_front() else panic("a ready reservation has a job")
   @account.advance(now)
@@ -76,6 +90,7 @@ pub fn Reservation.stop(edit self, start: MonotonicTime, used: Duration, take un
   require start + used < MonotonicTime.distant_future()
 
   claim @state is not :running and @pace.has_paid(old @pace, used)
+  claim if (old @account).is_at(start) { @is_no_later_than(start + used) }
 
   end = start + used
   @pace.charge(used)
@@ -92,6 +107,12 @@ pub fn Reservation.stop(edit self, start: MonotonicTime, used: Duration, take un
 
 // A running reservation is shown as it was when its slice began, since that isn't charged yet.
 pub fn Reservation.status(self, now: MonotonicTime) -> Status {
+  claim if @state is not :running
+      and @is_no_later_than(now)
+      and now < MonotonicTime.distant_future() {
+    @is_described_by(result, now)
+  }
+
   var account = copy @account, pace = copy @pace
   if @state is not :running { account.advance(now) }
   match @state {
@@ -117,4 +138,49 @@ pub fn Reservation.can_run(self, now: MonotonicTime) -> Bool {
 // Whether it belongs in the agenda of ready reservations, under this time.
 pub spec fn Reservation.is_ready_by(self, time: MonotonicTime) -> Bool {
   @state is :ready and @pace.deadline == time
+}
+
+// Whether a job has arrived by a time and has budget then, if nothing is spent before that.
+pub spec fn Reservation.has_work_at(self, time: MonotonicTime) -> Bool {
+  @queue.first() is some(first) and first.arrival <= time and @account.has_budget_at(time)
+}
+
+// The microseconds of budget that it will have at a time, if it spends none before then.
+pub spec fn Reservation.balance_at(self, time: MonotonicTime) -> Int {
+  @account.balance_at(@pace_at(time), time)
+}
+
+// The credit and deadline that it would run with at a time.
+pub spec fn Reservation.pace_at(self, time: MonotonicTime) -> Pace {
+  match @state {
+    :idle => @pace.woken_at(time)
+    :waiting(until) => @pace.woken_at(min(until, time))
+    :ready | :running => @pace
+  }
+}
+
+// Whether its budget and deadline are what they were going to be, at every time from `now` on.
+pub spec fn Reservation.has_future_of(self, before: Reservation<Job>, now: MonotonicTime) -> Bool {
+  every time: MonotonicTime {
+    if now <= time < MonotonicTime.distant_future() {
+      @balance_at(time) == before.balance_at(time) and @pace_at(time) == before.pace_at(time)
+    }
+  }
+}
+
+// Whether a status gives the budget at `now`, and the very first time at which there will be some.
+pub spec fn Reservation.is_described_by(self, status: Status, now: MonotonicTime) -> Bool {
+  status.remaining.micros() == max(@balance_at(now), 0)
+    and (status.resumes_at is none) == (status.remaining > 0s)
+    and every time: MonotonicTime {
+      if now <= time < MonotonicTime.distant_future() {
+        (@balance_at(time) > 0) == (status.resumes_at is not some(resumes) or resumes <= time)
+      }
+    }
+}
+
+// Whether it has been told of no time after `now`, apart from the arrivals of jobs that wait.
+pub spec fn Reservation.is_no_later_than(self, now: MonotonicTime) -> Bool {
+  @account.is_no_later_than(now)
+    and (@state is not :ready or (@queue.first() is some(first) and first.arrival <= now))
 }

@@ -44,6 +44,10 @@ pub fn Sporadic.new(rate: Rate, now: MonotonicTime) -> Sporadic {
 
 // If there's no budget, returns the time of the first refill.
 pub fn Sporadic.resumes_at(self) -> MonotonicTime? {
+  claim every time: MonotonicTime {
+    (@remaining_at(time) > 0) == (result is not some(resumes) or resumes <= time)
+  }
+
   if @remaining > 0s { none } else { @refills[0].at }
 }
 
@@ -55,8 +59,20 @@ pub fn Sporadic.advance(edit self, now: MonotonicTime) {
   claim if (old self).resumes_at() is some(time) { (@remaining > 0s) == (@now >= time) }
   claim @now == max(old @now, now) and (@refills.size == 0 or @refills[0].at > @now)
 
+  // Nothing about the future changes.
+  claim @remaining.micros() == @remaining_at(@now)
+  claim every time: MonotonicTime {
+    if time >= @now { @remaining_at(time) == (old self).remaining_at(time) }
+  }
+
   @now = max(@now, now)
   while @refills.first() is some(refill) and refill.at <= @now {
+    invariant every time: MonotonicTime {
+      if time >= @now {
+        @remaining.micros() + due_by(@refills.items(), time) == (old self).remaining_at(time)
+      }
+    }
+
     @remaining += refill.amount
     @refills.pop_front()
   }
@@ -155,6 +171,15 @@ fn add_refill(edit refills: Deque<Refill>, refill: Refill) {
   } else {
     refills.insert(place, refill)
   }
+}
+
+// The microseconds of budget that it will have at a time, if it spends none before then.
+pub spec fn Sporadic.remaining_at(self, time: MonotonicTime) -> Int {
+  @remaining.micros() + due_by(@refills.items(), time)
+}
+
+pub spec fn due_by(refills: [Refill], time: MonotonicTime) -> Int {
+  refills.sum(refill => if refill.at <= time { refill.amount.micros() } else { 0 })
 }
 
 // In microseconds, since a sum of Durations would be clamped.
