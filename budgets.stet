@@ -164,6 +164,29 @@ pub fn Scheduler.next(edit self, now: MonotonicTime) -> Decision<Job> fails Prob
   claim fails == (old @running is not none or now == MonotonicTime.distant_future())
   claim if fails { identical(self, old self) }
 
+  claim if succeeds { @now == max(old @now, now) }
+
+  // Something runs whenever a job has arrived and has budget, and only such a job runs.
+  claim if succeeds { (result is :run(_, _)) == (old self).has_work_at(@now) }
+  claim if succeeds and result is :run(slice, _) {
+    @running == slice
+      and slice.start == @now
+      and (old @reservations)[slice.reservation.index].has_work_at(@now)
+  }
+
+  // A wait ends at the very first time when something can run. It's idle only if it has no job.
+  claim if succeeds and result is :wait_until(end) {
+    @now < end
+      and (end == MonotonicTime.distant_future() or (old self).has_work_at(end))
+      and every time: MonotonicTime {
+        if time < end { not (old self).has_work_at(time) }
+      }
+  }
+
+  claim if succeeds {
+    (result is :idle) == every each in old @reservations { each.queue.size == 0 }
+  }
+
   // A slice is never empty, and never longer than the remaining budget.
   claim if succeeds and result is :run(slice, _) {
     0s < slice.length <= @reservations[slice.reservation.index].status(@now).remaining
@@ -269,9 +292,11 @@ fn Scheduler.report(edit self, used: Duration, take unfinished: Job?) fails Prob
 fn Scheduler.wake_due(edit self) {
   claim @now == old @now and @running == old @running and @rates() == (old self).rates()
   claim @waiting.first() is not some(entry) or entry.time > @now
+  claim @has_only_woken(old self)
 
   while @waiting.first() is some(entry) and entry.time <= @now {
     decreases @waiting.size()
+    invariant @has_only_woken(old self)
 
     _ = @waiting.take_first()
     edit reservation = @reservations[entry.index]
@@ -301,6 +326,10 @@ fn check_time(time: MonotonicTime) fails Problem {
 
 spec fn Scheduler.rates(self) -> [Rate] { @reservations.map(each => each.pace.rate) }
 
+spec fn Scheduler.has_work_at(self, time: MonotonicTime) -> Bool {
+  any each in @reservations { each.has_work_at(time) }
+}
+
 spec fn Scheduler.can_report(self, used: Duration) -> Bool {
   @running is some(slice) and used >= 0s and slice.start + used < MonotonicTime.distant_future()
 }
@@ -316,6 +345,12 @@ spec fn Scheduler.has_charged(self, before: Scheduler<Job>, used: Duration) -> B
         identical(@reservations[index], each)
       }
     }
+}
+
+spec fn Scheduler.has_only_woken(self, before: Scheduler<Job>) -> Bool {
+  @reservations.size == before.reservations.size and every index, each in before.reservations {
+    identical(@reservations[index], each) or @reservations[index].is_woken_from(each, @now)
+  }
 }
 
 proof fn Scheduler.firsts_are_earliest(self) {

@@ -16,14 +16,14 @@ pub data Status {
   queued_jobs: Size,           // This doesn't count a job that's running.
 }
 
-type Queued<Job: Owned> { job: Job, arrival: MonotonicTime }
+pub data Queued<Job: Owned> { job: Job, arrival: MonotonicTime }
 
 // The job that's running isn't in the queue, since the caller has it.
 pub type Reservation<Job: Owned> {
   pub readonly state: State,
   pub readonly pace: Pace,
   pub readonly account: Account,
-  queue: Deque<Queued<Job>>,
+  pub readonly queue: Deque<Queued<Job>>,
 }
   claim @state is :running or (@state is :idle) == (@queue.size == 0)
   claim if @state is :ready { @account.resumes_at() is none }
@@ -56,7 +56,7 @@ pub fn Reservation.wake(edit self) {
   claim @state is :ready
   claim every now: MonotonicTime {
     if (old self).is_no_later_than(now) and (old self).can_run(now) {
-      @is_no_later_than(now) and @has_future_of(old self, now)
+      @is_no_later_than(now) and @is_woken_from(old self, now)
     }
   }
 
@@ -166,6 +166,14 @@ pub spec fn Reservation.has_future_of(self, before: Reservation<Job>, now: Monot
       @balance_at(time) == before.balance_at(time) and @pace_at(time) == before.pace_at(time)
     }
   }
+}
+
+pub spec fn Reservation.is_woken_from(self, before: Reservation<Job>, now: MonotonicTime) -> Bool {
+  before.state is :waiting(until)
+    and until <= now
+    and @state is :ready
+    and identical(@queue, before.queue)
+    and @has_future_of(before, now)
 }
 
 // Whether a status gives the budget at `now`, and the very first time at which there will be some.
