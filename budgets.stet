@@ -119,6 +119,16 @@ pub fn Scheduler.reserve(
       and @reservations[result.index].account.policy() == policy
   }
 
+  // It starts with a full budget, and the other reservations are left alone.
+  claim if succeeds {
+    @now == max(old @now, now)
+      and @running == old @running
+      and identical(@reservations[..result.index], old @reservations)
+      and @reservations[result.index].balance_at(@now) == budget.micros()
+      and @reservations[result.index].pace.deadline == @now + period
+      and @reservations[result.index].queue.size == 0
+  }
+
   claim if 0s < budget <= period and now < MonotonicTime.distant_future() {
     spec wanted = (old self).rates() + [Rate { budget, period }]
     if fit_within(wanted, @capacity.limit) {
@@ -146,6 +156,13 @@ pub fn Scheduler.submit(edit self, id: ReservationId, take job: Job, arrival: Mo
     fails Problem {
   claim fails == (id.index >= old @reservations.size or arrival == MonotonicTime.distant_future())
   claim if fails { identical(self, old self) }
+
+  // No budget or deadline changes, not even its own reservation's.
+  claim @now == old @now and @running == old @running and @has_changed_only(id, old self)
+  claim if succeeds {
+    identical(@reservations[id.index].account, (old @reservations)[id.index].account)
+      and @reservations[id.index].pace == (old @reservations)[id.index].pace
+  }
 
   edit reservation = @reservations.get(id.index) else fail :unknown_reservation
   check_time(arrival)
@@ -191,6 +208,33 @@ pub fn Scheduler.next(edit self, now: MonotonicTime) -> Decision<Job> fails Prob
   claim if succeeds and result is :run(slice, _) {
     0s < slice.length <= @reservations[slice.reservation.index].status(@now).remaining
       and slice.length <= @rates()[slice.reservation.index].budget
+  }
+
+  // A slice is as long as it may be. It ends only when its budget is spent, when its deadline is
+  // about to move, or when another reservation can start.
+  claim if succeeds and result is :run(slice, _) {
+    spec chosen = (old @reservations)[slice.reservation.index]
+    spec allowed = min(chosen.balance_at(@now), chosen.pace_at(@now).credit.micros())
+    spec end = slice.start + slice.length
+    slice.length.micros() <= allowed
+      and (slice.length.micros() == allowed
+        or end == MonotonicTime.distant_future()
+        or any other in old @reservations {
+          other.has_work_at(end) and not other.has_work_at(@now)
+        })
+  }
+
+  // Asking spends nothing, and moves no deadline.
+  claim @reservations.size == old @reservations.size
+  claim every index, each in old @reservations { @reservations[index].has_future_of(each, @now) }
+
+  // A tie goes to the reservation that was made first.
+  claim if succeeds and result is :run(slice, _) {
+    every other in @reservations[..slice.reservation.index] {
+      if other.can_run(@now) {
+        @reservations[slice.reservation.index].pace.deadline < other.pace.deadline
+      }
+    }
   }
 
   // No reservation that could run is passed over, except for one whose deadline is no later.
@@ -330,6 +374,12 @@ spec fn Scheduler.has_work_at(self, time: MonotonicTime) -> Bool {
   any each in @reservations { each.has_work_at(time) }
 }
 
+spec fn Scheduler.has_changed_only(self, id: ReservationId, before: Scheduler<Job>) -> Bool {
+  @reservations.size == before.reservations.size and every index, each in before.reservations {
+    index == id.index or identical(@reservations[index], each)
+  }
+}
+
 spec fn Scheduler.can_report(self, used: Duration) -> Bool {
   @running is some(slice) and used >= 0s and slice.start + used < MonotonicTime.distant_future()
 }
@@ -354,9 +404,11 @@ spec fn Scheduler.has_only_woken(self, before: Scheduler<Job>) -> Bool {
 }
 
 proof fn Scheduler.firsts_are_earliest(self) {
-  claim every each in @reservations {
+  claim every index, each in @reservations {
     if each.state is :ready {
-      @ready.first() is some(first) and first.time <= each.pace.deadline
+      @ready.first() is some(first)
+        and first.time <= each.pace.deadline
+        and (first.time < each.pace.deadline or first.index <= index)
     }
   }
 

@@ -27,6 +27,12 @@ pub fn Agenda.first(self) -> Entry? {
     @count(entry) == 0 or (result is some(first) and first.time <= entry.time)
   }
 
+  claim every entry: Entry {
+    if @count(entry) > 0 and result is some(first) and first.time == entry.time {
+      first.index <= entry.index
+    }
+  }
+
   @entries.peek()
 }
 

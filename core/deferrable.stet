@@ -11,6 +11,7 @@ pub type Deferrable {
   pub readonly period_end: MonotonicTime,
 }
   claim @balance <= @rate.budget and @now <= @period_end
+  claim @now < @period_end or @period_end == MonotonicTime.distant_future()
   claim @period_end >= MonotonicTime.distant_past() + @rate.period
 
 pub fn Deferrable.new(rate: Rate, now: MonotonicTime) -> Deferrable {

@@ -72,6 +72,10 @@ pub fn Reservation.start(edit self, now: MonotonicTime) -> (Job, Duration) {
 
   claim @state is :running and @pace == old @pace
   claim 0s < result.1 <= @account.remaining(@pace)
+  claim if (old self).is_no_later_than(now) and now < MonotonicTime.distant_future() {
+    result.1.micros() == min((old self).balance_at(now), @pace.credit.micros())
+  }
+
   claim if (old self).is_no_later_than(now) {
     @account.is_at(now) and @has_future_of(old self, now)
   }
@@ -110,6 +114,10 @@ pub fn Reservation.status(self, now: MonotonicTime) -> Status {
   claim if @state is not :running
       and @is_no_later_than(now)
       and now < MonotonicTime.distant_future() {
+    @is_described_by(result, now)
+  }
+
+  claim if @state is :running and @account.is_at(now) and now < MonotonicTime.distant_future() {
     @is_described_by(result, now)
   }
 
