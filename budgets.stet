@@ -12,7 +12,7 @@ import ./core/account
 import ./core/agenda { Agenda, Entry }
 import ./core/capacity { Capacity, fit_within }
 import ./core/rate { Rate }
-import ./core/reservation { Reservation }
+import ./core/reservation { Queued, Reservation }
 import ./core/sporadic
 
 // How much of the processor may be reserved, from 1 to 100.
@@ -157,6 +157,14 @@ pub fn Scheduler.submit(edit self, id: ReservationId, take job: Job, arrival: Mo
   claim fails == (id.index >= old @reservations.size or arrival == MonotonicTime.distant_future())
   claim if fails { identical(self, old self) }
 
+  // The job goes behind those that are already queued.
+  claim if succeeds {
+    identical(
+      @reservations[id.index].queue.items(),
+      (old @reservations)[id.index].queue.items() + [Queued { job, arrival: max(arrival, @now) }],
+    )
+  }
+
   // No budget or deadline changes, not even its own reservation's.
   claim @now == old @now and @running == old @running and @has_changed_only(id, old self)
   claim if succeeds {
@@ -224,6 +232,17 @@ pub fn Scheduler.next(edit self, now: MonotonicTime) -> Decision<Job> fails Prob
         })
   }
 
+  // The job is the first in its reservation's queue, and every other job stays where it was.
+  claim if succeeds {
+    @reservations.size == old @reservations.size and every index, each in old @reservations {
+      if result is :run(slice, job) and slice.reservation.index == index {
+        @reservations[index].has_handed_over(each, job)
+      } else {
+        identical(@reservations[index].queue, each.queue)
+      }
+    }
+  }
+
   // Asking spends nothing, and moves no deadline.
   claim @reservations.size == old @reservations.size
   claim every index, each in old @reservations { @reservations[index].has_future_of(each, @now) }
@@ -283,6 +302,7 @@ pub fn Scheduler.next(edit self, now: MonotonicTime) -> Decision<Job> fails Prob
 pub fn Scheduler.finish(edit self, used: Duration) fails Problem {
   claim fails == not (old self).can_report(used)
   claim if fails { identical(self, old self) } else { @has_charged(old self, used) }
+  claim if succeeds { @has_ended_slice(old self, used, none) }
 
   @report(used, none)
 }
@@ -291,6 +311,7 @@ pub fn Scheduler.finish(edit self, used: Duration) fails Problem {
 pub fn Scheduler.pause(edit self, used: Duration, take job: Job) fails Problem {
   claim fails == not (old self).can_report(used)
   claim if fails { identical(self, old self) } else { @has_charged(old self, used) }
+  claim if succeeds { @has_ended_slice(old self, used, some(job)) }
 
   @report(used, some(job))
 }
@@ -306,6 +327,8 @@ pub fn Scheduler.status(self, id: ReservationId) -> Status fails Problem {
 
   claim if succeeds { sporadic.is_in_order(result.refills) }
 
+  claim if succeeds { result.queued_jobs == @reservations[id.index].queue.size }
+
   // An exhausted reservation has budget again exactly at `resumes_at`.
   claim if succeeds and @reservations[id.index].state is not :running {
     @reservations[id.index].is_described_by(result, @now)
@@ -319,6 +342,7 @@ fn Scheduler.report(edit self, used: Duration, take unfinished: Job?) fails Prob
   claim terminates
   claim fails == not (old self).can_report(used)
   claim if fails { identical(self, old self) } else { @has_charged(old self, used) }
+  claim if succeeds { @has_ended_slice(old self, used, unfinished) }
 
   slice = @running else fail :no_slice
   if used < 0s { fail :negative_time }
@@ -395,6 +419,21 @@ spec fn Scheduler.has_charged(self, before: Scheduler<Job>, used: Duration) -> B
         identical(@reservations[index], each)
       }
     }
+}
+
+// The time has moved on to the end of the slice, and an unfinished job is first in its queue again.
+spec fn Scheduler.has_ended_slice(
+  self,
+  before: Scheduler<Job>,
+  used: Duration,
+  unfinished: Job?,
+) -> Bool {
+  slice = before.running else return false
+  (index, end) = (slice.reservation.index, slice.start + used)
+  @running is none
+    and @now == max(before.now, end)
+    and index < @reservations.size
+    and @reservations[index].has_taken_back(before.reservations[index], unfinished, end)
 }
 
 spec fn Scheduler.has_only_woken(self, before: Scheduler<Job>) -> Bool {

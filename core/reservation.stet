@@ -71,6 +71,7 @@ pub fn Reservation.start(edit self, now: MonotonicTime) -> (Job, Duration) {
   require @state is :ready
 
   claim @state is :running and @pace == old @pace
+  claim @has_handed_over(old self, result.0)
   claim 0s < result.1 <= @account.remaining(@pace)
   claim if (old self).is_no_later_than(now) and now < MonotonicTime.distant_future() {
     result.1.micros() == min((old self).balance_at(now), @pace.credit.micros())
@@ -94,6 +95,7 @@ pub fn Reservation.stop(edit self, start: MonotonicTime, used: Duration, take un
   require start + used < MonotonicTime.distant_future()
 
   claim @state is not :running and @pace.has_paid(old @pace, used)
+  claim @has_taken_back(old self, unfinished, start + used)
   claim if (old @account).is_at(start) { @is_no_later_than(start + used) }
 
   end = start + used
@@ -117,6 +119,7 @@ pub fn Reservation.status(self, now: MonotonicTime) -> Status {
     @is_described_by(result, now)
   }
 
+  claim result.queued_jobs == @queue.size
   claim if @state is :running and @account.is_at(now) and now < MonotonicTime.distant_future() {
     @is_described_by(result, now)
   }
@@ -182,6 +185,27 @@ pub spec fn Reservation.is_woken_from(self, before: Reservation<Job>, now: Monot
     and @state is :ready
     and identical(@queue, before.queue)
     and @has_future_of(before, now)
+}
+
+// Whether the job was at the front of the queue, and the rest are still there in order.
+pub spec fn Reservation.has_handed_over(self, before: Reservation<Job>, job: Job) -> Bool {
+  before.queue.size > 0
+    and identical(job, before.queue[0].job)
+    and identical(@queue.items(), before.queue.items()[1..])
+}
+
+// Whether the queue is as it was, behind any unfinished job, which may go on from `end`.
+pub spec fn Reservation.has_taken_back(
+  self,
+  before: Reservation<Job>,
+  unfinished: Job?,
+  end: MonotonicTime,
+) -> Bool {
+  if unfinished is some(job) {
+    identical(@queue.items(), [Queued { job, arrival: end }] + before.queue.items())
+  } else {
+    identical(@queue.items(), before.queue.items())
+  }
 }
 
 // Whether a status gives the budget at `now`, and the very first time at which there will be some.
