@@ -408,13 +408,15 @@ spec fn Scheduler.can_report(self, used: Duration) -> Bool {
   @running is some(slice) and used >= 0s and slice.start + used < MonotonicTime.distant_future()
 }
 
-// The reservation that was running has paid for all of the time, and no other has been touched.
+// The reservation that was running has paid for all of the time, both with its deadline and out of
+// its budget, and no other has been touched.
 spec fn Scheduler.has_charged(self, before: Scheduler<Job>, used: Duration) -> Bool {
   before.running is some(slice)
     and @reservations.size == before.reservations.size
     and every index, each in before.reservations {
       if index == slice.reservation.index {
         @reservations[index].pace.has_paid(each.pace, used)
+          and @reservations[index].account.has_paid(each.account, used)
       } else {
         identical(@reservations[index], each)
       }

@@ -88,6 +88,18 @@ pub spec fn Account.has_budget_at(self, time: MonotonicTime) -> Bool {
   }
 }
 
+// Whether a slice that began at `before`'s time has come out of the budget, as of its end. A
+// constant-bandwidth reservation pays with its Pace alone.
+pub spec fn Account.has_paid(self, before: Account, used: Duration) -> Bool {
+  match self {
+    :deferrable(budget) => before is :deferrable(was) and budget.has_paid(was, used)
+    :sporadic(budget) => {
+      before is :sporadic(was) and budget.now == was.now + used and budget.has_paid(was, used)
+    }
+    :constant_bandwidth => before is :constant_bandwidth
+  }
+}
+
 pub spec fn Account.is_at(self, time: MonotonicTime) -> Bool {
   match self {
     :deferrable(budget) => budget.now == time

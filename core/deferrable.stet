@@ -44,6 +44,7 @@ pub fn Deferrable.advance(edit self, now: MonotonicTime) {
 
   claim if now < MonotonicTime.distant_future() { now < @period_end }
   claim @now == max(old @now, now)
+  claim if now < MonotonicTime.distant_future() { @has_reached(old self, now) }
 
   // Nothing about the future changes.
   claim every time: MonotonicTime {
@@ -71,6 +72,16 @@ pub fn Deferrable.charge(edit self, used: Duration) {
     @balance <= old @balance - used + @rate.budget
   }
 
+  // The whole slice has been paid for, once the budget has been advanced to its end.
+  claim every after: Deferrable {
+    spec end = old @now + used
+    if old @balance >= 0s
+        and end < MonotonicTime.distant_future()
+        and after.has_reached(self, end) {
+      after.has_paid(old self, used)
+    }
+  }
+
   in_period = min(used, @period_end - @now)
   @balance -= in_period
   if used > in_period {
@@ -84,4 +95,27 @@ pub spec fn Deferrable.balance_at(self, time: MonotonicTime) -> Int {
   if time < @period_end { return @balance.micros() }
   periods = (time - @period_end).micros() / @rate.period.micros() + 1
   min(@balance.micros() + periods * @rate.budget.micros(), @rate.budget.micros())
+}
+
+// Whether it's what `before` becomes by a time.
+pub spec fn Deferrable.has_reached(self, before: Deferrable, time: MonotonicTime) -> Bool {
+  periods = if time < before.period_end {
+    0
+  } else {
+    (time - before.period_end) / before.rate.period + 1
+  }
+
+  @balance.micros() == before.balance_at(time)
+    and @period_end == before.period_end + before.rate.period * periods
+}
+
+// Whether a slice has been charged in full, as of its end. Each period that began during it has
+// added a budget, and all that's lost is what was unspent when the first of those began.
+pub spec fn Deferrable.has_paid(self, before: Deferrable, used: Duration) -> Bool {
+  Rate { budget, period } = before.rate
+  in_period = before.period_end - before.now
+  periods = if used < in_period { 0 } else { (used - in_period) / period + 1 }
+  lost = if periods == 0 { 0 } else { max(before.balance.micros() - in_period.micros(), 0) }
+  @balance.micros() == before.balance.micros() - used.micros() - lost + periods * budget.micros()
+    and @period_end == before.period_end + period * periods
 }

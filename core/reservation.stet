@@ -26,7 +26,7 @@ pub type Reservation<Job: Owned> {
   pub readonly queue: Deque<Queued<Job>>,
 }
   claim @state is :running or (@state is :idle) == (@queue.size == 0)
-  claim if @state is :ready { @account.resumes_at() is none }
+  claim if @state is :ready | :running { @account.resumes_at() is none }
   claim if @state is :waiting(until) and @account.resumes_at() is some(time) { time <= until }
 
   // A wait is no shorter and no longer than the first job needs.
@@ -96,7 +96,9 @@ pub fn Reservation.stop(edit self, start: MonotonicTime, used: Duration, take un
 
   claim @state is not :running and @pace.has_paid(old @pace, used)
   claim @has_taken_back(old self, unfinished, start + used)
-  claim if (old @account).is_at(start) { @is_no_later_than(start + used) }
+  claim if old @state is :running and (old @account).is_at(start) {
+    @is_no_later_than(start + used) and @account.has_paid(old @account, used)
+  }
 
   end = start + used
   @pace.charge(used)

@@ -1,5 +1,7 @@
 // The sporadic policy: the time that a slice used comes back one period after the slice began.
 
+part proofs/sporadic
+
 import ./rate { Rate }
 
 pub data Refill { at: MonotonicTime, amount: Duration } where amount > 0s
@@ -30,6 +32,9 @@ pub type Sporadic {
     every refill in @refills { refill.at <= @now + @rate.period }
   }
   claim @streak_start <= @now
+  claim every method except [charge] {
+    @streak_start == old @streak_start and @streak_end == old @streak_end
+  }
 
 pub fn Sporadic.new(rate: Rate, now: MonotonicTime) -> Sporadic {
   Sporadic {
@@ -83,6 +88,8 @@ pub fn Sporadic.charge(edit self, used: Duration) {
   require used >= 0s
 
   claim @rate == old @rate and @remaining == max(old @remaining - used, 0s)
+  claim @now == old @now
+  claim if @now < MonotonicTime.distant_future() { @has_paid(old self, used) }
 
   @streak_start = @spent_from()
   @streak_end = @now + used
@@ -105,20 +112,52 @@ fn Sporadic.spent_from(self) -> MonotonicTime {
 fn Sporadic.borrow(edit self, overrun: Duration) {
   require overrun > 0s, @remaining == 0s
 
-  claim @rate == old @rate and @remaining == 0s
+  claim @rate == old @rate and @remaining == 0s and @now == old @now
+  claim every time: MonotonicTime {
+    if time < MonotonicTime.distant_future() {
+      spec earlier = time - @rate.period * (overrun / @rate.budget)
+      due_by(@refills.items(), time) == due_after_borrowing(
+        due_by(old @refills.items(), earlier),
+        due_by(old @refills.items(), earlier - @rate.period),
+        (overrun % @rate.budget).micros(),
+      )
+    }
+  }
 
   // The refills hold the whole budget, so each budget's worth of overrun moves all of them.
   rounds = overrun / @rate.budget
   if rounds > 0 { put_off(edit @refills, @rate.period * rounds) }
 
+  spec before = @refills.items()
+  prove every time: MonotonicTime {
+    if time < MonotonicTime.distant_future() {
+      due_by(before, time) == due_by(old @refills.items(), time - @rate.period * rounds)
+    }
+  } by {
+    due_after_delay(old @refills.items(), before, @rate.period * rounds, time)
+  }
+
   var owed = overrun % @rate.budget
   while owed > 0s {
+    invariant 0s <= owed <= overrun % @rate.budget
+    invariant every time: MonotonicTime {
+      if time < MonotonicTime.distant_future() {
+        due_by(@refills.items(), time) == due_after_borrowing(
+          due_by(before, time),
+          due_by(before, time - @rate.period),
+          (overrun % @rate.budget - owed).micros(),
+        )
+      }
+    }
+
     invariant total(@refills.items()) == @rate.budget.micros()
     invariant is_in_order(@refills.items()) and is_within_period(@refills.items(), @rate.period)
     invariant every refill in @refills {
       @now < refill.at or refill.at == MonotonicTime.distant_future()
     }
 
+    spec pending = @refills.items()
+    spec paid = (overrun % @rate.budget - owed).micros()
     first = @refills.pop_front() else panic("an exhausted budget has a refill")
     borrowed = min(owed, first.amount)
     if borrowed < first.amount {
@@ -126,6 +165,30 @@ fn Sporadic.borrow(edit self, overrun: Duration) {
     }
 
     add_refill(edit @refills, Refill { at: first.at + @rate.period, amount: borrowed })
+    prove every time: MonotonicTime {
+      if time < MonotonicTime.distant_future() {
+        due_by(@refills.items(), time)
+          == due_by(pending, time)
+            - (if first.at <= time { borrowed.micros() } else { 0 })
+            + (if first.at <= time - @rate.period { borrowed.micros() } else { 0 })
+      }
+    }
+
+    prove every time: MonotonicTime {
+      if time < MonotonicTime.distant_future() {
+        due_by(@refills.items(), time) == due_after_borrowing(
+          due_by(before, time),
+          due_by(before, time - @rate.period),
+          paid + borrowed.micros(),
+        )
+      }
+    } by {
+      first_is_due_first(pending, time)
+      first_is_due_first(pending, time - @rate.period)
+      all_due_within_period(before, @rate.period, time)
+      all_due_within_period(before, @rate.period, time - @rate.period)
+    }
+
     owed -= borrowed
   }
 }
@@ -152,6 +215,11 @@ fn put_off(edit refills: Deque<Refill>, delay: Duration) {
 fn add_refill(edit refills: Deque<Refill>, refill: Refill) {
   claim if total(old refills.items()) + refill.amount.micros() <= 1 << 60 {
     total(refills.items()) == total(old refills.items()) + refill.amount.micros()
+      and every time: MonotonicTime {
+        due_by(refills.items(), time)
+          == due_by(old refills.items(), time)
+            + if refill.at <= time { refill.amount.micros() } else { 0 }
+      }
   }
 
   claim if is_in_order(old refills.items()) { is_in_order(refills.items()) }
@@ -176,6 +244,39 @@ fn add_refill(edit refills: Deque<Refill>, refill: Refill) {
 // The microseconds of budget that it will have at a time, if it spends none before then.
 pub spec fn Sporadic.remaining_at(self, time: MonotonicTime) -> Int {
   @remaining.micros() + due_by(@refills.items(), time)
+}
+
+// Whether a slice has been charged in full, as seen in the budget at every time from now on. What
+// it had comes back a period after its streak began. An overrun then puts off the whole budget by a
+// period for each budget in it, and the earliest part by one more for the rest.
+pub spec fn Sporadic.has_paid(self, before: Sporadic, used: Duration) -> Bool {
+  Rate { budget, period } = before.rate
+  is_in_streak = before.now == before.streak_end and before.now - before.streak_start < period
+  spent = min(used, before.remaining)
+  overrun = used - spent
+  @streak_start == (if is_in_streak { before.streak_start } else { before.now })
+    and @streak_end == before.now + used
+    and every time: MonotonicTime {
+      if @now <= time < MonotonicTime.distant_future() {
+        earlier = time - period * (overrun / budget)
+        @remaining_at(time)
+          == (before.remaining - spent).micros() + due_after_borrowing(
+            before.due_with(spent, @streak_start + period, earlier),
+            before.due_with(spent, @streak_start + period, earlier - period),
+            (overrun % budget).micros(),
+          )
+      }
+    }
+}
+
+// What's due by a time, with one more refill.
+spec fn Sporadic.due_with(self, amount: Duration, at: MonotonicTime, time: MonotonicTime) -> Int {
+  due_by(@refills.items(), time) + if at <= time { amount.micros() } else { 0 }
+}
+
+// What's due by some time, once the earliest `borrowed` microseconds have been put off by a period.
+spec fn due_after_borrowing(was_due: Int, was_due_a_period_before: Int, borrowed: Int) -> Int {
+  max(was_due - borrowed, 0) + min(was_due_a_period_before, borrowed)
 }
 
 pub spec fn due_by(refills: [Refill], time: MonotonicTime) -> Int {
