@@ -417,6 +417,7 @@ spec fn Scheduler.has_charged(self, before: Scheduler<Job>, used: Duration) -> B
       if index == slice.reservation.index {
         @reservations[index].pace.has_paid(each.pace, used)
           and @reservations[index].account.has_paid(each.account, used)
+          and @reservations[index].is_held_back(each, slice.start, used)
       } else {
         identical(@reservations[index], each)
       }

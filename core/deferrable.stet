@@ -119,3 +119,32 @@ pub spec fn Deferrable.has_paid(self, before: Deferrable, used: Duration) -> Boo
   @balance.micros() == before.balance.micros() - used.micros() - lost + periods * budget.micros()
     and @period_end == before.period_end + period * periods
 }
+
+// A slice that spends the whole budget leaves none until the period is over, or for a period longer
+// for each budget by which it went over.
+pub proof fn Deferrable.is_held_back(
+  self,
+  before: Deferrable,
+  used: Duration,
+  time: MonotonicTime,
+) {
+  require @rate == before.rate, 0s < before.balance <= used, @has_paid(before, used)
+  require before.now + used <= time < MonotonicTime.distant_future()
+
+  claim if @balance_at(time) > 0 {
+    time - before.now > @rate.period * ((used - before.balance) / @rate.budget)
+  }
+
+  // It takes more new periods than there are whole budgets in the excess.
+  (budget, period) = (@rate.budget.micros(), @rate.period.micros())
+  excess = (used - before.balance).micros()
+  in_period = before.period_end - before.now
+  during = if used < in_period { 0 } else { (used - in_period) / @rate.period + 1 }
+  since = if time < @period_end { 0 } else { (time - @period_end) / @rate.period + 1 }
+  if @balance_at(time) > 0 {
+    prove (during + since) * budget > excess
+    prove during + since > excess / budget
+    prove (time - before.period_end).micros() >= (during + since - 1) * period
+    prove (time - before.period_end).micros() >= excess / budget * period
+  }
+}

@@ -100,10 +100,28 @@ pub fn Reservation.stop(edit self, start: MonotonicTime, used: Duration, take un
     @is_no_later_than(start + used) and @account.has_paid(old @account, used)
   }
 
+  claim if old @state is :running and (old @account).is_at(start) {
+    @is_held_back(old self, start, used)
+  }
+
   end = start + used
   @pace.charge(used)
   @account.charge(used)
   @account.advance(end)
+  spec had = (old @account).remaining(old @pace)
+  prove every time: MonotonicTime {
+    if old @state is :running
+        and (old @account).is_at(start)
+        and had <= used
+        and end <= time < MonotonicTime.distant_future()
+        and @account is not :constant_bandwidth
+        and @account.has_budget_at(time) {
+      time - start > @pace.rate.period * ((used - had) / @pace.rate.budget)
+    }
+  } by {
+    @account.is_held_back(old @account, old @pace, start, used, time)
+  }
+
   if take unfinished is some(job) { @queue.push_front(Queued { job, arrival: end }) }
   @state = if @queue.first() is some(first) {
     time = @account.earliest_start(first.arrival)
@@ -207,6 +225,24 @@ pub spec fn Reservation.has_taken_back(
     identical(@queue.items(), [Queued { job, arrival: end }] + before.queue.items())
   } else {
     identical(@queue.items(), before.queue.items())
+  }
+}
+
+// A slice that spends all of a deferrable or sporadic budget leaves none for a while. That's more
+// than a period from its start for each whole budget by which it went over.
+pub spec fn Reservation.is_held_back(
+  self,
+  before: Reservation<Job>,
+  start: MonotonicTime,
+  used: Duration,
+) -> Bool {
+  Rate { budget, period } = before.pace.rate
+  excess = used - before.account.remaining(before.pace)
+  if before.account.policy() == :constant_bandwidth or excess < 0s { return true }
+  every time: MonotonicTime {
+    if start + used <= time < MonotonicTime.distant_future() and @account.has_budget_at(time) {
+      time - start > period * (excess / budget)
+    }
   }
 }
 

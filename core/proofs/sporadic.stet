@@ -33,3 +33,14 @@ proof fn all_due_within_period(refills: [Refill], period: Duration, time: Monoto
   claim 0 <= due_by(refills, time - period) <= due_by(refills, time) <= total(refills)
   claim due_by(refills, time - period) == 0 or due_by(refills, time) == total(refills)
 }
+
+// A slice that spends the whole budget leaves none until the next refill, or for a period longer
+// for each budget by which it went over.
+pub proof fn Sporadic.is_held_back(self, before: Sporadic, used: Duration, time: MonotonicTime) {
+  require @rate == before.rate, before.remaining <= used, @has_paid(before, used)
+  require before.now <= @now <= time < MonotonicTime.distant_future()
+
+  claim if @remaining_at(time) > 0 {
+    time - before.now > @rate.period * ((used - before.remaining) / @rate.budget)
+  }
+}

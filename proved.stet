@@ -1,0 +1,43 @@
+// Rules about several calls, stated with nothing but what a user can see. This file is only here
+// for its proofs, and can't be imported.
+
+import ./budgets { Problem, ReservationId, Scheduler }
+
+// An exhausted reservation has budget again at the time that `status` gave, and not before.
+pub fn resumes_when_status_said(
+  edit scheduler: Scheduler<Int>,
+  id: ReservationId,
+  later: MonotonicTime,
+) -> Bool fails Problem {
+  claim if succeeds { result }
+
+  promised = scheduler.status(id).resumes_at else return true
+  _ = scheduler.next(later)
+  (scheduler.status(id).remaining > 0s) == (later >= promised)
+}
+
+// After a wait, a job runs if the time has come. Asking early gives the same time again.
+pub fn runs_when_the_wait_is_over(
+  edit scheduler: Scheduler<Int>,
+  now: MonotonicTime,
+  later: MonotonicTime,
+) -> Bool fails Problem {
+  claim if succeeds { result }
+
+  :wait_until(promised) = scheduler.next(now) else return true
+  match scheduler.next(later) {
+    :run(slice, _) => later >= promised and slice.start == later
+    :wait_until(time) => later < promised and time == promised
+    :idle => false
+  }
+}
+
+// A slice is never longer than the budget that `status` gave just before it was granted.
+pub fn slice_fits_what_status_said(edit scheduler: Scheduler<Int>, id: ReservationId) -> Bool
+    fails Problem {
+  claim if succeeds { result }
+
+  remaining = scheduler.status(id).remaining
+  :run(slice, _) = scheduler.next(MonotonicTime.distant_past()) else return true
+  slice.reservation != id or slice.length <= remaining
+}
