@@ -129,6 +129,10 @@ pub fn Scheduler.reserve(
       and @reservations[result.index].queue.size == 0
   }
 
+  claim if succeeds and @reservations[result.index].account is :deferrable(account) {
+    account.period_end == @now + period
+  }
+
   claim if 0s < budget <= period and now < MonotonicTime.distant_future() {
     spec wanted = (old self).rates() + [Rate { budget, period }]
     if fit_within(wanted, @capacity.limit) {
@@ -416,6 +420,7 @@ spec fn Scheduler.has_charged(self, before: Scheduler<Job>, used: Duration) -> B
     and every index, each in before.reservations {
       if index == slice.reservation.index {
         @reservations[index].pace.has_paid(each.pace, used)
+          and @reservations[index].pace.has_moved_by_periods(each.pace, used)
           and @reservations[index].account.has_paid(each.account, used)
           and @reservations[index].is_held_back(each, slice.start, used)
       } else {

@@ -100,6 +100,19 @@ pub spec fn Account.has_paid(self, before: Account, used: Duration) -> Bool {
   }
 }
 
+// Whether budget that's spent at a time would come back just when it would have `before`.
+pub spec fn Account.has_timing_of(self, before: Account, time: MonotonicTime) -> Bool {
+  match self {
+    :deferrable(budget) => {
+      before is :deferrable(was) and budget.period_end_at(time) == was.period_end_at(time)
+    }
+    :sporadic(budget) => before is :sporadic(was)
+      and budget.streak_start == was.streak_start
+      and budget.streak_end == was.streak_end
+    :constant_bandwidth => before is :constant_bandwidth
+  }
+}
+
 pub spec fn Account.is_at(self, time: MonotonicTime) -> Bool {
   match self {
     :deferrable(budget) => budget.now == time

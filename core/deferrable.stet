@@ -50,6 +50,7 @@ pub fn Deferrable.advance(edit self, now: MonotonicTime) {
   claim every time: MonotonicTime {
     if now <= time < MonotonicTime.distant_future() {
       @balance_at(time) == (old self).balance_at(time)
+        and @period_end_at(time) == (old self).period_end_at(time)
     }
   }
 
@@ -97,16 +98,15 @@ pub spec fn Deferrable.balance_at(self, time: MonotonicTime) -> Int {
   min(@balance.micros() + periods * @rate.budget.micros(), @rate.budget.micros())
 }
 
+// The end of the period that a time is in.
+pub spec fn Deferrable.period_end_at(self, time: MonotonicTime) -> MonotonicTime {
+  if time < @period_end { return @period_end }
+  @period_end + @rate.period * ((time - @period_end) / @rate.period + 1)
+}
+
 // Whether it's what `before` becomes by a time.
 pub spec fn Deferrable.has_reached(self, before: Deferrable, time: MonotonicTime) -> Bool {
-  periods = if time < before.period_end {
-    0
-  } else {
-    (time - before.period_end) / before.rate.period + 1
-  }
-
-  @balance.micros() == before.balance_at(time)
-    and @period_end == before.period_end + before.rate.period * periods
+  @balance.micros() == before.balance_at(time) and @period_end == before.period_end_at(time)
 }
 
 // Whether a slice has been charged in full, as of its end. Each period that began during it has

@@ -40,7 +40,7 @@ pub fn Pace.charge(edit self, used: Duration) {
 
   claim @rate == old @rate and @deadline >= old @deadline
   claim if used < old @credit { @deadline == old @deadline and @credit == old @credit - used }
-  claim @has_paid(old self, used)
+  claim @has_paid(old self, used) and @has_moved_by_periods(old self, used)
 
   if used < @credit {
     @credit -= used
@@ -71,4 +71,11 @@ pub spec fn Pace.has_paid(self, before: Pace, used: Duration) -> Bool {
   on_deadline * @rate.period.micros()
       == (@deadline - before.deadline).micros() * @rate.budget.micros()
     or @deadline == MonotonicTime.distant_future()
+}
+
+// Whether the deadline has moved one period for each time that the credit ran out, and no further.
+pub spec fn Pace.has_moved_by_periods(self, before: Pace, used: Duration) -> Bool {
+  refills = if used < before.credit { 0 } else { (used - before.credit) / @rate.budget + 1 }
+  @credit.micros() == before.credit.micros() - used.micros() + refills * @rate.budget.micros()
+    and @deadline == before.deadline + @rate.period * refills
 }

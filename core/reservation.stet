@@ -3,7 +3,7 @@
 import ./account { Account, Policy }
 import ./pace { Pace }
 import ./rate { Rate }
-import ./sporadic { Refill }
+import ./sporadic { Refill, due_by }
 
 // A reservation is idle if it has no job, and waiting until a time if its first job can't run yet.
 pub type State = idle | waiting(MonotonicTime) | ready | running
@@ -95,6 +95,7 @@ pub fn Reservation.stop(edit self, start: MonotonicTime, used: Duration, take un
   require start + used < MonotonicTime.distant_future()
 
   claim @state is not :running and @pace.has_paid(old @pace, used)
+  claim @pace.has_moved_by_periods(old @pace, used)
   claim @has_taken_back(old self, unfinished, start + used)
   claim if old @state is :running and (old @account).is_at(start) {
     @is_no_later_than(start + used) and @account.has_paid(old @account, used)
@@ -194,7 +195,9 @@ pub spec fn Reservation.pace_at(self, time: MonotonicTime) -> Pace {
 pub spec fn Reservation.has_future_of(self, before: Reservation<Job>, now: MonotonicTime) -> Bool {
   every time: MonotonicTime {
     if now <= time < MonotonicTime.distant_future() {
-      @balance_at(time) == before.balance_at(time) and @pace_at(time) == before.pace_at(time)
+      @balance_at(time) == before.balance_at(time)
+        and @pace_at(time) == before.pace_at(time)
+        and @account.has_timing_of(before.account, time)
     }
   }
 }
@@ -246,13 +249,17 @@ pub spec fn Reservation.is_held_back(
   }
 }
 
-// Whether a status gives the budget at `now`, and the very first time at which there will be some.
+// Whether a status gives the budget and the deadline at `now`, the very first time at which there
+// will be some budget, and refills that are what will really come back.
 pub spec fn Reservation.is_described_by(self, status: Status, now: MonotonicTime) -> Bool {
   status.remaining.micros() == max(@balance_at(now), 0)
     and (status.resumes_at is none) == (status.remaining > 0s)
+    and (status.deadline is not some(deadline) or deadline == @pace_at(now).deadline)
     and every time: MonotonicTime {
       if now <= time < MonotonicTime.distant_future() {
         (@balance_at(time) > 0) == (status.resumes_at is not some(resumes) or resumes <= time)
+          and (@account is not :sporadic(_)
+            or @balance_at(time) == status.remaining.micros() + due_by(status.refills, time))
       }
     }
 }

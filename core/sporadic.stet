@@ -14,8 +14,8 @@ pub type Sporadic {
   pub readonly remaining: Duration,
   pub readonly refills: Deque<Refill>,
   pub readonly now: MonotonicTime,
-  streak_start: MonotonicTime,
-  streak_end: MonotonicTime,
+  pub readonly streak_start: MonotonicTime,
+  pub readonly streak_end: MonotonicTime,
 }
   // Budget is never made or lost, even by an overrun.
   claim @remaining >= 0s and @remaining.micros() + total(@refills.items()) == @rate.budget.micros()
