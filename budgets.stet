@@ -368,7 +368,6 @@ fn Scheduler.wake_due(edit self) {
 
   while @waiting.first() is some(entry) and entry.time <= @now {
     decreases @waiting.size()
-    invariant @has_only_woken(old self)
 
     _ = @waiting.take_first()
     edit reservation = @reservations[entry.index]

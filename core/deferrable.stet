@@ -143,8 +143,6 @@ pub proof fn Deferrable.is_held_back(
   since = if time < @period_end { 0 } else { (time - @period_end) / @rate.period + 1 }
   if @balance_at(time) > 0 {
     prove (during + since) * budget > excess
-    prove during + since > excess / budget
     prove (time - before.period_end).micros() >= (during + since - 1) * period
-    prove (time - before.period_end).micros() >= excess / budget * period
   }
 }

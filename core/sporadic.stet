@@ -200,8 +200,6 @@ fn put_off(edit refills: Deque<Refill>, delay: Duration) {
   }
 
   for done in 0..refills.size {
-    invariant refills.size == old refills.size
-    invariant total(refills.items()) == total(old refills.items())
     invariant every i, was in old refills.items() {
       refills[i].at == (if i < done { was.at + delay } else { was.at })
         and refills[i].amount == was.amount
@@ -228,11 +226,7 @@ fn add_refill(edit refills: Deque<Refill>, refill: Refill) {
   }
 
   var place = refills.size
-  while place > 0 and refills[place - 1].at > refill.at {
-    invariant every i in place..refills.size { refills[i].at > refill.at }
-
-    place -= 1
-  }
+  while place > 0 and refills[place - 1].at > refill.at { place -= 1 }
 
   if place > 0 and refills[place - 1].at == refill.at {
     refills[place - 1].amount += refill.amount
