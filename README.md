@@ -60,7 +60,7 @@ fn main() {
 
 If a job turns up during a slice, submit it, pause the running job and ask `next` again. The
 scheduler can't interrupt a job, so an overrun delays everyone once, before it's charged. Submit
-what turned up during an overrun before you report it, or its deadline counts from the overrun's end.
+what turned up during an overrun before you report it, or its deadline counts from the report.
 
 | Policy | Budget returns | An overrun | Suits |
 |-|-|-|-|
@@ -82,27 +82,55 @@ can't be changed or removed.
 
 ## What's proved
 
-- A granted slice is never empty, and never longer than the remaining budget that `status` reports.
-- A sporadic reservation's remaining budget plus its pending refills always equals its full budget,
-  even after an overrun.
-- Reporting a slice changes no other reservation. All the time used, overrun included, is paid for
-  out of that reservation's own share, by moving its deadline a period for each budget (up to the
-  end of the clock's range).
-- A valid reservation is accepted exactly when the total fits the capacity, with no rounding.
-- Of the reservations that are ready, one with the earliest deadline runs. No slice or wait goes on
-  past the time when a waiting reservation is due to resume.
-- A call that fails leaves the scheduler unchanged.
+- **Slices.** A slice starts at `now`, or at the latest time seen if that's later. It's never empty,
+  and never longer than the remaining budget that `status` reports. It ends exactly when its budget
+  is spent, its deadline is about to move or another reservation can start, whichever is first.
+- **What runs.** A job runs whenever one has arrived, is first in its queue and has budget. It's
+  from the reservation with the earliest deadline, or the oldest of those that tie.
+- **Resuming.** A wait ends at the very first time when a job can run, and `next` is idle only if
+  there are no jobs. An exhausted reservation has budget again exactly at its `resumes_at`.
+- **Jobs.** Each reservation's jobs come back in the order that they were submitted, with a paused
+  job first. None is lost or repeated.
+- **Charges.** All the time that's reported, overrun included, comes out of that reservation's
+  budget, and returns as the table of policies says. Its deadline moves a period for each budget.
+  Sporadic slices with no gap between them count as spent when the first began.
+- **Runaways.** If a slice uses all of a deferrable or sporadic reservation's remaining budget, and
+  n whole budgets more, that reservation gets nothing until over n periods after the slice began.
+- **Bystanders.** `finish`, `pause`, `submit` and `reserve` change no other reservation. `next`
+  only lets time pass, and leaves every budget and deadline as it was going to be.
+- **Sporadic budgets.** The remaining budget plus the pending refills always equals the full budget,
+  even after an overrun. `status` lists the refills in order of time, and each comes when it says.
+- **Admission.** A valid reservation is accepted exactly when the total fits the capacity, with no
+  rounding.
+- **Failures.** A call fails only for the reasons in `Problem`, and then changes nothing.
 
-The proofs are checked with Int as the type of job.
+Where the proofs stop:
+
+- Each is about one call, from any state that the scheduler can be in. proved.stet also checks what
+  `status` and `next` said against the call that follows.
+- They're checked with Int as the type of job, and assume the claims of Stet's own libraries.
+- A refill or a deadline that's beyond the clock's range never comes.
+- The scheduler believes the times that you report, and can't tell another scheduler's id from its
+  own.
 
 ## What's only tested
 
-- When each policy's budget returns and how much, how an overrun comes out of later deferrable and
-  sporadic budgets, and that jobs come back in order with none lost. These are compared with a model
-  that steps through every microsecond.
 - Regular work meets its deadlines on a fully reserved processor, whatever floods the other
   reservations, as long as jobs keep to their slices. Regular work means one job per period that
   fits its budget, on a constant-bandwidth reservation, or at the start of each deferrable period.
+  The runs have random splits of the processor, reservations that are made while others are busy,
+  slices that are paused early, and jobs that turn up during a slice, for which the caller pauses at
+  once. No time passes between slices.
 - If one reservation keeps overrunning, regular constant-bandwidth work is late by one overrun at
   most.
 - Without overruns, the hard limits in the table of policies hold.
+- Whether a reservation counts as having had a break between two jobs, which may give it a fresh
+  deadline, and whether `status` shows a deadline at all. These, and every other answer, are
+  compared with a model that steps through each microsecond.
+- Which `Problem` a call fails with, apart from `:over_capacity`.
+
+## What's checked at run time
+
+Three `panic` calls test that a ready reservation has a job, that only a waiting one is woken, and
+that an exhausted sporadic budget has a refill. The package's own indexes and arithmetic are proved
+safe.

@@ -330,7 +330,6 @@ pub fn Scheduler.status(self, id: ReservationId) -> Status fails Problem {
   }
 
   claim if succeeds { sporadic.is_in_order(result.refills) }
-
   claim if succeeds { result.queued_jobs == @reservations[id.index].queue.size }
 
   // An exhausted reservation has budget again exactly at `resumes_at`.
