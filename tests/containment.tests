@@ -271,3 +271,21 @@ test "an overrun leaves the other reservations' budgets and deadlines alone" {
   expect scheduler.status(bystander) == before
   expect ask(edit scheduler, 12ms) == "run bystander for 5ms"
 }
+
+// The caller sleeps until the tick, and only then finds the request, stamped with when it came in.
+test "a request that's submitted after a wait can't push aside a control loop" {
+  var scheduler = Scheduler<Text>.new(90)
+  control = scheduler.reserve(5ms, 10ms, :constant_bandwidth, at(0s))
+  requests = scheduler.reserve(4ms, 10ms, :constant_bandwidth, at(0s))
+  scheduler.submit(control, "tick", at(1s))
+  expect ask(edit scheduler, 0s) == "wait until 1s"
+  scheduler.submit(requests, "flood", at(1ms))
+
+  var now = at(1s)
+  while scheduler.next(now) is :run(slice, job) and job == "flood" {
+    scheduler.pause(slice.length, job)
+    now += slice.length
+  }
+
+  expect offset_of(now) == 1s
+}
