@@ -41,3 +41,32 @@ pub fn slice_fits_what_status_said(edit scheduler: Scheduler<Int>, id: Reservati
   :run(slice, _) = scheduler.next(MonotonicTime.distant_past()) else return true
   slice.reservation != id or slice.length <= remaining
 }
+
+// A job that turns up while the processor has nothing to do is owed none of that time, however long
+// ago it arrived. It would otherwise make that time up at the expense of regular work.
+pub fn idle_time_is_owed_to_nobody(
+  edit scheduler: Scheduler<Int>,
+  id: ReservationId,
+  now: MonotonicTime,
+  arrival: MonotonicTime,
+  later: MonotonicTime,
+) -> Bool fails Problem {
+  claim if succeeds { result }
+
+  is_idle_until_later = match scheduler.next(now) {
+    :run(_, _) => false
+    :wait_until(end) => later <= end
+    :idle => true
+  }
+
+  if not is_idle_until_later or arrival > later { return true }
+
+  // It gets the same budget and deadline as a job that has only just arrived.
+  var fresh = copy scheduler
+  fresh.submit(id, 0, later)
+  _ = fresh.next(later)
+  scheduler.submit(id, 0, arrival)
+  _ = scheduler.next(later)
+  (got, fair) = (scheduler.status(id), fresh.status(id))
+  got.remaining == fair.remaining and got.deadline == fair.deadline
+}

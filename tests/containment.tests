@@ -28,6 +28,7 @@ data Caller {
   overrun: Int = 0,  // A runaway keeps the processor for up to this long after each slice.
   pauses_early: Bool = false,
   pauses_for_new_jobs: Bool = true,
+  polls: Bool = false,  // It only finds new jobs once a wait is over or a slice has been reported.
 }
 
 type Run {
@@ -111,6 +112,22 @@ fn Run.live(seed: u64) -> Run {
   run
 }
 
+// Splits the whole processor at random, between regular work that's queued ahead and hostile work
+// that turns up with no notice.
+fn Run.with_surprises(seed: u64) -> Run {
+  var run = Run { rng: random.new(seed) }
+  shares = List.filled_by(2 + run.rng.below(3), _ => 1 + run.rng.below(6))
+  for index, share in shares {
+    if index % 2 == 0 {
+      run.add_hostile(share, shares.sum(), 0, 0)
+    } else {
+      run.add_regular(share, shares.sum(), 0, 2 * horizon)
+    }
+  }
+
+  run
+}
+
 // Tells the scheduler of each event up to `until`. If it `stops_at_job`, it returns the time of the
 // first job that's submitted. Otherwise it returns `until`.
 fn Run.tell(edit self, until: Int, stops_at_job: Bool) -> Int {
@@ -138,9 +155,12 @@ fn Run.perform(edit self, index: Int, job: Job, start: Int, allowed: Int, caller
   var length = min(job.left, allowed + overrun)
   if caller.pauses_early and @rng.below(3) == 0 { length = @rng.below(length) }
 
-  // A job that turns up shortens the slice, but a runaway still goes on beyond that.
-  interrupted = @tell(start + min(length, allowed), caller.pauses_for_new_jobs)
-  end = @tell(min(interrupted + overrun, start + length), false)
+  var end = start + length
+  if not caller.polls {
+    // A job that turns up shortens the slice, but a runaway still goes on beyond that.
+    interrupted = @tell(start + min(length, allowed), caller.pauses_for_new_jobs)
+    end = @tell(min(interrupted + overrun, end), false)
+  }
 
   used = end - start
   edit class = @classes[index]
@@ -171,7 +191,7 @@ fn Run.run_all(take self, caller: Caller) -> List<Class> {
       }
       :wait_until(time) => {
         resumes = offset_of(time).micros()
-        now = min(resumes, next_event else resumes)
+        now = if caller.polls { resumes } else { min(resumes, next_event else resumes) }
       }
       :idle => now = next_event else break
     }
@@ -197,6 +217,13 @@ test "with the processor fully reserved, no flood makes regular work late" {
 
 test "no flood makes regular work late, from a generated seed" (seed: u64) {
   expect classes_of_each_run(seed, 0).all(class => class.lateness == 0)
+}
+
+test "no flood makes queued work late if the caller only polls for new jobs" {
+  for seed in 0..500 {
+    classes = Run.with_surprises(u64(seed)).run_all(Caller { polls: true })
+    for class in classes { expect class.lateness == 0 }
+  }
 }
 
 // This shows that the runs are tight enough for a mistake to make something late.
