@@ -22,6 +22,8 @@
 - Rule 5 doesn't cover regular work on a sporadic reservation, because of the first open question.
 - Time never goes back. A `now` or an arrival that's earlier than the latest time seen counts as
   that time, and reporting a slice moves the time on to its end.
+- A job that turns up during a wait, while the scheduler is idle, or before the first `next` has its
+  deadline counted from the following `next`, or from the end of the wait if that's sooner.
 - A call that's given the distant future fails. A refill or a deadline that would be beyond the
   clock's range is kept as the distant future, so it never comes.
 - Equal deadlines go to the reservation that was made first.

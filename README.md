@@ -89,6 +89,8 @@ can't be changed or removed.
   from the reservation with the earliest deadline, or the oldest of those that tie.
 - **Resuming.** A wait ends at the very first time when a job can run, and `next` is idle only if
   there are no jobs. An exhausted reservation has budget again exactly at its `resumes_at`.
+- **Idle time.** A job that turns up during a wait, or while the scheduler is idle, is owed none of
+  that time. If you ask `next` by the end of the wait, it gets what a job that arrives then would.
 - **Jobs.** Each reservation's jobs come back in the order that they were submitted, with a paused
   job first. None is lost or repeated.
 - **Charges.** All the time that's reported, overrun included, comes out of that reservation's
@@ -125,8 +127,8 @@ Where the proofs stop:
   most.
 - Without overruns, the hard limits in the table of policies hold.
 - Whether a reservation counts as having had a break between two jobs, which may give it a fresh
-  deadline, and whether `status` shows a deadline at all. These, and every other answer, are
-  compared with a model that steps through each microsecond.
+  deadline. This, and every other answer, is compared with a model that steps through each
+  microsecond.
 - Which `Problem` a call fails with, apart from `:over_capacity`.
 
 ## What's checked at run time

@@ -68,6 +68,9 @@ pub type Scheduler<Job: Owned> {
   ready: Agenda = Agenda.new(),
   waiting: Agenda = Agenda.new(),
   running: TimeSlice? = none,
+
+  // By the last answer from `next`, the processor has nothing to do until this time.
+  idle_until: MonotonicTime = MonotonicTime.distant_future(),
 }
   claim @now < MonotonicTime.distant_future()
   claim every each in @reservations { each.is_no_later_than(@now) }
@@ -76,6 +79,8 @@ pub type Scheduler<Job: Owned> {
   claim @capacity.is_sum_of(@rates()) and fit_within(@rates(), @capacity.limit)
   claim every pub method { @capacity.limit == old @capacity.limit }
   claim every pub method except [reserve] { @rates() == (old self).rates() }
+
+  claim every pub method except [next] { @idle_until == old @idle_until }
 
   // Each reservation is listed where its state says, just once, and nowhere else.
   claim every entry: Entry {
@@ -124,7 +129,7 @@ pub fn Scheduler.reserve(
     @now == max(old @now, now)
       and @running == old @running
       and identical(@reservations[..result.index], old @reservations)
-      and @reservations[result.index].balance_at(@now) == budget.micros()
+      and @reservations[result.index].balance_at(@now, @idle_end()) == budget.micros()
       and @reservations[result.index].pace.deadline == @now + period
       and @reservations[result.index].queue.size == 0
   }
@@ -156,6 +161,7 @@ pub fn Scheduler.reserve(
 
 // Queues a job behind the reservation's others, to run no earlier than `arrival`. If that's in the
 // future, as a control loop's next tick is, slices are cut short so that it can start on time.
+// If it's during a wait, the job's deadline counts from when that wait ends.
 pub fn Scheduler.submit(edit self, id: ReservationId, take job: Job, arrival: MonotonicTime)
     fails Problem {
   claim fails == (id.index >= old @reservations.size or arrival == MonotonicTime.distant_future())
@@ -176,6 +182,13 @@ pub fn Scheduler.submit(edit self, id: ReservationId, take job: Job, arrival: Mo
       and @reservations[id.index].pace == (old @reservations)[id.index].pace
   }
 
+  // A reservation that had no job doesn't go on under its old deadline, but waits to be woken.
+  claim if succeeds {
+    spec was = (old @reservations)[id.index].state
+    spec state = @reservations[id.index].state
+    if was is :idle { state is :waiting(_) } else { state == was }
+  }
+
   edit reservation = @reservations.get(id.index) else fail :unknown_reservation
   check_time(arrival)
 
@@ -194,6 +207,17 @@ pub fn Scheduler.next(edit self, now: MonotonicTime) -> Decision<Job> fails Prob
   claim if fails { identical(self, old self) }
 
   claim if succeeds { @now == max(old @now, now) }
+
+  // The last wait ended when it said that it would, or now if that's sooner.
+  spec idle_end = min(old @idle_until, max(old @now, now))
+
+  claim if succeeds {
+    @idle_until == match result {
+      :run(_, _) => @now
+      :wait_until(end) => end
+      :idle => MonotonicTime.distant_future()
+    }
+  }
 
   // Something runs whenever a job has arrived and has budget, and only such a job runs.
   claim if succeeds { (result is :run(_, _)) == (old self).has_work_at(@now) }
@@ -218,7 +242,7 @@ pub fn Scheduler.next(edit self, now: MonotonicTime) -> Decision<Job> fails Prob
 
   // A slice is never empty, and never longer than the remaining budget.
   claim if succeeds and result is :run(slice, _) {
-    0s < slice.length <= @reservations[slice.reservation.index].status(@now).remaining
+    0s < slice.length <= @reservations[slice.reservation.index].status(@now, @idle_end()).remaining
       and slice.length <= @rates()[slice.reservation.index].budget
   }
 
@@ -226,7 +250,8 @@ pub fn Scheduler.next(edit self, now: MonotonicTime) -> Decision<Job> fails Prob
   // about to move, or when another reservation can start.
   claim if succeeds and result is :run(slice, _) {
     spec chosen = (old @reservations)[slice.reservation.index]
-    spec allowed = min(chosen.balance_at(@now), chosen.pace_at(@now).credit.micros())
+    spec credit = chosen.pace_at(@now, idle_end).credit
+    spec allowed = min(chosen.balance_at(@now, idle_end), credit.micros())
     spec end = slice.start + slice.length
     slice.length.micros() <= allowed
       and (slice.length.micros() == allowed
@@ -249,7 +274,21 @@ pub fn Scheduler.next(edit self, now: MonotonicTime) -> Decision<Job> fails Prob
 
   // Asking spends nothing, and moves no deadline.
   claim @reservations.size == old @reservations.size
-  claim every index, each in old @reservations { @reservations[index].has_future_of(each, @now) }
+  claim every index, each in old @reservations {
+    @reservations[index].has_future_of(each, @now, idle_end)
+  }
+
+  // Each reservation that has work now has its deadline, and the rest aren't touched.
+  claim if succeeds {
+    every index, each in old @reservations {
+      if each.has_work_at(@now) {
+        @reservations[index].state is :ready | :running
+          and @reservations[index].pace == each.pace_at(@now, idle_end)
+      } else {
+        identical(@reservations[index], each)
+      }
+    }
+  }
 
   // A tie goes to the reservation that was made first.
   claim if succeeds and result is :run(slice, _) {
@@ -291,6 +330,7 @@ pub fn Scheduler.next(edit self, now: MonotonicTime) -> Decision<Job> fails Prob
   proof @firsts_are_earliest()
   wakeup = @waiting.first()?.time
   chosen = @ready.take_first() else {
+    @idle_until = wakeup else MonotonicTime.distant_future()
     return if wakeup is some(time) { :wait_until(time) } else { :idle }
   }
 
@@ -298,6 +338,7 @@ pub fn Scheduler.next(edit self, now: MonotonicTime) -> Decision<Job> fails Prob
   length = if wakeup is some(time) { min(allowed, time - @now) } else { allowed }
   slice = TimeSlice { reservation: ReservationId { index: chosen.index }, start: @now, length }
   @running = slice
+  @idle_until = @now
   :run(slice, job)
 }
 
@@ -324,7 +365,7 @@ pub fn Scheduler.pause(edit self, used: Duration, take job: Job) fails Problem {
 // running hasn't been charged.
 pub fn Scheduler.status(self, id: ReservationId) -> Status fails Problem {
   claim fails == (id.index >= @reservations.size)
-  claim if succeeds { result == @reservations[id.index].status(@now) }
+  claim if succeeds { result == @reservations[id.index].status(@now, @idle_end()) }
   claim if succeeds and @reservations[id.index].account.policy() == :sporadic {
     result.remaining.micros() + sporadic.total(result.refills) == @rates()[id.index].budget.micros()
   }
@@ -334,11 +375,11 @@ pub fn Scheduler.status(self, id: ReservationId) -> Status fails Problem {
 
   // An exhausted reservation has budget again exactly at `resumes_at`.
   claim if succeeds and @reservations[id.index].state is not :running {
-    @reservations[id.index].is_described_by(result, @now)
+    @reservations[id.index].is_described_by(result, @now, min(@idle_until, @now))
   }
 
   reservation = @reservations.get(id.index) else fail :unknown_reservation
-  reservation.status(@now)
+  reservation.status(@now, @idle_end())
 }
 
 fn Scheduler.report(edit self, used: Duration, take unfinished: Job?) fails Problem {
@@ -359,18 +400,23 @@ fn Scheduler.report(edit self, used: Duration, take unfinished: Job?) fails Prob
   add_to_agenda(slice.reservation.index, reservation, edit @ready, edit @waiting)
 }
 
+// The processor had nothing to do until this time, so no deadline may count from before it. A
+// reservation would then be owed its share of time that's gone, and take it from the others.
+fn Scheduler.idle_end(self) -> MonotonicTime { min(@idle_until, @now) }
+
 // Wakes each reservation whose wait is over.
 fn Scheduler.wake_due(edit self) {
   claim @now == old @now and @running == old @running and @rates() == (old self).rates()
   claim @waiting.first() is not some(entry) or entry.time > @now
-  claim @has_only_woken(old self)
+  claim @idle_until == old @idle_until and @has_only_woken(old self)
 
+  idle_end = @idle_end()
   while @waiting.first() is some(entry) and entry.time <= @now {
     decreases @waiting.size()
 
     _ = @waiting.take_first()
     edit reservation = @reservations[entry.index]
-    reservation.wake()
+    reservation.wake(idle_end)
     @ready.add(Entry { time: reservation.pace.deadline, index: entry.index })
   }
 }
@@ -444,7 +490,8 @@ spec fn Scheduler.has_ended_slice(
 
 spec fn Scheduler.has_only_woken(self, before: Scheduler<Job>) -> Bool {
   @reservations.size == before.reservations.size and every index, each in before.reservations {
-    identical(@reservations[index], each) or @reservations[index].is_woken_from(each, @now)
+    identical(@reservations[index], each)
+      or @reservations[index].is_woken_from(each, @now, @idle_end())
   }
 }
 

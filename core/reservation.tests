@@ -4,7 +4,7 @@ fn running(job: Str) -> Reservation<Text> {
   rate = Rate { budget: 2ms, period: 10ms }
   var reservation = Reservation<Text>.new(rate, :constant_bandwidth, at(0s))
   reservation.enqueue(job, at(0s))
-  reservation.wake()
+  reservation.wake(at(0s))
   _ = reservation.start(at(0s))
   reservation
 }
@@ -28,6 +28,6 @@ test "it waits for a job that hasn't arrived, whose deadline counts from its arr
   reservation.enqueue("second", at(25ms))
   reservation.stop(at(0s), 1ms, none)
   expect reservation.state == :waiting(at(25ms))
-  reservation.wake()
+  reservation.wake(at(0s))
   expect reservation.pace.deadline == at(35ms)
 }

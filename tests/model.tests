@@ -36,7 +36,9 @@ fn Class.reach(edit self, now: Int) {
     @balance = min(@balance + @budget, @budget)
     @period_end += @period
   }
+}
 
+fn Class.activate(edit self, now: Int) {
   if not @is_active and @can_run(now) {
     @is_active = true
     if @credit * @period >= (@deadline - now) * @budget {
@@ -81,13 +83,24 @@ fn Class.first_time_with_budget(self, now: Int, arrival: Int) -> Int {
   time
 }
 
-type Model { now: Int = 0, classes: List<Class> = [], running: Int? = none }
+type Model {
+  now: Int = 0,
+  classes: List<Class> = [],
+  running: Int? = none,
+  asleep_until: Int = Int.max_value(),
+}
 
+// Nobody looks for work while the processor is asleep.
 fn Model.pass(edit self, micros: Int) {
   for _ in 0..micros {
+    if @now >= @asleep_until { @look_for_work() }
     @now += 1
     for edit class in @classes { class.reach(@now) }
   }
+}
+
+fn Model.look_for_work(edit self) {
+  for edit class in @classes { class.activate(@now) }
 }
 
 // Every period that a step can have divides 2520.
@@ -96,6 +109,7 @@ fn Model.fits(self, budget: Int, period: Int) -> Bool {
 }
 
 fn Model.next(edit self) -> Text {
+  @look_for_work()
   wakeup = @classes
     .filter(class => not class.is_active)
     .filter_map(class => class.first_time_with_budget(@now, (try class.jobs.first()).1))
@@ -109,6 +123,7 @@ fn Model.next(edit self) -> Text {
   }
 
   @running = chosen
+  @asleep_until = if chosen is none { wakeup else Int.max_value() } else { @now }
   index = chosen else return if wakeup is some(time) { "wait until {time}" } else { "idle" }
   class = @classes[index]
   var length = min(class.remaining(@now), class.credit)
@@ -178,7 +193,6 @@ fn Pair.submit(edit self, index: Int, arrival: Int) {
   @jobs_made += 1
   @scheduler.submit(@ids[index], @jobs_made, at(arrival * 1us))
   @model.classes[index].jobs.push((@jobs_made, arrival))
-  @model.classes[index].reach(@model.now)
 }
 
 fn Pair.next(edit self, delay: Int) {
@@ -210,7 +224,9 @@ fn Pair.report(edit self, index: Int, use: Use, is_finished: Bool) {
 
 fn Pair.compare_statuses(self) {
   now = @model.now
-  for index, class in @model.classes {
+  var awake = copy @model
+  awake.look_for_work()
+  for index, class in awake.classes {
     status = @scheduler.status(@ids[index])
     expect status.queued_jobs == class.jobs.size - Int(@model.running == index)
     expect status.deadline.map(micros) == if class.is_active { some(class.deadline) } else { none }
