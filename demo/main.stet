@@ -39,6 +39,19 @@ fn perform(job: Job, allowed: Duration) -> (Duration, Job?) {
   }
 }
 
+// Runs a job and reports it. Returns the time that it used.
+fn run_slice(edit scheduler: Scheduler<Job>, slice: TimeSlice, job: Job) -> Duration {
+  (used, rest) = perform(job, slice.length)
+  if rest is some(unfinished) { scheduler.pause(used, unfinished) } else { scheduler.finish(used) }
+
+  // Once the next tick is queued, the scheduler ends other slices in time for it.
+  if job is :tick(released) {
+    scheduler.submit(slice.reservation, :tick(released + control_period), released + control_period)
+  }
+
+  used
+}
+
 fn chart_of(policy: Policy) -> Chart {
   origin = MonotonicTime.distant_past()
   var scheduler = Scheduler<Job>.new(90)
@@ -53,18 +66,7 @@ fn chart_of(policy: Policy) -> Chart {
   while now < origin + shown {
     match scheduler.next(now) {
       :run(slice, job) => {
-        (used, rest) = perform(job, slice.length)
-        if rest is some(unfinished) {
-          scheduler.pause(used, unfinished)
-        } else {
-          scheduler.finish(used)
-        }
-
-        // Once the next tick is queued, the scheduler ends other slices in time for it.
-        if job is :tick(released) {
-          scheduler.submit(control, :tick(released + control_period), released + control_period)
-        }
-
+        used = run_slice(edit scheduler, slice, job)
         chart.draw(job, slice, used)
         now += used
       }
