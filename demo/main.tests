@@ -39,3 +39,9 @@ fn time_allowed_after(runaway: Duration, policy: Policy) -> Duration {
 test "the control loop gets its deadlines back after a long overrun" {
   expect time_allowed_after(30ms, :sporadic) == control_period
 }
+
+type Micros = Int where 1 <= it <= 1_000_000
+
+test "no overrun moves the deadlines of later ticks" (runaway: Micros, policy: Policy) {
+  expect time_allowed_after(runaway * 1us, policy) == control_period
+}
