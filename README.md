@@ -60,7 +60,9 @@ fn main() {
 
 If a job turns up during a slice, submit it, pause the running job and ask `next` again. The
 scheduler can't interrupt a job, so an overrun delays everyone once, before it's charged. Submit
-what turned up during an overrun before you report it, or its deadline counts from the report.
+what turned up during an overrun before you report it, or its deadline counts from the report. For
+the same reason, submit a control loop's next tick before you report this one, as the demo does.
+Otherwise each late tick makes all the later deadlines slip.
 
 | Policy | Budget returns | An overrun | Suits |
 |-|-|-|-|

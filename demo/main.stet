@@ -42,13 +42,14 @@ fn perform(job: Job, allowed: Duration) -> (Duration, Job?) {
 // Runs a job and reports it. Returns the time that it used.
 fn run_slice(edit scheduler: Scheduler<Job>, slice: TimeSlice, job: Job) -> Duration {
   (used, rest) = perform(job, slice.length)
-  if rest is some(unfinished) { scheduler.pause(used, unfinished) } else { scheduler.finish(used) }
 
-  // Once the next tick is queued, the scheduler ends other slices in time for it.
+  // Once the next tick is queued, the scheduler ends other slices in time for it. It's queued
+  // before the report, so that it keeps its deadline even if this tick ran late.
   if job is :tick(released) {
     scheduler.submit(slice.reservation, :tick(released + control_period), released + control_period)
   }
 
+  if rest is some(unfinished) { scheduler.pause(used, unfinished) } else { scheduler.finish(used) }
   used
 }
 
