@@ -106,6 +106,8 @@ pub type Scheduler<Job: Owned> {
 // Time between slices is charged to nobody, so leave room for it in the capacity.
 pub fn Scheduler.new(capacity: Percent = 100) -> Scheduler<Job> {
   claim result.capacity.limit == capacity and result.rates() == []
+  claim result.now == MonotonicTime.distant_past()
+    and result.idle_until == MonotonicTime.distant_future()
 
   Scheduler { capacity: Capacity.new(capacity) }
 }
@@ -130,12 +132,17 @@ pub fn Scheduler.reserve(
       and @running == old @running
       and identical(@reservations[..result.index], old @reservations)
       and @reservations[result.index].balance_at(@now, @idle_end()) == budget.micros()
+      and @reservations[result.index].pace.credit == budget
       and @reservations[result.index].pace.deadline == @now + period
       and @reservations[result.index].queue.size == 0
   }
 
   claim if succeeds and @reservations[result.index].account is :deferrable(account) {
     account.period_end == @now + period
+  }
+
+  claim if succeeds and @reservations[result.index].account is :sporadic(account) {
+    account.streak_start == @now and account.streak_end == @now
   }
 
   claim if 0s < budget <= period and now < MonotonicTime.distant_future() {
@@ -145,8 +152,10 @@ pub fn Scheduler.reserve(
     } else {
       fails :over_capacity
     }
+  } else if 0s < budget <= period {
+    fails :end_of_time
   } else {
-    fails
+    fails :invalid_budget
   }
 
   if not 0s < budget <= period { fail :invalid_budget }
@@ -165,6 +174,10 @@ pub fn Scheduler.reserve(
 pub fn Scheduler.submit(edit self, id: ReservationId, take job: Job, arrival: MonotonicTime)
     fails Problem {
   claim fails == (id.index >= old @reservations.size or arrival == MonotonicTime.distant_future())
+  claim if fails {
+    if id.index >= old @reservations.size { fails :unknown_reservation } else { fails :end_of_time }
+  }
+
   claim if fails { identical(self, old self) }
 
   // The job goes behind those that are already queued.
@@ -204,6 +217,10 @@ pub fn Scheduler.submit(edit self, id: ReservationId, take job: Job, arrival: Mo
 pub fn Scheduler.next(edit self, now: MonotonicTime) -> Decision<Job> fails Problem {
   claim terminates
   claim fails == (old @running is not none or now == MonotonicTime.distant_future())
+  claim if fails {
+    if old @running is none { fails :end_of_time } else { fails :slice_running }
+  }
+
   claim if fails { identical(self, old self) }
 
   claim if succeeds { @now == max(old @now, now) }
@@ -346,6 +363,7 @@ pub fn Scheduler.next(edit self, now: MonotonicTime) -> Decision<Job> fails Prob
 // charged to its reservation, even if it's more than the slice allowed.
 pub fn Scheduler.finish(edit self, used: Duration) fails Problem {
   claim fails == not (old self).can_report(used)
+  claim if fails Problem(problem) { problem == (old self).why_not_reported(used) }
   claim if fails { identical(self, old self) } else { @has_charged(old self, used) }
   claim if succeeds { @has_ended_slice(old self, used, none) }
 
@@ -355,6 +373,7 @@ pub fn Scheduler.finish(edit self, used: Duration) fails Problem {
 // Like `finish`, for a job that has more to do. It goes back to the front of its queue.
 pub fn Scheduler.pause(edit self, used: Duration, take job: Job) fails Problem {
   claim fails == not (old self).can_report(used)
+  claim if fails Problem(problem) { problem == (old self).why_not_reported(used) }
   claim if fails { identical(self, old self) } else { @has_charged(old self, used) }
   claim if succeeds { @has_ended_slice(old self, used, some(job)) }
 
@@ -364,7 +383,7 @@ pub fn Scheduler.pause(edit self, used: Duration, take job: Job) fails Problem {
 // Describes a reservation at the latest time that the scheduler has seen. A slice that's still
 // running hasn't been charged.
 pub fn Scheduler.status(self, id: ReservationId) -> Status fails Problem {
-  claim fails == (id.index >= @reservations.size)
+  claim if id.index < @reservations.size { succeeds } else { fails :unknown_reservation }
   claim if succeeds { result == @reservations[id.index].status(@now, @idle_end()) }
   claim if succeeds and @reservations[id.index].account.policy() == :sporadic {
     result.remaining.micros() + sporadic.total(result.refills) == @rates()[id.index].budget.micros()
@@ -385,6 +404,7 @@ pub fn Scheduler.status(self, id: ReservationId) -> Status fails Problem {
 fn Scheduler.report(edit self, used: Duration, take unfinished: Job?) fails Problem {
   claim terminates
   claim fails == not (old self).can_report(used)
+  claim if fails Problem(problem) { problem == (old self).why_not_reported(used) }
   claim if fails { identical(self, old self) } else { @has_charged(old self, used) }
   claim if succeeds { @has_ended_slice(old self, used, unfinished) }
 
@@ -456,6 +476,10 @@ spec fn Scheduler.can_report(self, used: Duration) -> Bool {
   @running is some(slice) and used >= 0s and slice.start + used < MonotonicTime.distant_future()
 }
 
+spec fn Scheduler.why_not_reported(self, used: Duration) -> Problem {
+  if @running is none { :no_slice } else if used < 0s { :negative_time } else { :end_of_time }
+}
+
 // The reservation that was running has paid for all of the time, both with its deadline and out of
 // its budget, and no other has been touched.
 spec fn Scheduler.has_charged(self, before: Scheduler<Job>, used: Duration) -> Bool {
@@ -474,6 +498,7 @@ spec fn Scheduler.has_charged(self, before: Scheduler<Job>, used: Duration) -> B
 }
 
 // The time has moved on to the end of the slice, and an unfinished job is first in its queue again.
+// The reservation goes on under its deadline exactly if it has a job that can run straight away.
 spec fn Scheduler.has_ended_slice(
   self,
   before: Scheduler<Job>,
@@ -486,6 +511,7 @@ spec fn Scheduler.has_ended_slice(
     and @now == max(before.now, end)
     and index < @reservations.size
     and @reservations[index].has_taken_back(before.reservations[index], unfinished, end)
+    and (@reservations[index].state is :ready) == @reservations[index].has_work_at(end)
 }
 
 spec fn Scheduler.has_only_woken(self, before: Scheduler<Job>) -> Bool {

@@ -99,6 +99,7 @@ pub fn Reservation.stop(edit self, start: MonotonicTime, used: Duration, take un
   claim @state is not :running and @pace.has_paid(old @pace, used)
   claim @pace.has_moved_by_periods(old @pace, used)
   claim @has_taken_back(old self, unfinished, start + used)
+  claim (@state is :ready) == @has_work_at(start + used)
   claim if old @state is :running and (old @account).is_at(start) {
     @is_no_later_than(start + used) and @account.has_paid(old @account, used)
   }
