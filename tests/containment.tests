@@ -286,6 +286,18 @@ test "a deferrable burst at the end of its period can't push aside a control loo
   expect ask(edit scheduler, 5ms) == "run tick for 3ms"
 }
 
+// That has a price: the burst's next deadline is 29 ms, after the end of its next period.
+test "a deferrable burst at the end of one period may lose it the next period's budget" {
+  var scheduler = Scheduler<Text>.new()
+  bursts = scheduler.reserve(1ms, 10ms, :deferrable, at(0s))
+  control = scheduler.reserve(12ms, 18ms, :constant_bandwidth, at(0s))
+  scheduler.submit(bursts, "burst", at(9ms))
+  scheduler.submit(control, "tick", at(10ms))
+  expect ask(edit scheduler, 9ms) == "run burst for 1ms"
+  scheduler.pause(1ms, "burst")
+  expect ask(edit scheduler, 10ms) == "run tick for 12ms"
+}
+
 test "an overrun leaves the other reservations' budgets and deadlines alone" {
   var scheduler = Scheduler<Text>.new()
   runaway = scheduler.reserve(1ms, 10ms, each(Policy.all), at(0s))

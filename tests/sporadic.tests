@@ -1,4 +1,5 @@
 import budgets { ReservationId, Scheduler }
+import random
 import ./helpers { ask, at, four_in_ten, offset_of }
 
 // Runs the job over each span of milliseconds, and describes the refills that are then pending.
@@ -101,4 +102,25 @@ test "a busy reservation's budget doesn't crumble into tiny slices" {
   }
 
   expect scheduler.status(id).refills.size == 1
+}
+
+// This caller does as the README says, and counts its own time as part of each slice. If it left a
+// microsecond between slices instead, they would shrink to a few microseconds each.
+test "a budget doesn't crumble if the caller's own time is charged as small overruns" {
+  var (scheduler, _) = four_in_ten(:sporadic, 0s)
+  var now = at(0s), rng = random.new(1), slices = 0
+  while now < at(60s) {
+    match scheduler.next(now) {
+      :run(slice, job) => {
+        used = min(slice.length, 500us + rng.below(2000) * 1us) + rng.below(3) * 1us
+        scheduler.pause(used, job)
+        now += used
+        slices += 1
+      }
+      :wait_until(time) => now = time + rng.below(3) * 1us
+      :idle => panic("the job never finishes")
+    }
+  }
+
+  expect slices < 20 * (60s / 10ms)
 }
