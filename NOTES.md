@@ -4,11 +4,22 @@
 - **When does sporadic budget count as spent?** SPEC.md says that it returns "one period after it
   was spent", so it returns one period after the slice that used it began. The textbook sporadic
   server counts from when the reservation became ready, which is earlier if it had to wait its
-  turn. Under SPEC.md's rule, that wait also delays the refill.
+  turn. Under SPEC.md's rule, that wait also delays the refill. So regular work that needs its whole
+  sporadic budget can fall further behind in every period, even if nothing overruns.
 - **Which reservation goes first?** SPEC.md doesn't say. The one with the earliest deadline does,
   and all three policies get their deadlines by the constant-bandwidth rule. If a deferrable
   reservation's deadline were the end of its period, it could spend two budgets back to back and
-  make regular work late, even though the reservations fit the capacity.
+  make regular work late, even though the reservations fit the capacity. The price is that a burst
+  at the end of one period can leave it with no turn at all in the next.
+- **Should a sporadic reservation's refills be limited in number?** They aren't, since SPEC.md says
+  exactly when each comes. If the caller leaves a microsecond between slices, a busy budget of 4 ms
+  can end up as 2,000 refills, and the uncharged time between so many slices can make regular work
+  late. A limit, as POSIX has, would stop that, but some budget would come back late.
+- **Should a bystander get back the budget that another's overrun kept it from using?** A deferrable
+  or sporadic one doesn't, so that its hard limit holds. If it needs its whole budget, each overrun
+  puts it further behind for good. Carrying the budget over would break the limit for a while.
+- **Should another scheduler's id be refused?** It's taken for the reservation that was made in the
+  same position, if there is one. To tell them apart, `new` would need a name or a random number.
 
 ## Rules that must always hold
 1. I'm never granted a slice that's longer than my reservation's remaining budget.
@@ -20,6 +31,7 @@
 
 ## Other rules that a user would notice
 - Rule 5 doesn't cover regular work on a sporadic reservation, because of the first open question.
+  It also needs the caller to follow README.md's advice on keeping regular work on time.
 - Time never goes back. A `now` or an arrival that's earlier than the latest time seen counts as
   that time, and reporting a slice moves the time on to its end.
 - A job that turns up during a wait, while the scheduler is idle, or before the first `next` has its

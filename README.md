@@ -58,11 +58,22 @@ fn main() {
 | `pause(used, job)` | Charges the slice, and puts the job back at the front of its queue. |
 | `status(id)` | Gives the remaining budget, when it resumes, the pending refills and the deadline. |
 
-If a job turns up during a slice, submit it, pause the running job and ask `next` again. The
-scheduler can't interrupt a job, so an overrun delays everyone once, before it's charged. Submit
-what turned up during an overrun before you report it, or its deadline counts from the report. For
-the same reason, submit a control loop's next tick before you report this one, as the demo does.
-Otherwise each late tick makes all the later deadlines slip.
+To keep regular work on time:
+
+- **Use one reading of the clock** to report a slice and to ask for the next, as the example does.
+  Time between slices is charged to nobody, and even a microsecond of it splits a sporadic refill.
+  A busy sporadic budget can then crumble into slices of a few microseconds.
+- **If a job turns up during a slice,** submit it, pause the running job and ask `next` again. If
+  you can't pause, report the slice before you submit the job. Otherwise it makes up for its wait at
+  the others' expense.
+- **If regular work turns up during an overrun,** submit it before you report the overrun, or its
+  deadline counts from the report.
+- **Submit a control loop's next tick before you report this one,** as the demo does. Otherwise each
+  late tick makes all the later deadlines slip.
+
+The scheduler can't interrupt a job, so an overrun delays everyone before it's charged. Only
+constant-bandwidth work makes that time up. Other work catches up out of the budget that it has to
+spare, so if it has none, it stays behind.
 
 | Policy | Budget returns | An overrun | Suits |
 |-|-|-|-|
@@ -79,7 +90,8 @@ millisecond, and `!` is an overrun.
     constant_bandwidth   ......####..####.................####!!!..########..#.................
 
 In bench/main.stet, granting and charging a slice takes about 40 ns with 3 reservations, and 200 ns
-with 10,000. Queues allocate as they grow, and `reserve` and `status` allocate too. A reservation
+with 10,000. Queues allocate as they grow, and `reserve` and `status` allocate too. `reserve` gets
+slower with each reservation: making 10,000 takes 0.1 s in all, and 100,000 takes 7 s. A reservation
 can't be changed or removed.
 
 ## What's proved
@@ -92,7 +104,10 @@ can't be changed or removed.
 - **Resuming.** A wait ends at the very first time when a job can run, and `next` is idle only if
   there are no jobs. An exhausted reservation has budget again exactly at its `resumes_at`.
 - **Idle time.** A job that turns up during a wait, or while the scheduler is idle, is owed none of
-  that time. If you ask `next` by the end of the wait, it gets what a job that arrives then would.
+  that time. If you ask `next` by the end of the wait, it gets the budget and the deadline of a job
+  that arrives then.
+- **Breaks.** After a report, a reservation goes on under its deadline exactly if it has a job that
+  can run straight away. Otherwise it has a break, and may get a fresh deadline afterward.
 - **Jobs.** Each reservation's jobs come back in the order that they were submitted, with a paused
   job first. None is lost or repeated.
 - **Charges.** All the time that's reported, overrun included, comes out of that reservation's
@@ -106,7 +121,8 @@ can't be changed or removed.
   even after an overrun. `status` lists the refills in order of time, and each comes when it says.
 - **Admission.** A valid reservation is accepted exactly when the total fits the capacity, with no
   rounding.
-- **Failures.** A call fails only for the reasons in `Problem`, and then changes nothing.
+- **Failures.** A call fails only for the reason that its `Problem` gives, and then leaves the
+  scheduler as it was. A `submit` or a `pause` that fails doesn't hand its job back.
 
 Where the proofs stop:
 
@@ -124,17 +140,14 @@ Where the proofs stop:
   fits its budget, on a constant-bandwidth reservation, or at the start of each deferrable period.
   The runs have random splits of the processor, reservations that are made while others are busy,
   slices that are paused early, and jobs that turn up during a slice, for which the caller pauses at
-  once. No time passes between slices.
+  once. In other runs the caller only looks for new jobs after each wait or report, and regular work
+  is queued ahead. No time passes between slices.
 - If one reservation keeps overrunning, regular constant-bandwidth work is late by one overrun at
-  most.
+  most, if the caller follows the advice above.
 - Without overruns, the hard limits in the table of policies hold.
-- Whether a reservation counts as having had a break between two jobs, which may give it a fresh
-  deadline. This, and every other answer, is compared with a model that steps through each
-  microsecond.
-- Which `Problem` a call fails with, apart from `:over_capacity`.
+- Over long runs of calls, every answer agrees with a model that steps through each microsecond.
 
 ## What's checked at run time
 
-Three `panic` calls test that a ready reservation has a job, that only a waiting one is woken, and
-that an exhausted sporadic budget has a refill. The package's own indexes and arithmetic are proved
-safe.
+Two `panic` calls test that a ready reservation has a job, and that an exhausted sporadic budget has
+a refill. The package's own indexes and arithmetic are proved safe.

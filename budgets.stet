@@ -103,7 +103,7 @@ pub type Scheduler<Job: Owned> {
     (each.state is :running) == (@running is some(slice) and slice.reservation.index == index)
   }
 
-// Time between slices is charged to nobody, so leave room for it in the capacity.
+// Time between slices is charged to nobody, so it's best to start each where the last one ended.
 pub fn Scheduler.new(capacity: Percent = 100) -> Scheduler<Job> {
   claim result.capacity.limit == capacity and result.rates() == []
   claim result.now == MonotonicTime.distant_past()
