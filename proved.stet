@@ -70,3 +70,31 @@ pub fn idle_time_is_owed_to_nobody(
   (got, fair) = (scheduler.status(id), fresh.status(id))
   got.remaining == fair.remaining and got.deadline == fair.deadline
 }
+
+// Nor is a job owed any of another reservation's slice, if it's submitted during that slice.
+pub fn a_slice_is_owed_to_nobody_else(
+  edit scheduler: Scheduler<Int>,
+  id: ReservationId,
+  now: MonotonicTime,
+  arrival: MonotonicTime,
+  used: Duration,
+  is_finished: Bool,
+  later: MonotonicTime,
+) -> Bool fails Problem {
+  claim if succeeds { result }
+
+  :run(slice, job) = scheduler.next(now) else return true
+  end = slice.start + min(slice.length, used)
+  if slice.reservation == id or arrival > end { return true }
+
+  // It gets the same budget and deadline as a job that arrives just as the slice ends.
+  var fresh = copy scheduler
+  fresh.submit(id, 0, end)
+  if is_finished { fresh.finish(used) } else { fresh.pause(used, job) }
+  _ = fresh.next(later)
+  scheduler.submit(id, 0, arrival)
+  if is_finished { scheduler.finish(used) } else { scheduler.pause(used, job) }
+  _ = scheduler.next(later)
+  (got, fair) = (scheduler.status(id), fresh.status(id))
+  got.remaining == fair.remaining and got.deadline == fair.deadline
+}

@@ -36,13 +36,14 @@ type Run {
   scheduler: Scheduler<Job> = Scheduler.new(),
   classes: List<Class> = [],
   events: List<Event> = [],
+  max_scale: Int = 8,  // The most that a new class's budget and period are multiplied by.
 }
 
 const horizon = 1200
 
 // Plans to reserve `share` parts of the `whole` processor, with a random period.
 fn Run.add_class(edit self, share: Int, whole: Int, policy: Policy, made_at: Int) -> Class {
-  scale = 1 + @rng.below(8)
+  scale = 1 + @rng.below(@max_scale)
   class = Class { policy, budget: share * scale, period: whole * scale, made_at }
   @events.push(Event { time: made_at, index: @classes.size, action: :reserve })
   @classes.push(class)
@@ -124,6 +125,24 @@ fn Run.with_surprises(seed: u64) -> Run {
       run.add_regular(share, shares.sum(), 0, 2 * horizon)
     }
   }
+
+  run
+}
+
+// Like `with_surprises`, but the regular work stops and starts. A slice that's granted in one of
+// its lulls can be long, since no tick cuts it short.
+fn Run.with_long_slices(seed: u64) -> Run {
+  var run = Run { rng: random.new(seed), max_scale: 40 }
+  shares = List.filled_by(3, _ => 1 + run.rng.below(3))
+  run.add_hostile(shares[0], shares.sum(), 0, 0)
+  run.max_scale = 2
+  run.add_hostile(shares[1], shares.sum(), 0, 0)
+  run.add_regular(shares[2], shares.sum(), 0, 2 * horizon)
+
+  lull = 20 + run.rng.below(80)
+  run.events.retain(event => {
+    event.action is not :submit(job, arrival) or job.due is none or arrival / lull % 2 == 1
+  })
 
   run
 }
@@ -223,6 +242,15 @@ test "no flood makes queued work late if the caller only polls for new jobs" {
   for seed in 0..500 {
     classes = Run.with_surprises(u64(seed)).run_all(Caller { polls: true })
     for class in classes { expect class.lateness == 0 }
+  }
+}
+
+test "no flood makes queued work late, whether or not the caller pauses for new jobs" {
+  caller = Caller { pauses_for_new_jobs: each(false, true), pauses_early: each(false, true) }
+  for seed in 0..500 {
+    for run in [Run.with_surprises(u64(seed)), Run.with_long_slices(u64(seed))] {
+      for class in run.run_all(caller) { expect class.lateness == 0 }
+    }
   }
 }
 
