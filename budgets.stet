@@ -70,7 +70,7 @@ pub type Scheduler<Job: Owned> {
   running: TimeSlice? = none,
 
   // By the last answer from `next`, the processor has nothing to do until this time.
-  idle_until: MonotonicTime = MonotonicTime.distant_future(),
+  decided_until: MonotonicTime = MonotonicTime.distant_future(),
 }
   claim @now < MonotonicTime.distant_future()
   claim every each in @reservations { each.is_no_later_than(@now) }
@@ -80,7 +80,7 @@ pub type Scheduler<Job: Owned> {
   claim every pub method { @capacity.limit == old @capacity.limit }
   claim every pub method except [reserve] { @rates() == (old self).rates() }
 
-  claim every pub method except [next] { @idle_until == old @idle_until }
+  claim every pub method except [next] { @decided_until == old @decided_until }
 
   // Each reservation is listed where its state says, just once, and nowhere else.
   claim every entry: Entry {
@@ -107,7 +107,7 @@ pub type Scheduler<Job: Owned> {
 pub fn Scheduler.new(capacity: Percent = 100) -> Scheduler<Job> {
   claim result.capacity.limit == capacity and result.rates() == []
   claim result.now == MonotonicTime.distant_past()
-    and result.idle_until == MonotonicTime.distant_future()
+    and result.decided_until == MonotonicTime.distant_future()
 
   Scheduler { capacity: Capacity.new(capacity) }
 }
@@ -131,7 +131,7 @@ pub fn Scheduler.reserve(
     @now == max(old @now, now)
       and @running == old @running
       and identical(@reservations[..result.index], old @reservations)
-      and @reservations[result.index].balance_at(@now, @idle_end()) == budget.micros()
+      and @reservations[result.index].balance_at(@now, @decision_end()) == budget.micros()
       and @reservations[result.index].pace.credit == budget
       and @reservations[result.index].pace.deadline == @now + period
       and @reservations[result.index].queue.size == 0
@@ -226,10 +226,10 @@ pub fn Scheduler.next(edit self, now: MonotonicTime) -> Decision<Job> fails Prob
   claim if succeeds { @now == max(old @now, now) }
 
   // The last wait ended when it said that it would, or now if that's sooner.
-  spec idle_end = min(old @idle_until, max(old @now, now))
+  spec decision_end = min(old @decided_until, max(old @now, now))
 
   claim if succeeds {
-    @idle_until == match result {
+    @decided_until == match result {
       :run(_, _) => @now
       :wait_until(end) => end
       :idle => MonotonicTime.distant_future()
@@ -259,7 +259,9 @@ pub fn Scheduler.next(edit self, now: MonotonicTime) -> Decision<Job> fails Prob
 
   // A slice is never empty, and never longer than the remaining budget.
   claim if succeeds and result is :run(slice, _) {
-    0s < slice.length <= @reservations[slice.reservation.index].status(@now, @idle_end()).remaining
+    0s
+        < slice.length
+        <= @reservations[slice.reservation.index].status(@now, @decision_end()).remaining
       and slice.length <= @rates()[slice.reservation.index].budget
   }
 
@@ -267,8 +269,8 @@ pub fn Scheduler.next(edit self, now: MonotonicTime) -> Decision<Job> fails Prob
   // about to move, or when another reservation can start.
   claim if succeeds and result is :run(slice, _) {
     spec chosen = (old @reservations)[slice.reservation.index]
-    spec credit = chosen.pace_at(@now, idle_end).credit
-    spec allowed = min(chosen.balance_at(@now, idle_end), credit.micros())
+    spec credit = chosen.pace_at(@now, decision_end).credit
+    spec allowed = min(chosen.balance_at(@now, decision_end), credit.micros())
     spec end = slice.start + slice.length
     slice.length.micros() <= allowed
       and (slice.length.micros() == allowed
@@ -292,7 +294,7 @@ pub fn Scheduler.next(edit self, now: MonotonicTime) -> Decision<Job> fails Prob
   // Asking spends nothing, and moves no deadline.
   claim @reservations.size == old @reservations.size
   claim every index, each in old @reservations {
-    @reservations[index].has_future_of(each, @now, idle_end)
+    @reservations[index].has_future_of(each, @now, decision_end)
   }
 
   // Each reservation that has work now has its deadline, and the rest aren't touched.
@@ -300,7 +302,7 @@ pub fn Scheduler.next(edit self, now: MonotonicTime) -> Decision<Job> fails Prob
     every index, each in old @reservations {
       if each.has_work_at(@now) {
         @reservations[index].state is :ready | :running
-          and @reservations[index].pace == each.pace_at(@now, idle_end)
+          and @reservations[index].pace == each.pace_at(@now, decision_end)
       } else {
         identical(@reservations[index], each)
       }
@@ -347,7 +349,7 @@ pub fn Scheduler.next(edit self, now: MonotonicTime) -> Decision<Job> fails Prob
   proof @firsts_are_earliest()
   wakeup = @waiting.first()?.time
   chosen = @ready.take_first() else {
-    @idle_until = wakeup else MonotonicTime.distant_future()
+    @decided_until = wakeup else MonotonicTime.distant_future()
     return if wakeup is some(time) { :wait_until(time) } else { :idle }
   }
 
@@ -355,7 +357,7 @@ pub fn Scheduler.next(edit self, now: MonotonicTime) -> Decision<Job> fails Prob
   length = if wakeup is some(time) { min(allowed, time - @now) } else { allowed }
   slice = TimeSlice { reservation: ReservationId { index: chosen.index }, start: @now, length }
   @running = slice
-  @idle_until = @now
+  @decided_until = @now
   :run(slice, job)
 }
 
@@ -384,7 +386,10 @@ pub fn Scheduler.pause(edit self, used: Duration, take job: Job) fails Problem {
 // running hasn't been charged.
 pub fn Scheduler.status(self, id: ReservationId) -> Status fails Problem {
   claim if id.index < @reservations.size { succeeds } else { fails :unknown_reservation }
-  claim if succeeds { result == @reservations[id.index].status(@now, @idle_end()) }
+  claim if succeeds {
+    result == @reservations[id.index].status(@now, @decision_end())
+  }
+
   claim if succeeds and @reservations[id.index].account.policy() == :sporadic {
     result.remaining.micros() + sporadic.total(result.refills) == @rates()[id.index].budget.micros()
   }
@@ -394,11 +399,11 @@ pub fn Scheduler.status(self, id: ReservationId) -> Status fails Problem {
 
   // An exhausted reservation has budget again exactly at `resumes_at`.
   claim if succeeds and @reservations[id.index].state is not :running {
-    @reservations[id.index].is_described_by(result, @now, min(@idle_until, @now))
+    @reservations[id.index].is_described_by(result, @now, min(@decided_until, @now))
   }
 
   reservation = @reservations.get(id.index) else fail :unknown_reservation
-  reservation.status(@now, @idle_end())
+  reservation.status(@now, @decision_end())
 }
 
 fn Scheduler.report(edit self, used: Duration, take unfinished: Job?) fails Problem {
@@ -422,21 +427,21 @@ fn Scheduler.report(edit self, used: Duration, take unfinished: Job?) fails Prob
 
 // The processor had nothing to do until this time, so no deadline may count from before it. A
 // reservation would then be owed its share of time that's gone, and take it from the others.
-fn Scheduler.idle_end(self) -> MonotonicTime { min(@idle_until, @now) }
+fn Scheduler.decision_end(self) -> MonotonicTime { min(@decided_until, @now) }
 
 // Wakes each reservation whose wait is over.
 fn Scheduler.wake_due(edit self) {
   claim @now == old @now and @running == old @running and @rates() == (old self).rates()
   claim @waiting.first() is not some(entry) or entry.time > @now
-  claim @idle_until == old @idle_until and @has_only_woken(old self)
+  claim @decided_until == old @decided_until and @has_only_woken(old self)
 
-  idle_end = @idle_end()
+  decision_end = @decision_end()
   while @waiting.first() is some(entry) and entry.time <= @now {
     decreases @waiting.size()
 
     _ = @waiting.take_first()
     edit reservation = @reservations[entry.index]
-    reservation.wake(idle_end)
+    reservation.wake(decision_end)
     @ready.add(Entry { time: reservation.pace.deadline, index: entry.index })
   }
 }
@@ -517,7 +522,7 @@ spec fn Scheduler.has_ended_slice(
 spec fn Scheduler.has_only_woken(self, before: Scheduler<Job>) -> Bool {
   @reservations.size == before.reservations.size and every index, each in before.reservations {
     identical(@reservations[index], each)
-      or @reservations[index].is_woken_from(each, @now, @idle_end())
+      or @reservations[index].is_woken_from(each, @now, @decision_end())
   }
 }
 

@@ -50,20 +50,20 @@ pub fn Reservation.enqueue(edit self, take job: Job, arrival: MonotonicTime) {
 }
 
 // Ends a wait. The deadline counts from when the wait was over, however late that was noticed, but
-// not from before `idle_end`, when the processor last had nothing to do.
-pub fn Reservation.wake(edit self, idle_end: MonotonicTime) {
+// not from before `decision_end`, when the processor last had nothing to do.
+pub fn Reservation.wake(edit self, decision_end: MonotonicTime) {
   require @state is :waiting(until) and until < MonotonicTime.distant_future()
 
   claim @state is :ready
   claim every now: MonotonicTime {
-    if (old self).is_no_later_than(now) and (old self).can_run(now) and idle_end <= now {
-      @is_no_later_than(now) and @is_woken_from(old self, now, idle_end)
+    if (old self).is_no_later_than(now) and (old self).can_run(now) and decision_end <= now {
+      @is_no_later_than(now) and @is_woken_from(old self, now, decision_end)
     }
   }
 
   :waiting(until) = @state else panic("only a waiting reservation is woken")
   @account.advance(until)
-  @pace.wake(max(until, idle_end))
+  @pace.wake(max(until, decision_end))
   @state = :ready
 }
 
@@ -80,7 +80,7 @@ pub fn Reservation.start(edit self, now: MonotonicTime) -> (Job, Duration) {
 
   claim if (old self).is_no_later_than(now) {
     @account.is_at(now)
-      and every idle_end: MonotonicTime { @has_future_of(old self, now, idle_end) }
+      and every decision_end: MonotonicTime { @has_future_of(old self, now, decision_end) }
   }
 
   first = @queue.pop_front() else panic("a ready reservation has a job")
@@ -136,23 +136,23 @@ pub fn Reservation.stop(edit self, start: MonotonicTime, used: Duration, take un
 }
 
 // A running reservation is shown as it was when its slice began, since that isn't charged yet.
-pub fn Reservation.status(self, now: MonotonicTime, idle_end: MonotonicTime) -> Status {
+pub fn Reservation.status(self, now: MonotonicTime, decision_end: MonotonicTime) -> Status {
   claim if @state is not :running
       and @is_no_later_than(now)
       and now < MonotonicTime.distant_future() {
-    @is_described_by(result, now, idle_end)
+    @is_described_by(result, now, decision_end)
   }
 
   claim result.queued_jobs == @queue.size
   claim if @state is :running and @account.is_at(now) and now < MonotonicTime.distant_future() {
-    @is_described_by(result, now, idle_end)
+    @is_described_by(result, now, decision_end)
   }
 
   var account = copy @account, pace = copy @pace
   if @state is not :running { account.advance(now) }
   match @state {
     :idle => pace.wake(now)
-    :waiting(until) => pace.wake(min(max(until, idle_end), now))
+    :waiting(until) => pace.wake(min(max(until, decision_end), now))
     :ready | :running => {}
   }
 
@@ -181,16 +181,16 @@ pub spec fn Reservation.has_work_at(self, time: MonotonicTime) -> Bool {
 }
 
 // The microseconds of budget that it will have at a time, if it spends none before then.
-pub spec fn Reservation.balance_at(self, time: MonotonicTime, idle_end: MonotonicTime) -> Int {
-  @account.balance_at(@pace_at(time, idle_end), time)
+pub spec fn Reservation.balance_at(self, time: MonotonicTime, decision_end: MonotonicTime) -> Int {
+  @account.balance_at(@pace_at(time, decision_end), time)
 }
 
 // The credit and deadline that it would run with at a time, if the processor had nothing to do
-// until `idle_end`.
-pub spec fn Reservation.pace_at(self, time: MonotonicTime, idle_end: MonotonicTime) -> Pace {
+// until `decision_end`.
+pub spec fn Reservation.pace_at(self, time: MonotonicTime, decision_end: MonotonicTime) -> Pace {
   match @state {
     :idle => @pace.woken_at(time)
-    :waiting(until) => @pace.woken_at(min(max(until, idle_end), time))
+    :waiting(until) => @pace.woken_at(min(max(until, decision_end), time))
     :ready | :running => @pace
   }
 }
@@ -200,12 +200,12 @@ pub spec fn Reservation.has_future_of(
   self,
   before: Reservation<Job>,
   now: MonotonicTime,
-  idle_end: MonotonicTime,
+  decision_end: MonotonicTime,
 ) -> Bool {
   every time: MonotonicTime {
     if now <= time < MonotonicTime.distant_future() {
-      @balance_at(time, idle_end) == before.balance_at(time, idle_end)
-        and @pace_at(time, idle_end) == before.pace_at(time, idle_end)
+      @balance_at(time, decision_end) == before.balance_at(time, decision_end)
+        and @pace_at(time, decision_end) == before.pace_at(time, decision_end)
         and @account.has_timing_of(before.account, time)
     }
   }
@@ -215,13 +215,13 @@ pub spec fn Reservation.is_woken_from(
   self,
   before: Reservation<Job>,
   now: MonotonicTime,
-  idle_end: MonotonicTime,
+  decision_end: MonotonicTime,
 ) -> Bool {
   before.state is :waiting(until)
     and until <= now
     and @state is :ready
     and identical(@queue, before.queue)
-    and @has_future_of(before, now, idle_end)
+    and @has_future_of(before, now, decision_end)
 }
 
 // Whether the job was at the front of the queue, and the rest are still there in order.
@@ -269,15 +269,15 @@ pub spec fn Reservation.is_described_by(
   self,
   status: Status,
   now: MonotonicTime,
-  idle_end: MonotonicTime,
+  decision_end: MonotonicTime,
 ) -> Bool {
-  status.remaining.micros() == max(@balance_at(now, idle_end), 0)
+  status.remaining.micros() == max(@balance_at(now, decision_end), 0)
     and (status.resumes_at is none) == (status.remaining > 0s)
     and (status.deadline is not none) == (@state is :running or @has_work_at(now))
-    and (status.deadline is not some(deadline) or deadline == @pace_at(now, idle_end).deadline)
+    and (status.deadline is not some(deadline) or deadline == @pace_at(now, decision_end).deadline)
     and every time: MonotonicTime {
       if now <= time < MonotonicTime.distant_future() {
-        balance = @balance_at(time, idle_end)
+        balance = @balance_at(time, decision_end)
         (balance > 0) == (status.resumes_at is not some(resumes) or resumes <= time)
           and (@account is not :sporadic(_)
             or balance == status.remaining.micros() + due_by(status.refills, time))
