@@ -26,7 +26,9 @@
 2. A sporadic reservation's remaining budget and pending refills add up to its full budget.
 3. An overrun is charged in full to the reservation that overran, and to no other.
 4. Reservations that total more than the capacity are refused, and those that fit are accepted.
-5. While jobs keep to their slices, no flood of other work makes my regular work late.
+5. While jobs keep to their slices and no time passes between slices, regular work that I queue
+   ahead is on time, whenever other jobs are submitted, and whether or not I pause for them. So is
+   regular work that I submit as it turns up, if I pause for it at once.
 6. An exhausted reservation resumes when I was told that it would, and no queued job is lost.
 
 ## Other rules that a user would notice
@@ -36,6 +38,8 @@
   that time, and reporting a slice moves the time on to its end.
 - A job that turns up during a wait, while the scheduler is idle, or before the first `next` has its
   deadline counted from the following `next`, or from the end of the wait if that's sooner.
+- Until a slice is reported, `status` takes it to end as it was granted. So an early report can
+  bring forward the deadline that was shown for a job submitted during it.
 - A call that's given the distant future fails. A refill or a deadline that would be beyond the
   clock's range is kept as the distant future, so it never comes.
 - Equal deadlines go to the reservation that was made first.

@@ -63,17 +63,19 @@ To keep regular work on time:
 - **Use one reading of the clock** to report a slice and to ask for the next, as the example does.
   Time between slices is charged to nobody, and even a microsecond of it splits a sporadic refill.
   A busy sporadic budget can then crumble into slices of a few microseconds.
-- **If a job turns up during a slice,** submit it, pause the running job and ask `next` again. If
-  you can't pause, report the slice before you submit the job. Otherwise it makes up for its wait at
-  the others' expense.
 - **If regular work turns up during an overrun,** submit it before you report the overrun, or its
   deadline counts from the report.
 - **Submit a control loop's next tick before you report this one,** as the demo does. Otherwise each
   late tick makes all the later deadlines slip.
 
+You can submit a job during a slice, and needn't pause for it. Work that turns up during another
+reservation's slice bears its own wait, since its deadline counts from the slice's end: as granted
+or as reported, whichever is sooner. So regular constant-bandwidth work that isn't queued ahead may
+be late by its longest such wait, on top of one overrun.
+
 The scheduler can't interrupt a job, so an overrun delays everyone before it's charged. Only
-constant-bandwidth work makes that time up. Other work catches up out of the budget that it has to
-spare, so if it has none, it stays behind.
+constant-bandwidth work makes up for an overrun or such a wait. Other work catches up out of the
+budget that it has to spare, so if it has none, it stays behind.
 
 | Policy | Budget returns | An overrun | Suits |
 |-|-|-|-|
@@ -106,7 +108,9 @@ can't be changed or removed.
 - **Idle time.** A job that turns up during a wait, or while the scheduler is idle, is owed none of
   that time. If you ask `next` by the end of the wait, it gets the budget and the deadline of a job
   that arrives then.
-- **Breaks.** After a report, a reservation goes on under its deadline exactly if it has a job that
+- **Jobs submitted during a slice.** If a job for another reservation arrives by the slice's end, it
+  gets the budget and the deadline of a job that arrives at that end.
+ After a report, a reservation goes on under its deadline exactly if it has a job that
   can run straight away. Otherwise it has a break, and may get a fresh deadline afterward.
 - **Jobs.** Each reservation's jobs come back in the order that they were submitted, with a paused
   job first. None is lost or repeated.
@@ -115,8 +119,9 @@ can't be changed or removed.
   Sporadic slices with no gap between them count as spent when the first began.
 - **Runaways.** If a slice uses all of a deferrable or sporadic reservation's remaining budget, and
   n whole budgets more, that reservation gets nothing until over n periods after the slice began.
-- **Bystanders.** `finish`, `pause`, `submit` and `reserve` change no other reservation. `next`
-  only lets time pass, and leaves every budget and deadline as it was going to be.
+- **Bystanders.** `finish`, `pause`, `submit` and `reserve` change no other reservation, though a
+  report settles where its slice ended. `next` only lets time pass, and leaves every budget and
+  deadline as it was going to be.
 - **Sporadic budgets.** The remaining budget plus the pending refills always equals the full budget,
   even after an overrun. `status` lists the refills in order of time, and each comes when it says.
 - **Admission.** A valid reservation is accepted exactly when the total fits the capacity, with no
@@ -140,10 +145,10 @@ Where the proofs stop:
   fits its budget, on a constant-bandwidth reservation, or at the start of each deferrable period.
   The runs have random splits of the processor, reservations that are made while others are busy,
   slices that are paused early, and jobs that turn up during a slice, for which the caller pauses at
-  once. In other runs the caller only looks for new jobs after each wait or report, and regular work
-  is queued ahead. No time passes between slices.
-- If one reservation keeps overrunning, regular constant-bandwidth work is late by one overrun at
-  most, if the caller follows the advice above.
+  once. In other runs regular work is queued ahead, and the caller doesn't pause for new jobs, or
+  only looks for them after each wait or report. No time passes between slices.
+- Regular constant-bandwidth work is late by no more than one overrun plus its longest wait for a
+  slice during which it turned up, if the caller follows the advice above.
 - Without overruns, the hard limits in the table of policies hold.
 - Over long runs of calls, every answer agrees with a model that steps through each microsecond.
 

@@ -69,7 +69,7 @@ pub type Scheduler<Job: Owned> {
   waiting: Agenda = Agenda.new(),
   running: TimeSlice? = none,
 
-  // By the last answer from `next`, the processor has nothing to do until this time.
+  // The end of the last wait or slice that `next` gave. An early report brings it forward.
   decided_until: MonotonicTime = MonotonicTime.distant_future(),
 }
   claim @now < MonotonicTime.distant_future()
@@ -80,7 +80,7 @@ pub type Scheduler<Job: Owned> {
   claim every pub method { @capacity.limit == old @capacity.limit }
   claim every pub method except [reserve] { @rates() == (old self).rates() }
 
-  claim every pub method except [next] { @decided_until == old @decided_until }
+  claim every pub method except [next, finish, pause] { @decided_until == old @decided_until }
 
   // Each reservation is listed where its state says, just once, and nowhere else.
   claim every entry: Entry {
@@ -97,6 +97,7 @@ pub type Scheduler<Job: Owned> {
   claim if @running is some(slice) {
     slice.reservation.index < @reservations.size
       and @reservations[slice.reservation.index].account.is_at(slice.start)
+      and @decided_until == slice.start + slice.length
   }
 
   claim every index, each in @reservations {
@@ -170,7 +171,7 @@ pub fn Scheduler.reserve(
 
 // Queues a job behind the reservation's others, to run no earlier than `arrival`. If that's in the
 // future, as a control loop's next tick is, slices are cut short so that it can start on time.
-// If it's during a wait, the job's deadline counts from when that wait ends.
+// If it's during a wait or another reservation's slice, the deadline counts from when that ends.
 pub fn Scheduler.submit(edit self, id: ReservationId, take job: Job, arrival: MonotonicTime)
     fails Problem {
   claim fails == (id.index >= old @reservations.size or arrival == MonotonicTime.distant_future())
@@ -230,7 +231,7 @@ pub fn Scheduler.next(edit self, now: MonotonicTime) -> Decision<Job> fails Prob
 
   claim if succeeds {
     @decided_until == match result {
-      :run(_, _) => @now
+      :run(slice, _) => slice.start + slice.length
       :wait_until(end) => end
       :idle => MonotonicTime.distant_future()
     }
@@ -357,7 +358,7 @@ pub fn Scheduler.next(edit self, now: MonotonicTime) -> Decision<Job> fails Prob
   length = if wakeup is some(time) { min(allowed, time - @now) } else { allowed }
   slice = TimeSlice { reservation: ReservationId { index: chosen.index }, start: @now, length }
   @running = slice
-  @decided_until = @now
+  @decided_until = @now + length
   :run(slice, job)
 }
 
@@ -383,7 +384,7 @@ pub fn Scheduler.pause(edit self, used: Duration, take job: Job) fails Problem {
 }
 
 // Describes a reservation at the latest time that the scheduler has seen. A slice that's still
-// running hasn't been charged.
+// running hasn't been charged, and is taken to end as it was granted.
 pub fn Scheduler.status(self, id: ReservationId) -> Status fails Problem {
   claim if id.index < @reservations.size { succeeds } else { fails :unknown_reservation }
   claim if succeeds {
@@ -399,7 +400,7 @@ pub fn Scheduler.status(self, id: ReservationId) -> Status fails Problem {
 
   // An exhausted reservation has budget again exactly at `resumes_at`.
   claim if succeeds and @reservations[id.index].state is not :running {
-    @reservations[id.index].is_described_by(result, @now, min(@decided_until, @now))
+    @reservations[id.index].is_described_by(result, @now, @decision_end())
   }
 
   reservation = @reservations.get(id.index) else fail :unknown_reservation
@@ -420,14 +421,18 @@ fn Scheduler.report(edit self, used: Duration, take unfinished: Job?) fails Prob
 
   @now = max(@now, end)
   @running = none
+  @decided_until = min(@decided_until, end)
   edit reservation = @reservations[slice.reservation.index]
   reservation.stop(slice.start, used, unfinished)
   add_to_agenda(slice.reservation.index, reservation, edit @ready, edit @waiting)
 }
 
-// The processor had nothing to do until this time, so no deadline may count from before it. A
-// reservation would then be owed its share of time that's gone, and take it from the others.
-fn Scheduler.decision_end(self) -> MonotonicTime { min(@decided_until, @now) }
+// No new job can start until the last wait or slice is over, so no deadline may count from before
+// that. A reservation would then be owed its share of time that's gone, and take it from the
+// others. Asking `next` ends a wait, but only a report ends a slice early.
+fn Scheduler.decision_end(self) -> MonotonicTime {
+  if @running is none { min(@decided_until, @now) } else { @decided_until }
+}
 
 // Wakes each reservation whose wait is over.
 fn Scheduler.wake_due(edit self) {
@@ -477,6 +482,19 @@ spec fn Scheduler.has_changed_only(self, id: ReservationId, before: Scheduler<Jo
   }
 }
 
+// Whether a reservation has the same work, budget and deadline ahead of it in another scheduler.
+internal spec fn Scheduler.treats_alike(self, other: Scheduler<Job>, id: ReservationId) -> Bool {
+  ours = @reservations.get(id.index) else return false
+  theirs = other.reservations.get(id.index) else return false
+  @now == other.now
+    and @decided_until == other.decided_until
+    and @decided_until <= @now
+    and ours.has_future_of(theirs, @now, @decided_until)
+    and every time: MonotonicTime {
+      if time >= @now { ours.has_work_at(time) == theirs.has_work_at(time) }
+    }
+}
+
 spec fn Scheduler.can_report(self, used: Duration) -> Bool {
   @running is some(slice) and used >= 0s and slice.start + used < MonotonicTime.distant_future()
 }
@@ -514,6 +532,7 @@ spec fn Scheduler.has_ended_slice(
   (index, end) = (slice.reservation.index, slice.start + used)
   @running is none
     and @now == max(before.now, end)
+    and @decided_until == slice.start + min(slice.length, used)
     and index < @reservations.size
     and @reservations[index].has_taken_back(before.reservations[index], unfinished, end)
     and (@reservations[index].state is :ready) == @reservations[index].has_work_at(end)

@@ -91,10 +91,22 @@ pub fn a_slice_is_owed_to_nobody_else(
   var fresh = copy scheduler
   fresh.submit(id, 0, end)
   if is_finished { fresh.finish(used) } else { fresh.pause(used, job) }
-  _ = fresh.next(later)
   scheduler.submit(id, 0, arrival)
   if is_finished { scheduler.finish(used) } else { scheduler.pause(used, job) }
-  _ = scheduler.next(later)
-  (got, fair) = (scheduler.status(id), fresh.status(id))
-  got.remaining == fair.remaining and got.deadline == fair.deadline
+  prove scheduler.treats_alike(fresh, id) by { cases is_finished }
+  agree_after_asking(edit scheduler, edit fresh, id, later)
+}
+
+fn agree_after_asking(
+  edit scheduler: Scheduler<Int>,
+  edit other: Scheduler<Int>,
+  id: ReservationId,
+  now: MonotonicTime,
+) -> Bool fails Problem {
+  claim if succeeds and (old scheduler).treats_alike(old other, id) { result }
+
+  _ = scheduler.next(now)
+  _ = other.next(now)
+  (ours, theirs) = (scheduler.status(id), other.status(id))
+  ours.remaining == theirs.remaining and ours.deadline == theirs.deadline
 }

@@ -50,7 +50,7 @@ pub fn Reservation.enqueue(edit self, take job: Job, arrival: MonotonicTime) {
 }
 
 // Ends a wait. The deadline counts from when the wait was over, however late that was noticed, but
-// not from before `decision_end`, when the processor last had nothing to do.
+// not from before `decision_end`, when the scheduler's last wait or slice ended.
 pub fn Reservation.wake(edit self, decision_end: MonotonicTime) {
   require @state is :waiting(until) and until < MonotonicTime.distant_future()
 
@@ -152,7 +152,7 @@ pub fn Reservation.status(self, now: MonotonicTime, decision_end: MonotonicTime)
   if @state is not :running { account.advance(now) }
   match @state {
     :idle => pace.wake(now)
-    :waiting(until) => pace.wake(min(max(until, decision_end), now))
+    :waiting(until) => pace.wake(if until <= now { max(until, decision_end) } else { now })
     :ready | :running => {}
   }
 
@@ -185,12 +185,12 @@ pub spec fn Reservation.balance_at(self, time: MonotonicTime, decision_end: Mono
   @account.balance_at(@pace_at(time, decision_end), time)
 }
 
-// The credit and deadline that it would run with at a time, if the processor had nothing to do
-// until `decision_end`.
+// The credit and deadline that it would run with at a time, if no new job could start until
+// `decision_end`.
 pub spec fn Reservation.pace_at(self, time: MonotonicTime, decision_end: MonotonicTime) -> Pace {
   match @state {
     :idle => @pace.woken_at(time)
-    :waiting(until) => @pace.woken_at(min(max(until, decision_end), time))
+    :waiting(until) => @pace.woken_at(if until <= time { max(until, decision_end) } else { time })
     :ready | :running => @pace
   }
 }

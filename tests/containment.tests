@@ -13,8 +13,9 @@ type Class {
   made_at: Int = 0,
   is_runaway: Bool = false,
   id: ReservationId? = none,  // None until it's made.
-  ran: List<Int> = [],        // Each microsecond in which it had the processor.
-  lateness: Int = 0,          // The most that one of its jobs was late by.
+  ran: List<Int> = [],  // Each microsecond in which it had the processor.
+  lateness: Int = 0,  // The most that one of its jobs was late by.
+  longest_wait: Int = 0,  // The most of another's slice that was left when one of its jobs arrived.
 }
 
 fn Class.period_of(self, time: Int) -> Int { (time - @made_at) / @period }
@@ -175,10 +176,18 @@ fn Run.perform(edit self, index: Int, job: Job, start: Int, allowed: Int, caller
   if caller.pauses_early and @rng.below(3) == 0 { length = @rng.below(length) }
 
   var end = start + length
+  untold = copy @events[@events.partition_point(event => event.time > end)..]
   if not caller.polls {
     // A job that turns up shortens the slice, but a runaway still goes on beyond that.
     interrupted = @tell(start + min(length, allowed), caller.pauses_for_new_jobs)
     end = @tell(min(interrupted + overrun, end), false)
+  }
+
+  for event in untold {
+    if event.index != index and event.action is :submit(_, arrival) {
+      edit waiter = @classes[event.index]
+      waiter.longest_wait = max(waiter.longest_wait, min(start + allowed, end) - arrival)
+    }
   }
 
   used = end - start
@@ -255,7 +264,7 @@ test "no flood makes queued work late, whether or not the caller pauses for new 
 }
 
 // This shows that the runs are tight enough for a mistake to make something late.
-test "regular work is often late if the caller doesn't pause for a job that turns up" {
+test "regular work that isn't queued ahead is often late if the caller doesn't pause for it" {
   var late_runs = 0
   for seed in 0..100 {
     classes = Run.live(u64(seed)).run_all(Caller { pauses_for_new_jobs: false })
@@ -265,11 +274,27 @@ test "regular work is often late if the caller doesn't pause for a job that turn
   expect late_runs >= 10
 }
 
+// That's on top of its longest wait, which is nothing for work that's queued ahead.
 test "repeated overruns delay regular constant-bandwidth work by one overrun at most" {
   for seed in 0..300 {
     overrun = 1 + seed % 20
     for class in classes_of_each_run(u64(seed), overrun) {
-      if class.policy is :constant_bandwidth { expect class.lateness <= overrun }
+      if class.policy is :constant_bandwidth {
+        expect class.lateness <= class.longest_wait + overrun
+      }
+    }
+  }
+}
+
+test "regular constant-bandwidth work that the caller doesn't pause for bears only its own wait" {
+  pauses_early = each(false, true)
+  for seed in 0..300 {
+    overrun = seed % 2 * (seed % 20)
+    caller = Caller { overrun, pauses_early, pauses_for_new_jobs: false }
+    for class in Run.live(u64(seed)).run_all(caller) {
+      if class.policy is :constant_bandwidth {
+        expect class.lateness <= class.longest_wait + overrun
+      }
     }
   }
 }

@@ -38,12 +38,12 @@ fn Class.reach(edit self, now: Int) {
   }
 }
 
-fn Class.activate(edit self, now: Int) {
+fn Class.activate(edit self, now: Int, counted_from: Int) {
   if not @is_active and @can_run(now) {
     @is_active = true
-    if @credit * @period >= (@deadline - now) * @budget {
+    if @credit * @period >= (@deadline - counted_from) * @budget {
       @credit = @budget
-      @deadline = now + @period
+      @deadline = counted_from + @period
     }
   }
 }
@@ -90,7 +90,7 @@ type Model {
   asleep_until: Int = Int.max_value(),
 }
 
-// Nobody looks for work while the processor is asleep.
+// The scheduler sleeps through a wait or a slice, but not an overrun, and looks for no work then.
 fn Model.pass(edit self, micros: Int) {
   for _ in 0..micros {
     if @now >= @asleep_until { @look_for_work() }
@@ -100,7 +100,7 @@ fn Model.pass(edit self, micros: Int) {
 }
 
 fn Model.look_for_work(edit self) {
-  for edit class in @classes { class.activate(@now) }
+  for edit class in @classes { class.activate(@now, @now) }
 }
 
 // Every period that a step can have divides 2520.
@@ -123,11 +123,12 @@ fn Model.next(edit self) -> Text {
   }
 
   @running = chosen
-  @asleep_until = if chosen is none { wakeup else Int.max_value() } else { @now }
+  @asleep_until = wakeup else Int.max_value()
   index = chosen else return if wakeup is some(time) { "wait until {time}" } else { "idle" }
   class = @classes[index]
   var length = min(class.remaining(@now), class.credit)
   if wakeup is some(time) { length = min(length, time - @now) }
+  @asleep_until = @now + length
   "run {class.jobs[0].0} of {index} from {@now} for {length}"
 }
 
@@ -144,6 +145,7 @@ fn Model.report(edit self, index: Int, used: Int, is_finished: Bool) {
   if is_finished { _ = class.jobs.remove(0) }
   class.is_active = class.can_run(@now)
   @running = none
+  @asleep_until = @now
 }
 
 type Small = Int where 0 <= it <= 9
@@ -225,7 +227,8 @@ fn Pair.report(edit self, index: Int, use: Use, is_finished: Bool) {
 fn Pair.compare_statuses(self) {
   now = @model.now
   var awake = copy @model
-  awake.look_for_work()
+  counted_from = if @model.running is none { now } else { @model.asleep_until }
+  for edit class in awake.classes { class.activate(now, counted_from) }
   for index, class in awake.classes {
     status = @scheduler.status(@ids[index])
     expect status.queued_jobs == class.jobs.size - Int(@model.running == index)
