@@ -1,39 +1,28 @@
 # Notes
 
 ## Open questions
-- **When does sporadic budget count as spent?** SPEC.md says that it returns "one period after it
-  was spent", so it returns one period after the slice that used it began. The textbook sporadic
-  server counts from when the reservation became ready, which is earlier if it had to wait its
-  turn. Under SPEC.md's rule, that wait also delays the refill. So regular work that needs its whole
-  sporadic budget can fall further behind in every period, even if nothing overruns.
-- **Which reservation goes first?** SPEC.md doesn't say. The one with the earliest deadline does,
-  and all three policies get their deadlines by the constant-bandwidth rule. If a deferrable
-  reservation's deadline were the end of its period, it could spend two budgets back to back and
-  make regular work late, even though the reservations fit the capacity. The price is that a burst
-  at the end of one period can leave it with no turn at all in the next.
-- **Should a sporadic reservation's refills be limited in number?** They aren't, since SPEC.md says
-  exactly when each comes. If the caller leaves a microsecond between slices, a busy budget of 4 ms
-  can end up as 2,000 refills, and the uncharged time between so many slices can make regular work
-  late. A limit, as POSIX has, would stop that, but some budget would come back late.
-- **Should a bystander get back the budget that another's overrun kept it from using?** A deferrable
-  or sporadic one doesn't, so that its hard limit holds. If it needs its whole budget, each overrun
-  puts it further behind for good. Carrying the budget over would break the limit for a while.
-- **Should another scheduler's id be refused?** It's taken for the reservation that was made in the
-  same position, if there is one. To tell them apart, `new` would need a name or a random number.
+None.
 
 ## Rules that must always hold
 1. I'm never granted a slice that's longer than my reservation's remaining budget.
-2. A sporadic reservation's remaining budget and pending refills add up to its full budget.
+2. A sporadic reservation's remaining budget and pending refills add up to its full budget, and it
+   never has more pending refills than its limit.
 3. An overrun is charged in full to the reservation that overran, and to no other.
 4. Reservations that total more than the capacity are refused, and those that fit are accepted.
 5. While jobs keep to their slices and no time passes between slices, regular work that I queue
    ahead is on time, whenever other jobs are submitted, and whether or not I pause for them. So is
    regular work that I submit as it turns up, if I pause for it at once.
 6. An exhausted reservation resumes when I was told that it would, and no queued job is lost.
+7. Joining refills never brings budget back sooner, so a sporadic reservation's hard limit in any
+   window of one period still holds.
 
 ## Other rules that a user would notice
-- Rule 5 doesn't cover regular work on a sporadic reservation, because of the first open question.
-  It also needs the caller to follow README.md's advice on keeping regular work on time.
+- Sporadic budget counts as spent when its slice began, so waiting for a turn also delays the
+  refill. Rule 5 therefore doesn't cover regular work on a sporadic reservation. If that needs its
+  whole budget, it can fall further behind in every period, even if nothing overruns.
+- The earliest deadline goes first, by the constant-bandwidth rule for every policy. So a deferrable
+  burst at the end of one period can leave its reservation with no turn at all in the next.
+- Another scheduler's id is taken for the reservation that was made in the same position, if any.
 - Time never goes back. A `now` or an arrival that's earlier than the latest time seen counts as
   that time, and reporting a slice moves the time on to its end.
 - A job that turns up during a wait, while the scheduler is idle, or before the first `next` has its
@@ -48,10 +37,14 @@
 - A job that hasn't arrived yet holds up those that were submitted after it to that reservation.
 - A deferrable reservation's periods count from when it was made. A slice that crosses into a new
   period is charged to each period for its part.
-- A deferrable budget that isn't spent in its period is lost, even if another's overrun was the cause.
+- A deferrable budget that isn't spent in its period is lost. Neither a deferrable nor a sporadic
+  bystander gets back what another's overrun kept it from using.
 - Sporadic slices with no gap between them come back as one refill, a period after the first began.
   A slice that starts once that refill has come begins a new one. An overrun among them still comes
   back a period after the refills that it spent in advance.
+- Refills are joined only at a report, once the slice has been charged and the refills that are due
+  by its end have come back. While more are pending than the limit, the two that are closest in time
+  become one, at the later time. Of pairs that are equally close, the earliest is joined first.
 - A constant-bandwidth reservation that uses spare time keeps its later deadline afterward.
 - A reservation that had to wait catches up first, since its deadline stayed where it was.
 - The capacity only limits what may be reserved. Constant-bandwidth work may use all the spare time.
