@@ -27,6 +27,9 @@ pub type Policy = account.Policy
 // An `amount` of a sporadic budget that comes back `at` a time.
 pub type Refill = sporadic.Refill
 
+// The most refills that a sporadic reservation may have pending, which is 1 or more.
+pub type RefillLimit = sporadic.RefillLimit
+
 // A reservation's `remaining` budget, the time that it `resumes_at` if that's exhausted, its
 // pending `refills`, its `deadline` and its number of `queued_jobs`.
 pub type Status = reservation.Status
@@ -78,7 +81,7 @@ pub type Scheduler<Job: Owned> {
   // The capacity's total is that of the reservations, and it's within the limit.
   claim @capacity.is_sum_of(@rates()) and fit_within(@rates(), @capacity.limit)
   claim every pub method { @capacity.limit == old @capacity.limit }
-  claim every pub method except [reserve] { @rates() == (old self).rates() }
+  claim every pub method except [reserve, reserve_sporadic] { @rates() == (old self).rates() }
 
   claim every pub method except [next, finish, pause] { @decided_until == old @decided_until }
 
@@ -121,52 +124,36 @@ pub fn Scheduler.reserve(
   policy: Policy,
   now: MonotonicTime,
 ) -> ReservationId fails Problem {
+  spec refusal = (old self).why_not_reserved(budget, period, now)
+
+  claim if fails Problem(problem) { refusal == problem } else { refusal is none }
   claim if fails { identical(self, old self) }
   claim if succeeds {
-    result.index == old @reservations.size
-      and @reservations[result.index].account.policy() == policy
+    @has_reserved(old self, result, budget, period, policy, none, now)
   }
 
-  // It starts with a full budget, and the other reservations are left alone.
+  @add_reservation(budget, period, policy, none, now)
+}
+
+// Like `reserve`, for a sporadic reservation with at most `max_refills` refills pending, so that
+// its budget can't crumble into tiny slices. While a report leaves more, the two that are closest
+// in time become one, at the later time. Some budget then comes back late.
+pub fn Scheduler.reserve_sporadic(
+  edit self,
+  budget: Duration,
+  period: Duration,
+  max_refills: RefillLimit,
+  now: MonotonicTime,
+) -> ReservationId fails Problem {
+  spec refusal = (old self).why_not_reserved(budget, period, now)
+
+  claim if fails Problem(problem) { refusal == problem } else { refusal is none }
+  claim if fails { identical(self, old self) }
   claim if succeeds {
-    @now == max(old @now, now)
-      and @running == old @running
-      and identical(@reservations[..result.index], old @reservations)
-      and @reservations[result.index].balance_at(@now, @decision_end()) == budget.micros()
-      and @reservations[result.index].pace.credit == budget
-      and @reservations[result.index].pace.deadline == @now + period
-      and @reservations[result.index].queue.size == 0
+    @has_reserved(old self, result, budget, period, :sporadic, max_refills, now)
   }
 
-  claim if succeeds and @reservations[result.index].account is :deferrable(account) {
-    account.period_end == @now + period
-  }
-
-  claim if succeeds and @reservations[result.index].account is :sporadic(account) {
-    account.streak_start == @now and account.streak_end == @now
-  }
-
-  claim if 0s < budget <= period and now < MonotonicTime.distant_future() {
-    spec wanted = (old self).rates() + [Rate { budget, period }]
-    if fit_within(wanted, @capacity.limit) {
-      succeeds and @rates() == wanted
-    } else {
-      fails :over_capacity
-    }
-  } else if 0s < budget <= period {
-    fails :end_of_time
-  } else {
-    fails :invalid_budget
-  }
-
-  if not 0s < budget <= period { fail :invalid_budget }
-  check_time(now)
-  rate = Rate { budget, period }
-  if not @capacity.admit(rate) { fail :over_capacity }
-
-  @now = max(@now, now)
-  @reservations.push(Reservation.new(rate, policy, @now))
-  ReservationId { index: @reservations.size - 1 }
+  @add_reservation(budget, period, :sporadic, max_refills, now)
 }
 
 // Queues a job behind the reservation's others, to run no earlier than `arrival`. If that's in the
@@ -407,6 +394,34 @@ pub fn Scheduler.status(self, id: ReservationId) -> Status fails Problem {
   reservation.status(@now, @decision_end())
 }
 
+fn Scheduler.add_reservation(
+  edit self,
+  budget: Duration,
+  period: Duration,
+  policy: Policy,
+  max_refills: RefillLimit?,
+  now: MonotonicTime,
+) -> ReservationId fails Problem {
+  require max_refills is none or policy is :sporadic
+
+  spec refusal = (old self).why_not_reserved(budget, period, now)
+
+  claim if fails Problem(problem) { refusal == problem } else { refusal is none }
+  claim if fails { identical(self, old self) }
+  claim if succeeds {
+    @has_reserved(old self, result, budget, period, policy, max_refills, now)
+  }
+
+  if not 0s < budget <= period { fail :invalid_budget }
+  check_time(now)
+  rate = Rate { budget, period }
+  if not @capacity.admit(rate) { fail :over_capacity }
+
+  @now = max(@now, now)
+  @reservations.push(Reservation.new(rate, policy, max_refills, @now))
+  ReservationId { index: @reservations.size - 1 }
+}
+
 fn Scheduler.report(edit self, used: Duration, take unfinished: Job?) fails Problem {
   claim terminates
   claim fails == not (old self).can_report(used)
@@ -492,6 +507,49 @@ internal spec fn Scheduler.treats_alike(self, other: Scheduler<Job>, id: Reserva
     and ours.has_future_of(theirs, @now, @decided_until)
     and every time: MonotonicTime {
       if time >= @now { ours.has_work_at(time) == theirs.has_work_at(time) }
+    }
+}
+
+spec fn Scheduler.why_not_reserved(
+  self,
+  budget: Duration,
+  period: Duration,
+  now: MonotonicTime,
+) -> Problem? {
+  if not 0s < budget <= period { return :invalid_budget }
+  if now == MonotonicTime.distant_future() { return :end_of_time }
+  if not fit_within(@rates() + [Rate { budget, period }], @capacity.limit) { return :over_capacity }
+  none
+}
+
+// There's one more reservation, which starts with a full budget, and the others are left alone.
+spec fn Scheduler.has_reserved(
+  self,
+  before: Scheduler<Job>,
+  id: ReservationId,
+  budget: Duration,
+  period: Duration,
+  policy: Policy,
+  max_refills: RefillLimit?,
+  now: MonotonicTime,
+) -> Bool {
+  made = @reservations.get(id.index) else return false
+  id.index == before.reservations.size
+    and 0s < budget <= period
+    and @rates() == before.rates() + [Rate { budget, period }]
+    and @now == max(before.now, now)
+    and @running == before.running
+    and identical(@reservations[..id.index], before.reservations)
+    and made.account.policy() == policy
+    and made.account.max_refills() == max_refills
+    and made.balance_at(@now, @decision_end()) == budget.micros()
+    and made.pace.credit == budget
+    and made.pace.deadline == @now + period
+    and made.queue.size == 0
+    and match made.account {
+      :deferrable(account) => account.period_end == @now + period
+      :sporadic(account) => account.streak_start == @now and account.streak_end == @now
+      :constant_bandwidth => true
     }
 }
 

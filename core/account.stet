@@ -4,17 +4,22 @@
 import ./deferrable { Deferrable }
 import ./pace { Pace }
 import ./rate { Rate }
-import ./sporadic { Refill, Sporadic }
+import ./sporadic { Refill, RefillLimit, Sporadic }
 
 pub type Policy = deferrable | sporadic | constant_bandwidth
 
 // A constant-bandwidth reservation has no limit but its Pace, whose credit is its budget.
 pub type Account = deferrable(Deferrable) | sporadic(Sporadic) | constant_bandwidth
 
-pub fn Account.new(rate: Rate, policy: Policy, now: MonotonicTime) -> Account {
+pub fn Account.new(
+  rate: Rate,
+  policy: Policy,
+  max_refills: RefillLimit?,
+  now: MonotonicTime,
+) -> Account {
   match policy {
     :deferrable => :deferrable(Deferrable.new(rate, now))
-    :sporadic => :sporadic(Sporadic.new(rate, now))
+    :sporadic => :sporadic(Sporadic.new(rate, max_refills, now))
     :constant_bandwidth => :constant_bandwidth
   }
 }
@@ -68,6 +73,10 @@ pub fn Account.charge(edit self, used: Duration) {
     :sporadic(budget) => budget.charge(used)
     :constant_bandwidth => {}
   }
+}
+
+pub fn Account.limit_refills(edit self) {
+  if edit self is :sporadic(budget) { budget.limit_refills() }
 }
 
 // The microseconds of budget that it will have at a time, if it spends none before then. A debt is
@@ -143,6 +152,10 @@ pub spec fn Account.policy(self) -> Policy {
     :sporadic(_) => :sporadic
     :constant_bandwidth => :constant_bandwidth
   }
+}
+
+pub spec fn Account.max_refills(self) -> RefillLimit? {
+  if self is :sporadic(budget) { budget.max_refills } else { none }
 }
 
 pub proof fn Account.is_held_back(

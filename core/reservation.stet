@@ -3,7 +3,7 @@
 import ./account { Account, Policy }
 import ./pace { Pace }
 import ./rate { Rate }
-import ./sporadic { Refill, due_by }
+import ./sporadic { Refill, RefillLimit, due_by }
 
 // A reservation is idle if it has no job, and waiting until a time if its first job can't run yet.
 pub type State = idle | waiting(MonotonicTime) | ready | running
@@ -39,8 +39,13 @@ pub type Reservation<Job: Owned> {
     @pace.rate == old @pace.rate and @account.policy() == (old @account).policy()
   }
 
-pub fn Reservation.new(rate: Rate, policy: Policy, now: MonotonicTime) -> Reservation<Job> {
-  account = Account.new(rate, policy, now)
+pub fn Reservation.new(
+  rate: Rate,
+  policy: Policy,
+  max_refills: RefillLimit?,
+  now: MonotonicTime,
+) -> Reservation<Job> {
+  account = Account.new(rate, policy, max_refills, now)
   Reservation { state: :idle, pace: Pace.new(rate, now), account, queue: Deque() }
 }
 
@@ -112,6 +117,7 @@ pub fn Reservation.stop(edit self, start: MonotonicTime, used: Duration, take un
   @pace.charge(used)
   @account.charge(used)
   @account.advance(end)
+  @account.limit_refills()
   spec had = (old @account).remaining(old @pace)
   prove every time: MonotonicTime {
     if old @state is :running

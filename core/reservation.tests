@@ -2,7 +2,7 @@ fn at(offset: Duration) -> MonotonicTime { MonotonicTime.distant_past() + offset
 
 fn running(job: Str) -> Reservation<Text> {
   rate = Rate { budget: 2ms, period: 10ms }
-  var reservation = Reservation<Text>.new(rate, :constant_bandwidth, at(0s))
+  var reservation = Reservation<Text>.new(rate, :constant_bandwidth, none, at(0s))
   reservation.enqueue(job, at(0s))
   reservation.wake(at(0s))
   _ = reservation.start(at(0s))

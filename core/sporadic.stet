@@ -6,11 +6,14 @@ import ./rate { Rate }
 
 pub data Refill { at: MonotonicTime, amount: Duration } where amount > 0s
 
+pub type RefillLimit = Int where it >= 1
+
 // Slices with no gap between them make up a streak, whose time comes back as one refill. Otherwise
 // each cut would split the budget for good. That's safe, since the later part can't be spent again
 // until the earlier part has been.
 pub type Sporadic {
   pub readonly rate: Rate,
+  pub readonly max_refills: RefillLimit?,
   pub readonly remaining: Duration,
   pub readonly refills: Deque<Refill>,
   pub readonly now: MonotonicTime,
@@ -32,13 +35,15 @@ pub type Sporadic {
     every refill in @refills { refill.at <= @now + @rate.period }
   }
   claim @streak_start <= @now
+  claim every method { @max_refills == old @max_refills }
   claim every method except [charge] {
     @streak_start == old @streak_start and @streak_end == old @streak_end
   }
 
-pub fn Sporadic.new(rate: Rate, now: MonotonicTime) -> Sporadic {
+pub fn Sporadic.new(rate: Rate, max_refills: RefillLimit?, now: MonotonicTime) -> Sporadic {
   Sporadic {
     rate,
+    max_refills,
     remaining: rate.budget,
     refills: Deque(),
     now,
@@ -100,6 +105,21 @@ pub fn Sporadic.charge(edit self, used: Duration) {
   }
 
   if used > spent { @borrow(used - spent) }
+}
+
+// Joins the closest refills until they're within the limit. Call this once a slice has been charged
+// and its end reached, or a refill that's due by then could be put off.
+pub fn Sporadic.limit_refills(edit self) {
+  limit = @max_refills else return
+  while @refills.size > limit { @join_with_next(closest_pair(@refills)) }
+}
+
+// Puts off a refill until the one after it.
+fn Sporadic.join_with_next(edit self, index: Size) {
+  require index + 1 < @refills.size
+
+  earlier = @refills.remove(index)
+  @refills[index].amount += earlier.amount
 }
 
 // The start of the streak that a slice would be in if it began now. A streak is over once its
@@ -233,6 +253,24 @@ fn add_refill(edit refills: Deque<Refill>, refill: Refill) {
   } else {
     refills.insert(place, refill)
   }
+}
+
+// Returns the index of the first of the two refills that are closest in time.
+fn closest_pair(refills: Deque<Refill>) -> Size {
+  require refills.size >= 2
+
+  var closest = 0
+  for index in 1..refills.size - 1 {
+    if gap_after(refills, index) < gap_after(refills, closest) { closest = index }
+  }
+
+  closest
+}
+
+fn gap_after(refills: Deque<Refill>, index: Size) -> Duration {
+  require index + 1 < refills.size
+
+  refills[index + 1].at - refills[index].at
 }
 
 // The microseconds of budget that it will have at a time, if it spends none before then.

@@ -1,8 +1,8 @@
 // Runs regular work beside hostile work, and looks only at what got the processor, and when.
 
-import budgets { Policy, ReservationId, Scheduler }
+import budgets { Policy, RefillLimit, ReservationId, Scheduler }
 import random
-import ./helpers { ask, at, offset_of }
+import ./helpers { ask, at, offset_of, reserve_micros }
 
 data Job { left: Int, due: Int? }  // Times are in microseconds. Only regular jobs are due.
 
@@ -38,6 +38,7 @@ type Run {
   classes: List<Class> = [],
   events: List<Event> = [],
   max_scale: Int = 8,  // The most that a new class's budget and period are multiplied by.
+  max_refills: RefillLimit? = none,  // This is for every sporadic class.
 }
 
 const horizon = 1200
@@ -156,8 +157,8 @@ fn Run.tell(edit self, until: Int, stops_at_job: Bool) -> Int {
     edit class = @classes[event.index]
     match event.action {
       :reserve => {
-        now = at(event.time * 1us)
-        class.id = @scheduler.reserve(class.budget * 1us, class.period * 1us, class.policy, now)
+        Class { budget, period, policy, .. } = class
+        class.id = reserve_micros(edit @scheduler, budget, period, policy, @max_refills, event.time)
       }
       :submit(job, arrival) => {
         @scheduler.submit(class.id else panic("it isn't made yet"), job, at(arrival * 1us))
@@ -231,10 +232,14 @@ fn Run.run_all(take self, caller: Caller) -> List<Class> {
 }
 
 // Runs the seed's work when it's all queued ahead, and its live work with and without early pauses.
+// Then it runs some of that again, with a limit on refills.
 fn classes_of_each_run(seed: u64, overrun: Int) -> List<Class> {
+  max_refills = RefillLimit.of(1 + Int(seed % 3))
   Run.queued_ahead(seed).run_all(Caller { overrun })
     + Run.live(seed).run_all(Caller { overrun })
     + Run.live(seed).run_all(Caller { overrun, pauses_early: true })
+    + Run { ..Run.queued_ahead(seed), max_refills }.run_all(Caller { overrun })
+    + Run { ..Run.live(seed), max_refills }.run_all(Caller { overrun, pauses_early: true })
 }
 
 test "with the processor fully reserved, no flood makes regular work late" {

@@ -1,4 +1,4 @@
-import budgets { Policy, ReservationId, Scheduler }
+import budgets { Policy, RefillLimit, ReservationId, Scheduler }
 
 // Tests state their times as offsets from one origin.
 pub fn at(offset: Duration) -> MonotonicTime { MonotonicTime.distant_past() + offset }
@@ -20,4 +20,20 @@ pub fn four_in_ten(policy: Policy, arrival: Duration) -> (Scheduler<Text>, Reser
   id = scheduler.reserve(4ms, 10ms, policy, at(0s))
   scheduler.submit(id, "job", at(arrival))
   (scheduler, id)
+}
+
+// Makes a reservation from times in microseconds. Only a sporadic one gets the limit.
+pub fn reserve_micros<Job: Owned>(
+  edit scheduler: Scheduler<Job>,
+  budget: Int,
+  period: Int,
+  policy: Policy,
+  max_refills: RefillLimit?,
+  now: Int,
+) -> ReservationId {
+  if policy is :sporadic and max_refills is some(limit) {
+    scheduler.reserve_sporadic(budget * 1us, period * 1us, limit, at(now * 1us))
+  } else {
+    scheduler.reserve(budget * 1us, period * 1us, policy, at(now * 1us))
+  }
 }

@@ -1,14 +1,15 @@
 // Compares the scheduler with a model that has no heaps and no division. The model steps through
 // every microsecond, and looks at every reservation.
 
-import budgets { Policy, ReservationId, Scheduler }
+import budgets { Policy, RefillLimit, ReservationId, Scheduler }
 import random
-import ./helpers { at, offset_of }
+import ./helpers { at, offset_of, reserve_micros }
 
 type Class {
   policy: Policy,
   budget: Int,
   period: Int,
+  max_refills: RefillLimit?,
   credit: Int,
   deadline: Int,
   balance: Int,                 // Deferrable only.
@@ -69,6 +70,20 @@ fn Class.spend_one(edit self, slice_start: Int, spent_from: Int) {
   if @credit == 0 {
     @credit = @budget
     @deadline += @period
+  }
+}
+
+// A refill is all the tokens that become available at one time.
+fn Class.join_refills(edit self, now: Int) {
+  limit = @max_refills else return
+  loop {
+    var times = @tokens.filter(time => time > now)
+    times.dedup()
+    if times.size <= limit { return }
+
+    pairs = List.filled_by(times.size - 1, i => (times[i], times[i + 1]))
+    (earlier, later) = pairs.min_by(((a, b)) => (b - a, a)) else panic("there are two or more")
+    @tokens = @tokens.map(time => if time == earlier { later } else { time })
   }
 }
 
@@ -141,6 +156,7 @@ fn Model.report(edit self, index: Int, used: Int, is_finished: Bool) {
   }
 
   edit class = @classes[index]
+  class.join_refills(@now)
   if used > 0 { class.ran.push((start, @now)) }
   if is_finished { _ = class.jobs.remove(0) }
   class.is_active = class.can_run(@now)
@@ -153,6 +169,7 @@ type Use = whole_slice | exactly(Small) | runaway
 
 type Step =
   | reserve(Policy, Small, Small)  // These give the budget and the period.
+  | reserve_sporadic(Small, Small, Small)  // The last gives the limit on refills.
   | submit(Small, Small)  // These pick a reservation and an arrival, which may be in the past.
   | next(Small)  // This much time passes first.
   | report(Use, Bool)
@@ -167,10 +184,10 @@ type Pair {
 
 fn micros(time: MonotonicTime) -> Int { offset_of(time).micros() }
 
-fn Pair.reserve(edit self, policy: Policy, budget: Int, period: Int) {
+fn Pair.reserve(edit self, policy: Policy, budget: Int, period: Int, max_refills: RefillLimit?) {
   now = @model.now
   if budget > period or not @model.fits(budget, period) {
-    _ = @scheduler.reserve(budget * 1us, period * 1us, policy, at(now * 1us)) catch problem {
+    _ = reserve_micros(edit @scheduler, budget, period, policy, max_refills, now) catch problem {
       expect problem == if budget > period { :invalid_budget } else { :over_capacity }
       return
     }
@@ -178,11 +195,12 @@ fn Pair.reserve(edit self, policy: Policy, budget: Int, period: Int) {
     panic("it should have been refused")
   }
 
-  @ids.push(@scheduler.reserve(budget * 1us, period * 1us, policy, at(now * 1us)))
+  @ids.push(reserve_micros(edit @scheduler, budget, period, policy, max_refills, now))
   @model.classes.push(Class {
     policy,
     budget,
     period,
+    max_refills,
     credit: budget,
     deadline: now + period,
     balance: budget,
@@ -247,12 +265,14 @@ fn Pair.compare_statuses(self) {
 
     pending = status.refills.flat_map(each => List.filled(each.amount.micros(), micros(each.at)))
     expect pending == class.tokens.filter(time => class.policy is :sporadic and time > now)
+    if class.max_refills is some(limit) { expect status.refills.size <= limit }
   }
 }
 
 fn Pair.apply(edit self, step: Step) {
   match step {
-    :reserve(policy, a, b) => @reserve(policy, a / 2 + 1, b + 1)
+    :reserve(policy, a, b) => @reserve(policy, a / 2 + 1, b + 1, none)
+    :reserve_sporadic(a, b, c) => @reserve(:sporadic, a / 2 + 1, b + 1, c % 3 + 1)
     :submit(pick, offset) => if not @ids.is_empty() {
       @submit(pick % @ids.size, max(@model.now + 2 * offset - 8, 0))
     }
@@ -272,11 +292,12 @@ test "the scheduler agrees with the model" (steps: List<Step>) {
 
 // Generated lists are short, so few of them get as far as several busy reservations.
 test "the scheduler agrees with the model over long runs" {
-  for seed in 0..100 {
+  for seed in 0..200 {
     var pair = Pair {}, rng = random.new(u64(seed))
     for _ in 0..500 {
       (a, b) = (rng.below(10), rng.below(10))
       pair.apply(match rng.below(20) {
+        0 if seed >= 100 => :reserve_sporadic(a, max(b, 5), rng.below(10))
         0..=1 => :reserve(Policy.all[rng.below(3)], a / 2, max(b, 5))
         2..=5 => :submit(a, b)
         6..=12 => :next(a)
@@ -292,10 +313,11 @@ test "the scheduler agrees with the model over long runs" {
 // a microsecond later.
 test "a sporadic reservation agrees with the model in every run of three short slices" {
   (budget, period) = each((2, 2), (2, 3), (3, 4), (2, 5))
+  max_refills: RefillLimit? = each(none, 1, 2)
   for gaps in 0..4 * 4 {
     for lengths in 0..5 * 5 * 5 {
       var pair = Pair {}
-      pair.reserve(:sporadic, budget, period)
+      pair.reserve(:sporadic, budget, period, max_refills)
       pair.submit(0, 0)
       for i, gap in [0, gaps / 4, gaps % 4] {
         pair.next(gap)
