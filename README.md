@@ -19,7 +19,9 @@ fn main() {
   var scheduler = Scheduler<Job>.new(90)  // Up to 90% of the processor may be reserved.
   var now = Clock.monotonic()
   control = scheduler.reserve(2ms, 10ms, :constant_bandwidth, now)
-  requests = scheduler.reserve(4ms, 10ms, :sporadic, now)
+
+  // A limit of 8 pending refills keeps slices long, but some budget then comes back late.
+  requests = scheduler.reserve_sporadic(4ms, 10ms, 8, now)
 
   // A job can be queued ahead of its arrival, and other slices then end in time for it.
   for tick in 0..3 { scheduler.submit(control, Job { name: "tick", left: 1ms }, now + 10ms * tick) }
@@ -52,6 +54,7 @@ fn main() {
 | Call | What it does |
 |-|-|
 | `reserve(budget, period, policy, now)` | Makes a reservation, unless the total would be over the capacity. |
+| `reserve_sporadic(budget, period, max_refills, now)` | Makes a sporadic reservation with a limit on its pending refills. |
 | `submit(id, job, arrival)` | Queues a job of any type. A reservation's jobs run in the order that they were submitted. |
 | `next(now)` | Hands over a job and its slice, or says how long to wait. The earliest deadline goes first. |
 | `finish(used)` | Charges the slice. The job is over, or you've given up on it. |
@@ -61,8 +64,7 @@ fn main() {
 To keep regular work on time:
 
 - **Use one reading of the clock** to report a slice and to ask for the next, as the example does.
-  Time between slices is charged to nobody, and even a microsecond of it splits a sporadic refill.
-  A busy sporadic budget can then crumble into slices of a few microseconds.
+  Time between slices is charged to nobody.
 - **If regular work turns up during an overrun,** submit it before you report the overrun, or its
   deadline counts from the report.
 - **Submit a control loop's next tick before you report this one,** as the demo does. Otherwise each
@@ -90,6 +92,21 @@ millisecond, and `!` is an overrun.
     deferrable           ......####..####.................####!!!..#.........####......####....
     sporadic             ......####......####.............####!!!...#.........####......####...
     constant_bandwidth   ......####..####.................####!!!..########..#.................
+
+**Limit the refills of a sporadic reservation that may be busy.** Each gap between slices and each
+overrun can split a refill, so without a limit the budget can crumble into slices of a few
+microseconds. While a report leaves more refills than the limit, the two that are closest in time
+become one, at the later time. The cost is that some budget comes back late. With 1 µs between
+slices, a flooded budget of 4 ms in 10 got this much in a second:
+
+| Limit | Slices | Time |
+|-|-:|-:|
+| None | 79,000 | 400 ms |
+| 8 | 1,000 | 395 ms |
+| 1 | 290 | 300 ms |
+
+A limit is a `RefillLimit`, which is 1 or more. A lower one is a compile error, or a panic if it's
+only known at run time, so check a number from outside with `RefillLimit.of(n)`.
 
 In bench/main.stet, granting and charging a slice takes about 40 ns with 3 reservations, and 200 ns
 with 10,000. Queues allocate as they grow, and `reserve` and `status` allocate too. `reserve` gets

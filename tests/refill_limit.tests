@@ -1,4 +1,5 @@
 import budgets { RefillLimit, ReservationId, Scheduler, Status }
+import random
 import ./helpers { ask, at, offset_of, reserve_micros }
 
 // Reserves 4 ms in every 10, and runs a job over each span of milliseconds.
@@ -67,4 +68,67 @@ test "one report can join refills twice" {
 test "a limit is 1 or more" {
   expect RefillLimit.of(each(0, -1)) is none
   expect RefillLimit.of(1) == 1
+}
+
+data Job { left: Duration, due: MonotonicTime? }  // Only ticks are due.
+
+// The slices and time that requests got in the fifth second, and the ticks that were on time.
+data Flood { slices: Int = 0, served: Duration = 0s, ticks_on_time: Int = 0 }
+
+// Floods 4 ms in every 10 beside a control loop, for five seconds, with a gap after each report.
+// The timers that end each slice and each wait are up to `max_delay` late.
+fn flood(max_refills: RefillLimit?, gap: Duration, max_delay: Duration, seed: u64) -> Flood {
+  var scheduler = Scheduler<Job>.new(), rng = random.new(seed)
+  control = scheduler.reserve(2ms, 10ms, :constant_bandwidth, at(0s))
+  requests = reserve_micros(edit scheduler, 4_000, 10_000, :sporadic, max_refills, 0)
+  for tick in 0..500 {
+    scheduler.submit(control, Job { left: 2ms, due: at(10ms * (tick + 1)) }, at(10ms * tick))
+  }
+
+  for _ in 0..4_000 {
+    scheduler.submit(requests, Job { left: 200us + rng.below(2_801) * 1us, due: none }, at(0s))
+  }
+
+  var outcome = Flood {}, now = at(0s)
+  while now < at(5s) {
+    match scheduler.next(now) {
+      :run(slice, job) => {
+        done = min(job.left, slice.length)
+        used = done + rng.below(max_delay.micros() + 1) * 1us
+        if done < job.left {
+          scheduler.pause(used, Job { ..job, left: job.left - done })
+        } else {
+          scheduler.finish(used)
+          if job.due is some(due) and now + used <= due { outcome.ticks_on_time += 1 }
+        }
+
+        if slice.reservation == requests and now >= at(4s) {
+          outcome.slices += 1
+          outcome.served += used
+        }
+
+        now += used + gap
+      }
+      :wait_until(time) => now = time + rng.below(max_delay.micros() + 1) * 1us
+      :idle => panic("the flood ran out")
+    }
+  }
+
+  outcome
+}
+
+test "with a limit of 8, a flooded budget doesn't crumble, and no tick is late" {
+  outcome = flood(8, each(1us, 20us), 0s, u64(each(0..20)))
+  expect outcome.slices < 1_500
+  expect outcome.served > 380ms
+  expect outcome.ticks_on_time == 500
+}
+
+test "with no limit, the same budget crumbles" { expect flood(none, 1us, 0s, 0).slices > 50_000 }
+
+// That's much slower than gaps are, so it has only begun after five seconds.
+test "a limit also stops the crumbling that late timers cause" {
+  limited = flood(8, 0s, 60us, 0)
+  expect limited.slices < 1_500 and limited.served > 380ms
+  expect flood(none, 0s, 60us, 0).slices > 2 * limited.slices
 }
