@@ -132,8 +132,9 @@ can't be changed or removed.
 - **Jobs.** Each reservation's jobs come back in the order that they were submitted, with a paused
   job first. None is lost or repeated.
 - **Charges.** All the time that's reported, overrun included, comes out of that reservation's
-  budget, and returns as the table of policies says. Its deadline moves a period for each budget.
-  Sporadic slices with no gap between them count as spent when the first began.
+  budget, and returns as the table of policies says, unless refills are joined. Its deadline moves a
+  period for each budget. Sporadic slices with no gap between them count as spent when the first
+  began.
 - **Runaways.** If a slice uses all of a deferrable or sporadic reservation's remaining budget, and
   n whole budgets more, that reservation gets nothing until over n periods after the slice began.
 - **Bystanders.** `finish`, `pause`, `submit` and `reserve` change no other reservation, though a
@@ -141,6 +142,9 @@ can't be changed or removed.
   deadline as it was going to be.
 - **Sporadic budgets.** The remaining budget plus the pending refills always equals the full budget,
   even after an overrun. `status` lists the refills in order of time, and each comes when it says.
+- **Limits on refills.** A reservation never has more pending refills than its limit. Joining never
+  brings budget back sooner, never puts it off past the next refill that's left, and doesn't touch
+  what's back by the slice's end. It happens only over the limit, and stops at it.
 - **Admission.** A valid reservation is accepted exactly when the total fits the capacity, with no
   rounding.
 - **Failures.** A call fails only for the reason that its `Problem` gives, and then leaves the
@@ -166,7 +170,12 @@ Where the proofs stop:
   only looks for them after each wait or report. No time passes between slices.
 - Regular constant-bandwidth work is late by no more than one overrun plus its longest wait for a
   slice during which it turned up, if the caller follows the advice above.
-- Without overruns, the hard limits in the table of policies hold.
+- Without overruns, the hard limits in the table of policies hold, with or without a limit on
+  refills.
+- The refills that are joined are the closest pair, or the earliest of those that tie. Only the
+  search for that pair is proved.
+- With a limit of 8 and 1 or 20 µs between slices, a flooded budget of 4 ms in 10 gets over 380 ms
+  in its fifth second, in under 1,500 slices, and a control loop of 2 ms in 10 stays on time.
 - Over long runs of calls, every answer agrees with a model that steps through each microsecond.
 
 ## What's checked at run time

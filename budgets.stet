@@ -83,6 +83,14 @@ pub type Scheduler<Job: Owned> {
   claim every pub method { @capacity.limit == old @capacity.limit }
   claim every pub method except [reserve, reserve_sporadic] { @rates() == (old self).rates() }
 
+  // A reservation keeps the limit on refills that it was made with.
+  claim every pub method {
+    every index, each in old @reservations {
+      @reservations.get(index) is some(kept)
+        and kept.account.max_refills() == each.account.max_refills()
+    }
+  }
+
   claim every pub method except [next, finish, pause] { @decided_until == old @decided_until }
 
   // Each reservation is listed where its state says, just once, and nowhere else.
@@ -380,6 +388,10 @@ pub fn Scheduler.status(self, id: ReservationId) -> Status fails Problem {
 
   claim if succeeds and @reservations[id.index].account.policy() == :sporadic {
     result.remaining.micros() + sporadic.total(result.refills) == @rates()[id.index].budget.micros()
+  }
+
+  claim if succeeds and @reservations[id.index].account.max_refills() is some(limit) {
+    result.refills.size <= limit
   }
 
   claim if succeeds { sporadic.is_in_order(result.refills) }

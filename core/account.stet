@@ -103,7 +103,13 @@ pub spec fn Account.has_paid(self, before: Account, used: Duration) -> Bool {
   match self {
     :deferrable(budget) => before is :deferrable(was) and budget.has_paid(was, used)
     :sporadic(budget) => {
-      before is :sporadic(was) and budget.now == was.now + used and budget.has_paid(was, used)
+      before is :sporadic(was)
+        and budget.now == was.now + used
+        and budget.has_paid(
+          was,
+          used,
+          budget.max_refills is some(limit) and budget.refills.size == limit,
+        )
     }
     :constant_bandwidth => before is :constant_bandwidth
   }
@@ -116,6 +122,7 @@ pub spec fn Account.has_timing_of(self, before: Account, time: MonotonicTime) ->
       before is :deferrable(was) and budget.period_end_at(time) == was.period_end_at(time)
     }
     :sporadic(budget) => before is :sporadic(was)
+      and budget.max_refills == was.max_refills
       and budget.streak_start == was.streak_start
       and budget.streak_end == was.streak_end
     :constant_bandwidth => before is :constant_bandwidth
@@ -156,6 +163,11 @@ pub spec fn Account.policy(self) -> Policy {
 
 pub spec fn Account.max_refills(self) -> RefillLimit? {
   if self is :sporadic(budget) { budget.max_refills } else { none }
+}
+
+pub spec fn Account.is_within_refill_limit(self) -> Bool {
+  :sporadic(budget) = self else return true
+  budget.max_refills is not some(limit) or budget.refills.size <= limit
 }
 
 pub proof fn Account.is_held_back(

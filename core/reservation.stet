@@ -35,6 +35,8 @@ pub type Reservation<Job: Owned> {
   }
 
   claim @account.has_rate(@pace.rate)
+  claim @account.is_within_refill_limit()
+  claim every method { @account.max_refills() == (old @account).max_refills() }
   claim every method {
     @pace.rate == old @pace.rate and @account.policy() == (old @account).policy()
   }

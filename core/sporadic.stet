@@ -94,7 +94,7 @@ pub fn Sporadic.charge(edit self, used: Duration) {
 
   claim @rate == old @rate and @remaining == max(old @remaining - used, 0s)
   claim @now == old @now
-  claim if @now < MonotonicTime.distant_future() { @has_paid(old self, used) }
+  claim if @now < MonotonicTime.distant_future() { @has_paid(old self, used, false) }
 
   @streak_start = @spent_from()
   @streak_end = @now + used
@@ -110,16 +110,59 @@ pub fn Sporadic.charge(edit self, used: Duration) {
 // Joins the closest refills until they're within the limit. Call this once a slice has been charged
 // and its end reached, or a refill that's due by then could be put off.
 pub fn Sporadic.limit_refills(edit self) {
+  claim @rate == old @rate and @remaining == old @remaining and @now == old @now
+  claim if @max_refills is some(limit) and old @refills.size > limit {
+    @refills.size == limit
+  } else {
+    identical(self, old self)
+  }
+
+  claim is_joined_from(@refills.items(), old @refills.items())
+
   limit = @max_refills else return
-  while @refills.size > limit { @join_with_next(closest_pair(@refills)) }
+  while @refills.size > limit {
+    decreases @refills.size
+    invariant is_joined_from(@refills.items(), old @refills.items())
+
+    @join_closest()
+  }
 }
 
-// Puts off a refill until the one after it.
-fn Sporadic.join_with_next(edit self, index: Size) {
-  require index + 1 < @refills.size
+fn Sporadic.join_closest(edit self) {
+  require @refills.size >= 2
 
+  claim @rate == old @rate and @remaining == old @remaining and @now == old @now
+  claim @refills.size == old @refills.size - 1
+  claim is_joined_from(@refills.items(), old @refills.items())
+
+  spec before = @refills.items()
+  index = closest_pair(@refills)
   earlier = @refills.remove(index)
+  spec rest = @refills.items()
+  prove every time: MonotonicTime {
+    due_by(rest, time)
+      == due_by(before, time) - if earlier.at <= time { earlier.amount.micros() } else { 0 }
+  }
+
+  prove total(rest) == total(before) - earlier.amount.micros()
+  prove rest[index].amount.micros() + earlier.amount.micros() <= @rate.budget.micros()
   @refills[index].amount += earlier.amount
+  prove total(@refills.items()) == total(rest) + earlier.amount.micros()
+  prove every time: MonotonicTime {
+    due_by(@refills.items(), time)
+      == due_by(rest, time) + if rest[index].at <= time { earlier.amount.micros() } else { 0 }
+  }
+
+  prove every i, refill in @refills.items() {
+    refill.at == before[if i < index { i } else { i + 1 }].at
+  }
+
+  prove every i in 0..index { before[i].at < earlier.at }
+  prove every time: MonotonicTime {
+    due_by(@refills.items(), time)
+      == due_by(before, time)
+        - if earlier.at <= time < before[index + 1].at { earlier.amount.micros() } else { 0 }
+  }
 }
 
 // The start of the streak that a slice would be in if it began now. A streak is over once its
@@ -259,6 +302,14 @@ fn add_refill(edit refills: Deque<Refill>, refill: Refill) {
 fn closest_pair(refills: Deque<Refill>) -> Size {
   require refills.size >= 2
 
+  claim result + 1 < refills.size
+  claim every index in 0..refills.size - 1 {
+    gap_after(refills, result) <= gap_after(refills, index)
+  }
+
+  // A tie goes to the earliest pair.
+  claim every index in 0..result { gap_after(refills, result) < gap_after(refills, index) }
+
   var closest = 0
   for index in 1..refills.size - 1 {
     if gap_after(refills, index) < gap_after(refills, closest) { closest = index }
@@ -280,8 +331,9 @@ pub spec fn Sporadic.remaining_at(self, time: MonotonicTime) -> Int {
 
 // Whether a slice has been charged in full, as seen in the budget at every time from now on. What
 // it had comes back a period after its streak began. An overrun then puts off the whole budget by a
-// period for each budget in it, and the earliest part by one more for the rest.
-pub spec fn Sporadic.has_paid(self, before: Sporadic, used: Duration) -> Bool {
+// period for each budget in it, and the earliest part by one more for the rest. If refills
+// `may_be_joined`, there can be less than that, but not now or when one of them comes.
+pub spec fn Sporadic.has_paid(self, before: Sporadic, used: Duration, may_be_joined: Bool) -> Bool {
   Rate { budget, period } = before.rate
   is_in_streak = before.now == before.streak_end and before.now - before.streak_start < period
   spent = min(used, before.remaining)
@@ -291,12 +343,17 @@ pub spec fn Sporadic.has_paid(self, before: Sporadic, used: Duration) -> Bool {
     and every time: MonotonicTime {
       if @now <= time < MonotonicTime.distant_future() {
         earlier = time - period * (overrun / budget)
-        @remaining_at(time)
-          == (before.remaining - spent).micros() + due_after_borrowing(
-            before.due_with(spent, @streak_start + period, earlier),
-            before.due_with(spent, @streak_start + period, earlier - period),
-            (overrun % budget).micros(),
-          )
+        unjoined = (before.remaining - spent).micros() + due_after_borrowing(
+          before.due_with(spent, @streak_start + period, earlier),
+          before.due_with(spent, @streak_start + period, earlier - period),
+          (overrun % budget).micros(),
+        )
+
+        if may_be_joined and time > @now and not has_refill_at(@refills.items(), time) {
+          @remaining_at(time) <= unjoined
+        } else {
+          @remaining_at(time) == unjoined
+        }
       }
     }
 }
@@ -317,6 +374,22 @@ pub spec fn due_by(refills: [Refill], time: MonotonicTime) -> Int {
 
 // In microseconds, since a sum of Durations would be clamped.
 pub spec fn total(refills: [Refill]) -> Int { refills.sum(refill => refill.amount.micros()) }
+
+// Whether no budget comes sooner than `before`, and none is put off past the next refill that's
+// left.
+spec fn is_joined_from(refills: [Refill], before: [Refill]) -> Bool {
+  every time: MonotonicTime {
+    if has_refill_at(refills, time) {
+      has_refill_at(before, time) and due_by(refills, time) == due_by(before, time)
+    } else {
+      due_by(refills, time) <= due_by(before, time)
+    }
+  }
+}
+
+spec fn has_refill_at(refills: [Refill], time: MonotonicTime) -> Bool {
+  any refill in refills { refill.at == time }
+}
 
 pub spec fn is_in_order(refills: [Refill]) -> Bool {
   every j in 0..refills.size {
