@@ -93,7 +93,7 @@ pub fn a_slice_is_owed_to_nobody_else(
   if is_finished { fresh.finish(used) } else { fresh.pause(used, job) }
   scheduler.submit(id, 0, arrival)
   if is_finished { scheduler.finish(used) } else { scheduler.pause(used, job) }
-  prove scheduler.treats_alike(fresh, id) by { cases is_finished }
+  prove scheduler.treats_alike(fresh, id)
   agree_after_asking(edit scheduler, edit fresh, id, later)
 }
 

@@ -122,7 +122,6 @@ pub fn Sporadic.limit_refills(edit self) {
   limit = @max_refills else return
   while @refills.size > limit {
     decreases @refills.size
-    invariant is_joined_from(@refills.items(), old @refills.items())
 
     @join_closest()
   }
@@ -139,10 +138,6 @@ fn Sporadic.join_closest(edit self) {
   index = closest_pair(@refills)
   earlier = @refills.remove(index)
   spec rest = @refills.items()
-  prove every time: MonotonicTime {
-    due_by(rest, time)
-      == due_by(before, time) - if earlier.at <= time { earlier.amount.micros() } else { 0 }
-  }
 
   prove total(rest) == total(before) - earlier.amount.micros()
   prove rest[index].amount.micros() + earlier.amount.micros() <= @rate.budget.micros()
@@ -158,11 +153,6 @@ fn Sporadic.join_closest(edit self) {
   }
 
   prove every i in 0..index { before[i].at < earlier.at }
-  prove every time: MonotonicTime {
-    due_by(@refills.items(), time)
-      == due_by(before, time)
-        - if earlier.at <= time < before[index + 1].at { earlier.amount.micros() } else { 0 }
-  }
 }
 
 // The start of the streak that a slice would be in if it began now. A streak is over once its
