@@ -63,6 +63,7 @@ fn main() {
 
 To keep regular work on time:
 
+- **Queue it ahead,** so that `next` knows of it and ends other slices in time for it.
 - **Use one reading of the clock** to report a slice and to ask for the next, as the example does.
   Time between slices is charged to nobody.
 - **If regular work turns up during an overrun,** submit it before you report the overrun, or its
@@ -111,7 +112,8 @@ only known at run time, so check a number from outside with `RefillLimit.of(n)`.
 In bench/main.stet, granting and charging a slice takes about 40 ns with 3 reservations, and 200 ns
 with 10,000. Queues allocate as they grow, and `reserve` and `status` allocate too. `reserve` gets
 slower with each reservation: making 10,000 takes 0.1 s in all, and 100,000 takes 7 s. A reservation
-can't be changed or removed.
+can't be changed or removed. A report that joins refills looks at all of them, so a slice then takes
+about 100 ns with a limit of 8, and 4 µs with a limit of 1,000.
 
 ## What's proved
 

@@ -97,6 +97,7 @@ pub fn a_slice_is_owed_to_nobody_else(
   agree_after_asking(edit scheduler, edit fresh, id, later)
 }
 
+// Asks both schedulers what to do, and compares a reservation's budget and deadline.
 fn agree_after_asking(
   edit scheduler: Scheduler<Int>,
   edit other: Scheduler<Int>,

@@ -11,6 +11,7 @@ pub type Policy = deferrable | sporadic | constant_bandwidth
 // A constant-bandwidth reservation has no limit but its Pace, whose credit is its budget.
 pub type Account = deferrable(Deferrable) | sporadic(Sporadic) | constant_bandwidth
 
+// Only a sporadic account has refills to limit.
 pub fn Account.new(
   rate: Rate,
   policy: Policy,
@@ -103,13 +104,10 @@ pub spec fn Account.has_paid(self, before: Account, used: Duration) -> Bool {
   match self {
     :deferrable(budget) => before is :deferrable(was) and budget.has_paid(was, used)
     :sporadic(budget) => {
+      is_at_limit = budget.max_refills is some(limit) and budget.refills.size == limit
       before is :sporadic(was)
         and budget.now == was.now + used
-        and budget.has_paid(
-          was,
-          used,
-          budget.max_refills is some(limit) and budget.refills.size == limit,
-        )
+        and budget.has_paid(was, used, may_be_joined: is_at_limit)
     }
     :constant_bandwidth => before is :constant_bandwidth
   }

@@ -94,7 +94,7 @@ pub fn Sporadic.charge(edit self, used: Duration) {
 
   claim @rate == old @rate and @remaining == max(old @remaining - used, 0s)
   claim @now == old @now
-  claim if @now < MonotonicTime.distant_future() { @has_paid(old self, used, false) }
+  claim if @now < MonotonicTime.distant_future() { @has_paid(old self, used, may_be_joined: false) }
 
   @streak_start = @spent_from()
   @streak_end = @now + used
@@ -127,6 +127,7 @@ pub fn Sporadic.limit_refills(edit self) {
   }
 }
 
+// Puts off the earlier of the two closest refills until the later one.
 fn Sporadic.join_closest(edit self) {
   require @refills.size >= 2
 
@@ -138,9 +139,9 @@ fn Sporadic.join_closest(edit self) {
   index = closest_pair(@refills)
   earlier = @refills.remove(index)
   spec rest = @refills.items()
-
   prove total(rest) == total(before) - earlier.amount.micros()
   prove rest[index].amount.micros() + earlier.amount.micros() <= @rate.budget.micros()
+
   @refills[index].amount += earlier.amount
   prove total(@refills.items()) == total(rest) + earlier.amount.micros()
   prove every time: MonotonicTime {
@@ -148,6 +149,7 @@ fn Sporadic.join_closest(edit self) {
       == due_by(rest, time) + if rest[index].at <= time { earlier.amount.micros() } else { 0 }
   }
 
+  // No refill that's left comes while the amount is put off.
   prove every i, refill in @refills.items() {
     refill.at == before[if i < index { i } else { i + 1 }].at
   }

@@ -37,7 +37,9 @@ proof fn all_due_within_period(refills: [Refill], period: Duration, time: Monoto
 // A slice that spends the whole budget leaves none until the next refill, or for a period longer
 // for each budget by which it went over.
 pub proof fn Sporadic.is_held_back(self, before: Sporadic, used: Duration, time: MonotonicTime) {
-  require @rate == before.rate, before.remaining <= used, @has_paid(before, used, true)
+  require @rate == before.rate,
+    before.remaining <= used,
+    @has_paid(before, used, may_be_joined: true)
   require before.now <= @now <= time < MonotonicTime.distant_future()
 
   claim if @remaining_at(time) > 0 {
