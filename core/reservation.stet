@@ -120,6 +120,12 @@ pub fn Reservation.stop(edit self, start: MonotonicTime, used: Duration, take un
   @account.charge(used)
   @account.advance(end)
   @account.limit_refills()
+
+  // The next step needs this, and is slow to find it alone.
+  prove if old @state is :running and (old @account).is_at(start) {
+    @account.has_paid(old @account, used)
+  }
+
   spec had = (old @account).remaining(old @pace)
   prove every time: MonotonicTime {
     if old @state is :running
