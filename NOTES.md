@@ -1,20 +1,29 @@
 # Notes
 
 ## Open questions
-None.
+- Memory mustn't grow with past resizes, but admission has to count every held share exactly. These
+  clash if a reservation shrinks again and again, each time with a later settling time that hasn't
+  come, and `next` never waits. Admission stays exact, so each such share takes a few words until
+  it's freed. Would you rather have a limit on them, and hold some shares for longer?
 
 ## Rules that must always hold
 1. I'm never granted a slice that's longer than my reservation's remaining budget.
 2. A sporadic reservation's remaining budget and pending refills add up to its full budget, and it
    never has more pending refills than its limit.
 3. An overrun is charged in full to the reservation that overran, and to no other.
-4. Reservations that total more than the capacity are refused, and those that fit are accepted.
+4. Shares never total more than the capacity, and whatever fits is accepted, with no rounding. Each
+   reservation, removed or not, counts at the largest of its present share and those still held.
 5. While jobs keep to their slices and no time passes between slices, regular work that I queue
    ahead is on time, whenever other jobs are submitted, and whether or not I pause for them. So is
-   regular work that I submit as it turns up, if I pause for it at once.
-6. An exhausted reservation resumes when I was told that it would, and no queued job is lost.
+   regular work that I submit as it turns up, if I pause for it at once. No series of resizes,
+   removals and new reservations makes another reservation's regular work late, if I queue it ahead.
+6. An exhausted reservation resumes when I was told that it would, unless I resize or remove it.
+   Every queued job is handed over to run or handed back on removal, and none is lost or repeated.
 7. Joining refills never brings budget back sooner, so a sporadic reservation's hard limit in any
    window of one period still holds.
+8. Resizing never brings deferrable or sporadic budget back sooner.
+9. Time and memory don't grow with the number of reservations that are gone and freed, or of past
+   resizes whose shares no longer count.
 
 ## Other rules that a user would notice
 - Sporadic budget counts as spent when its slice began, so waiting for a turn also delays the
@@ -23,6 +32,13 @@ None.
 - The earliest deadline goes first, by the constant-bandwidth rule for every policy. So a deferrable
   burst at the end of one period can leave its reservation with no turn at all in the next.
 - Another scheduler's id is taken for the reservation that was made in the same position, if any.
+- Resizing or removing fails for the first of these: an unknown id, the reservation's own slice not
+  yet reported, an invalid budget, the distant future, over capacity. A call that fails doesn't move
+  the time on, so it frees no share.
+- A reservation never settles before its last resize does, even if the held shares were freed early.
+  A size that's replaced before it settles is held like any other.
+- A debt that can't be paid within the clock's range settles in the distant future. Its share is then
+  held until `next` says to wait or that there are no jobs.
 - Time never goes back. A `now` or an arrival that's earlier than the latest time seen counts as
   that time, and reporting a slice moves the time on to its end.
 - A job that turns up during a wait, while the scheduler is idle, or before the first `next` has its
@@ -35,8 +51,8 @@ None.
 - A slice may be shorter than the remaining budget. It ends when another reservation can start, even
   one that won't go first, and when its own deadline is about to move.
 - A job that hasn't arrived yet holds up those that were submitted after it to that reservation.
-- A deferrable reservation's periods count from when it was made. A slice that crosses into a new
-  period is charged to each period for its part.
+- A deferrable reservation's periods count from when it was made, or when its last resize settled. A
+  slice that crosses into a new period is charged to each period for its part.
 - A deferrable budget that isn't spent in its period is lost. Neither a deferrable nor a sporadic
   bystander gets back what another's overrun kept it from using.
 - Sporadic slices with no gap between them come back as one refill, a period after the first began.
