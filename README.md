@@ -74,11 +74,15 @@ To keep regular work on time:
 You can submit a job during a slice, and needn't pause for it. Work that turns up during another
 reservation's slice bears its own wait, since its deadline counts from the slice's end: as granted
 or as reported, whichever is sooner. So regular constant-bandwidth work that isn't queued ahead may
-be late by its longest such wait, on top of one overrun.
+be late by its longest such wait, on top of any overruns.
 
-The scheduler can't interrupt a job, so an overrun delays everyone before it's charged. Only
-constant-bandwidth work makes up for an overrun or such a wait. Other work catches up out of the
-budget that it has to spare, so if it has none, it stays behind.
+The scheduler can't interrupt a job, so an overrun delays everyone before it's charged. **The
+overruns of different reservations add up.** Regular constant-bandwidth work may be late by the sum
+of each reservation's longest overrun, so two runaways that each overrun by 20 ms can make a tick up
+to 40 ms late.
+
+Only constant-bandwidth work makes up for an overrun or such a wait. Other work catches up out of
+the budget that it has to spare, so if it has none, it stays behind.
 
 | Policy | Budget returns | An overrun | Suits |
 |-|-|-|-|
@@ -170,8 +174,8 @@ Where the proofs stop:
   slices that are paused early, and jobs that turn up during a slice, for which the caller pauses at
   once. In other runs regular work is queued ahead, and the caller doesn't pause for new jobs, or
   only looks for them after each wait or report. No time passes between slices.
-- Regular constant-bandwidth work is late by no more than one overrun plus its longest wait for a
-  slice during which it turned up, if the caller follows the advice above.
+- Regular constant-bandwidth work is late by no more than one overrun for each reservation, plus its
+  longest wait for a slice during which it turned up, if the caller follows the advice above.
 - Without overruns, the hard limits in the table of policies hold, with or without a limit on
   refills.
 - The refills that are joined are the closest pair, or the earliest of those that tie. Only the

@@ -280,7 +280,7 @@ test "regular work that isn't queued ahead is often late if the caller doesn't p
 }
 
 // That's on top of its longest wait, which is nothing for work that's queued ahead.
-test "repeated overruns delay regular constant-bandwidth work by one overrun at most" {
+test "one runaway's overruns delay regular constant-bandwidth work by one overrun at most" {
   for seed in 0..300 {
     overrun = 1 + seed % 20
     for class in classes_of_each_run(u64(seed), overrun) {
@@ -289,6 +289,44 @@ test "repeated overruns delay regular constant-bandwidth work by one overrun at 
       }
     }
   }
+}
+
+test "two runaways that each overrun by 20 ms make a tick 34 ms late" {
+  var scheduler = Scheduler<Text>.new()
+  for (job, budget) in [("first", 1ms), ("second", 1ms), ("tick", 2ms)] {
+    id = scheduler.reserve(budget, 10ms, :constant_bandwidth, at(0s))
+    scheduler.submit(id, job, at(0s))
+  }
+
+  expect ask(edit scheduler, 0s) == "run first for 1ms"
+  scheduler.pause(21ms, "first")
+  expect ask(edit scheduler, 21ms) == "run second for 1ms"
+  scheduler.pause(21ms, "second")
+  expect ask(edit scheduler, 42ms) == "run tick for 2ms"
+}
+
+test "several runaways delay regular constant-bandwidth work by one overrun each at most" {
+  var beyond_one_overrun = 0
+  for seed in 0..300 {
+    overrun = 1 + seed % 20
+    for planned in [Run.queued_ahead(u64(seed)), Run.live(u64(seed))] {
+      var run = copy planned
+      for event in planned.events {
+        if event.action is :submit(job, _) and job.due is none {
+          run.classes[event.index].is_runaway = true
+        }
+      }
+
+      runaways = run.classes.count(class => class.is_runaway)
+      for class in run.run_all(Caller { overrun }) {
+        if class.policy is not :constant_bandwidth { continue }
+        expect class.lateness <= class.longest_wait + runaways * overrun
+        if class.lateness > class.longest_wait + overrun { beyond_one_overrun += 1 }
+      }
+    }
+  }
+
+  expect beyond_one_overrun > 0
 }
 
 test "regular constant-bandwidth work that the caller doesn't pause for bears only its own wait" {
