@@ -48,6 +48,15 @@ pub fn Account.resumes_at(self) -> MonotonicTime? {
   }
 }
 
+// The first time, from `now` on, at which none of the budget is still to come back.
+pub fn Account.whole_at(self, now: MonotonicTime) -> MonotonicTime {
+  match self {
+    :deferrable(budget) => budget.whole_at(now)
+    :sporadic(budget) => budget.whole_at(now)
+    :constant_bandwidth => now
+  }
+}
+
 // The time from which a job has both arrived and has budget.
 pub fn Account.earliest_start(self, arrival: MonotonicTime) -> MonotonicTime {
   if @resumes_at() is some(time) { max(arrival, time) } else { arrival }

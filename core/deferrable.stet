@@ -31,6 +31,13 @@ pub fn Deferrable.resumes_at(self) -> MonotonicTime? {
   if @balance > 0s { none } else { @period_end + @rate.period * (-@balance / @rate.budget) }
 }
 
+// The first time, from `now` on, at which it has its whole budget.
+pub fn Deferrable.whole_at(self, now: MonotonicTime) -> MonotonicTime {
+  if @balance == @rate.budget { return now }
+  periods_in_debt = if @balance >= 0s { 0 } else { (-@balance - 1us) / @rate.budget + 1 }
+  max(now, @period_end + @rate.period * periods_in_debt)
+}
+
 // Adds a budget for each period that has begun by `now`.
 pub fn Deferrable.advance(edit self, now: MonotonicTime) {
   claim @rate == old @rate and @balance >= old @balance

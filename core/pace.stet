@@ -34,6 +34,13 @@ pub fn Pace.wake(edit self, now: MonotonicTime) {
   }
 }
 
+// The first time, from `now` on, at which it would start afresh on waking.
+pub fn Pace.fresh_at(self, now: MonotonicTime) -> MonotonicTime {
+  // This is how long the credit would last at its rate, rounded down.
+  lasts = product(@credit, @rate.period) / i128(@rate.budget.micros())
+  max(now, @deadline - Int(lasts) * 1us)
+}
+
 // Each time that the credit runs out, it's refilled at once and the deadline moves a period later.
 pub fn Pace.charge(edit self, used: Duration) {
   require used >= 0s

@@ -149,6 +149,12 @@ pub fn Reservation.stop(edit self, start: MonotonicTime, used: Duration, take un
   }
 }
 
+// The first time, from `now` on, at which it would have both its whole budget and a fresh deadline
+// on waking. By then its share has paid for all that it has spent.
+pub fn Reservation.settles_at(self, now: MonotonicTime) -> MonotonicTime {
+  max(@account.whole_at(now), @pace.fresh_at(now))
+}
+
 // A running reservation is shown as it was when its slice began, since that isn't charged yet.
 pub fn Reservation.status(self, now: MonotonicTime, decision_end: MonotonicTime) -> Status {
   claim if @state is not :running

@@ -61,6 +61,11 @@ pub fn Sporadic.resumes_at(self) -> MonotonicTime? {
   if @remaining > 0s { none } else { @refills[0].at }
 }
 
+// The first time, from `now` on, at which it has its whole budget.
+pub fn Sporadic.whole_at(self, now: MonotonicTime) -> MonotonicTime {
+  if @refills.last() is some(last) { max(now, last.at) } else { now }
+}
+
 // Takes in the refills that are due by `now`.
 pub fn Sporadic.advance(edit self, now: MonotonicTime) {
   claim @rate == old @rate and @remaining >= old @remaining
