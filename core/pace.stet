@@ -2,7 +2,7 @@
 // advance by a period for each budget that it spends. If the earliest deadline always runs first,
 // no reservation can then take more than its rate at the expense of the others.
 
-import ./rate { Rate }
+import ./rate { Rate, product }
 
 // The credit is the time that may still be spent under the current deadline.
 pub type Pace {
@@ -58,8 +58,6 @@ pub fn Pace.charge(edit self, used: Duration) {
   @deadline += @rate.period * (excess / @rate.budget + 1)
   @credit = @rate.budget - excess % @rate.budget
 }
-
-fn product(a: Duration, b: Duration) -> i128 { i128(a.micros()) * i128(b.micros()) }
 
 pub spec fn Pace.woken_at(self, now: MonotonicTime) -> Pace {
   is_behind =

@@ -1,2 +1,11 @@
 // A share of the processor, stated as a budget of time in each period.
 pub data Rate { budget: Duration, period: Duration } where 0s < budget <= period
+
+// Whether one rate takes no more of the processor than another. Having none takes nothing.
+pub fn is_at_most(rate: Rate?, bound: Rate?) -> Bool {
+  ours = rate else return true
+  theirs = bound else return false
+  product(ours.budget, theirs.period) <= product(theirs.budget, ours.period)
+}
+
+pub fn product(a: Duration, b: Duration) -> i128 { i128(a.micros()) * i128(b.micros()) }
