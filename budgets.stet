@@ -10,7 +10,8 @@ must only panic explicitly
 
 import ./core/account
 import ./core/agenda { Agenda, Entry }
-import ./core/capacity { Capacity, fit_within }
+import ./core/capacity
+import ./core/ledger { Ledger }
 import ./core/rate { Rate }
 import ./core/reservation { Queued, Reservation }
 import ./core/sporadic
@@ -65,7 +66,7 @@ Problem is Shown {
 // A ready reservation is in `ready` under its deadline, and a waiting one is in `waiting` under the
 // end of its wait. Neither time changes until the reservation has been taken out again.
 pub type Scheduler<Job: Owned> {
-  capacity: Capacity,
+  ledger: Ledger,
   now: MonotonicTime = MonotonicTime.distant_past(),
   reservations: List<Reservation<Job>> = [],
   ready: Agenda = Agenda.new(),
@@ -78,9 +79,13 @@ pub type Scheduler<Job: Owned> {
   claim @now < MonotonicTime.distant_future()
   claim every each in @reservations { each.is_no_later_than(@now) }
 
-  // The capacity's total is that of the reservations, and it's within the limit.
-  claim @capacity.is_sum_of(@rates()) and fit_within(@rates(), @capacity.limit)
-  claim every pub method { @capacity.limit == old @capacity.limit }
+  // Each reservation's rate is in the ledger, which keeps the total within the limit.
+  claim @ledger.reserved == @reservations.size
+  claim every index, each in @reservations {
+    @ledger.shares.get(index) is some(share) and share.present == each.pace.rate
+  }
+
+  claim every pub method { @ledger.capacity.limit == old @ledger.capacity.limit }
   claim every pub method except [reserve, reserve_sporadic] { @rates() == (old self).rates() }
 
   // A reservation keeps the limit on refills that it was made with.
@@ -117,11 +122,11 @@ pub type Scheduler<Job: Owned> {
 
 // Time between slices is charged to nobody, so it's best to start each where the last one ended.
 pub fn Scheduler.new(capacity: Percent = 100) -> Scheduler<Job> {
-  claim result.capacity.limit == capacity and result.rates() == []
+  claim result.ledger.capacity.limit == capacity and result.rates() == []
   claim result.now == MonotonicTime.distant_past()
     and result.decided_until == MonotonicTime.distant_future()
 
-  Scheduler { capacity: Capacity.new(capacity) }
+  Scheduler { ledger: Ledger.new(capacity) }
 }
 
 // Reserves `budget` in each `period`, starting with a full budget at `now`.
@@ -427,7 +432,7 @@ fn Scheduler.add_reservation(
   if not 0s < budget <= period { fail :invalid_budget }
   check_time(now)
   rate = Rate { budget, period }
-  if not @capacity.admit(rate) { fail :over_capacity }
+  if not @ledger.admit(rate, max(@now, now)) { fail :over_capacity }
 
   @now = max(@now, now)
   @reservations.push(Reservation.new(rate, policy, max_refills, @now))
@@ -530,7 +535,7 @@ spec fn Scheduler.why_not_reserved(
 ) -> Problem? {
   if not 0s < budget <= period { return :invalid_budget }
   if now == MonotonicTime.distant_future() { return :end_of_time }
-  if not fit_within(@rates() + [Rate { budget, period }], @capacity.limit) { return :over_capacity }
+  if not @ledger.has_room_for(Rate { budget, period }, max(@now, now)) { return :over_capacity }
   none
 }
 

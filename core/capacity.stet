@@ -1,7 +1,7 @@
-// Admission control: decides whether one more reservation fits.
+// An exact total of rates, and the limit that it has to fit within.
 
 import big { Nat }
-import ./rate { Rate }
+import ./rate { Rate, budget_of, period_of }
 
 pub type Percent = Int where 1 <= it <= 100
 
@@ -19,43 +19,72 @@ pub fn Capacity.new(limit: Percent) -> Capacity {
 pub fn Capacity.admit(edit self, rate: Rate) -> Bool {
   claim @limit == old @limit
   claim result or identical(self, old self)
-  claim every rates: [Rate] {
+  claim every rates: [Rate?] {
     if (old self).is_sum_of(rates) {
-      result == fit_within(rates + [rate], @limit) and (not result or @is_sum_of(rates + [rate]))
+      result == fit_within(rates + [some(rate)], @limit)
+        and (not result or @is_sum_of(rates + [some(rate)]))
     }
   }
 
-  budget = Nat.from_u64(u64(rate.budget.micros()))
-  period = Nat.from_u64(u64(rate.period.micros()))
-  numerator = @numerator.mul(period).add(@denominator.mul(budget))
-  denominator = @denominator.mul(period)
-  if numerator.mul(Nat.from_u64(100)).compare(denominator.mul(Nat.from_u64(u64(@limit)))) > 0 {
-    return false
-  }
-
-  @numerator = numerator
-  @denominator = denominator
+  total = @plus(rate)
+  if not total.fits() { return false }
+  self = total
   true
 }
 
-pub spec fn Capacity.is_sum_of(self, rates: [Rate]) -> Bool {
+// Puts `rate` in place of one that's in the total, whether or not it fits.
+pub fn Capacity.replace(edit self, was: Rate?, rate: Rate?) {
+  if rate != was { self = @minus(was).plus(rate) }
+}
+
+pub fn Capacity.fits(self) -> Bool {
+  @numerator.mul(Nat.from_u64(100)).compare(@denominator.mul(Nat.from_u64(u64(@limit)))) <= 0
+}
+
+fn Capacity.plus(self, rate: Rate?) -> Capacity {
+  (budget, period) = as_fraction(rate else return self)
+  Capacity {
+    limit: @limit,
+    numerator: @numerator.mul(period).add(@denominator.mul(budget)),
+    denominator: @denominator.mul(period),
+  }
+}
+
+// The period is divided out again, or the fraction would grow with every rate that was ever in it.
+fn Capacity.minus(self, rate: Rate?) -> Capacity {
+  (budget, period) = as_fraction(rate else return self)
+  denominator = quotient(@denominator, period)
+  rest = @numerator.checked_sub(denominator.mul(budget)) else panic("the rate is in the total")
+  Capacity { limit: @limit, numerator: quotient(rest, period), denominator }
+}
+
+fn as_fraction(rate: Rate) -> (Nat, Nat) {
+  (Nat.from_u64(u64(rate.budget.micros())), Nat.from_u64(u64(rate.period.micros())))
+}
+
+fn quotient(multiple: Nat, period: Nat) -> Nat {
+  division = multiple.long_div_rem(period) else panic("a period is positive")
+  take division.quotient
+}
+
+pub spec fn Capacity.is_sum_of(self, rates: [Rate?]) -> Bool {
   @numerator.value() == demand(rates) and @denominator.value() == common_period(rates)
 }
 
 // Whether the rates add up to no more than `limit` percent of the processor.
-pub spec fn fit_within(rates: [Rate], limit: Int) -> Bool {
+pub spec fn fit_within(rates: [Rate?], limit: Int) -> Bool {
   100 * demand(rates) <= limit * common_period(rates)
 }
 
 // A span of microseconds that holds a whole number of each rate's periods.
-spec fn common_period(rates: [Rate]) -> Int {
+spec fn common_period(rates: [Rate?]) -> Int {
   last = rates.last() else return 1
-  common_period(rates[..rates.size - 1]) * last.period.micros()
+  common_period(rates[..rates.size - 1]) * period_of(last)
 }
 
 // The microseconds of budget that the rates are given, all together, in their common period.
-spec fn demand(rates: [Rate]) -> Int {
+spec fn demand(rates: [Rate?]) -> Int {
   last = rates.last() else return 0
   earlier = rates[..rates.size - 1]
-  demand(earlier) * last.period.micros() + common_period(earlier) * last.budget.micros()
+  demand(earlier) * period_of(last) + common_period(earlier) * budget_of(last)
 }

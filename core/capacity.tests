@@ -24,3 +24,11 @@ test "it agrees with counting the budgets in 2520 us" (limit: Percent, pairs: [(
     if fits { total = wanted }
   }
 }
+
+test "a rate that's taken out leaves no trace" (first: Rate, second: Rate, third: Rate) {
+  var capacity = Capacity.new(100), never_had_it = Capacity.new(100)
+  for rate in [first, second, third] { capacity.replace(none, rate) }
+  capacity.replace(second, none)
+  for rate in [first, third] { never_had_it.replace(none, rate) }
+  expect capacity == never_had_it
+}

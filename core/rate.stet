@@ -9,3 +9,12 @@ pub fn is_at_most(rate: Rate?, bound: Rate?) -> Bool {
 }
 
 pub fn product(a: Duration, b: Duration) -> i128 { i128(a.micros()) * i128(b.micros()) }
+
+// These are in microseconds. No rate counts as 0 in 1.
+pub spec fn budget_of(rate: Rate?) -> Int {
+  if rate is some(it) { it.budget.micros() } else { 0 }
+}
+
+pub spec fn period_of(rate: Rate?) -> Int {
+  if rate is some(it) { it.period.micros() } else { 1 }
+}

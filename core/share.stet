@@ -30,6 +30,8 @@ pub fn Share.counted_at(self, now: MonotonicTime) -> Rate? {
   larger(@present, @holds.get(@count_due(now))?.rate)
 }
 
+pub fn Share.is_freed(self) -> Bool { @present is none and @holds.is_empty() }
+
 // Gives up the present rate, which stays held if the change settles after `now`.
 pub fn Share.change(edit self, rate: Rate?, settles_at: MonotonicTime, now: MonotonicTime) {
   require settles_at >= @settles_at
