@@ -14,6 +14,7 @@ import ./core/capacity
 import ./core/ledger { Ledger }
 import ./core/rate { Rate }
 import ./core/reservation { Queued, Reservation }
+import ./core/roster { Roster }
 import ./core/sporadic
 
 // How much of the processor may be reserved, from 1 to 100.
@@ -36,7 +37,7 @@ pub type RefillLimit = sporadic.RefillLimit
 pub type Status = reservation.Status
 
 // Nothing ties an id to one scheduler, so use it only with the one that it came from.
-pub type ReservationId { index: Size }
+pub type ReservationId { number: Size }
 
 ReservationId is Equal
 
@@ -68,7 +69,8 @@ Problem is Shown {
 pub type Scheduler<Job: Owned> {
   ledger: Ledger,
   now: MonotonicTime = MonotonicTime.distant_past(),
-  reservations: List<Reservation<Job>> = [],
+  reservations: List<Reservation<Job>> = [],  // In the order that they were made.
+  roster: Roster = Roster.new(),
   ready: Agenda = Agenda.new(),
   waiting: Agenda = Agenda.new(),
   running: TimeSlice? = none,
@@ -78,6 +80,7 @@ pub type Scheduler<Job: Owned> {
 }
   claim @now < MonotonicTime.distant_future()
   claim every each in @reservations { each.is_no_later_than(@now) }
+  claim @roster.numbers.size == @reservations.size
 
   // Each reservation's rate is in the ledger, which keeps the total within the limit.
   claim @ledger.reserved == @reservations.size
@@ -87,6 +90,7 @@ pub type Scheduler<Job: Owned> {
 
   claim every pub method { @ledger.capacity.limit == old @ledger.capacity.limit }
   claim every pub method except [reserve, reserve_sporadic] { @rates() == (old self).rates() }
+  claim every pub method except [reserve, reserve_sporadic] { identical(@roster, old @roster) }
 
   // A reservation keeps the limit on refills that it was made with.
   claim every pub method {
@@ -111,13 +115,13 @@ pub type Scheduler<Job: Owned> {
   }
 
   claim if @running is some(slice) {
-    slice.reservation.index < @reservations.size
-      and @reservations[slice.reservation.index].account.is_at(slice.start)
+    @index_of(slice.reservation) < @reservations.size
+      and @reservations[@index_of(slice.reservation)].account.is_at(slice.start)
       and @decided_until == slice.start + slice.length
   }
 
   claim every index, each in @reservations {
-    (each.state is :running) == (@running is some(slice) and slice.reservation.index == index)
+    (each.state is :running) == (@running is some(slice) and @index_of(slice.reservation) == index)
   }
 
 // Time between slices is charged to nobody, so it's best to start each where the last one ended.
@@ -174,9 +178,14 @@ pub fn Scheduler.reserve_sporadic(
 // If it's during a wait or another reservation's slice, the deadline counts from when that ends.
 pub fn Scheduler.submit(edit self, id: ReservationId, take job: Job, arrival: MonotonicTime)
     fails Problem {
-  claim fails == (id.index >= old @reservations.size or arrival == MonotonicTime.distant_future())
+  claim fails
+    == (@index_of(id) >= old @reservations.size or arrival == MonotonicTime.distant_future())
   claim if fails {
-    if id.index >= old @reservations.size { fails :unknown_reservation } else { fails :end_of_time }
+    if @index_of(id) >= old @reservations.size {
+      fails :unknown_reservation
+    } else {
+      fails :end_of_time
+    }
   }
 
   claim if fails { identical(self, old self) }
@@ -184,32 +193,34 @@ pub fn Scheduler.submit(edit self, id: ReservationId, take job: Job, arrival: Mo
   // The job goes behind those that are already queued.
   claim if succeeds {
     identical(
-      @reservations[id.index].queue.items(),
-      (old @reservations)[id.index].queue.items() + [Queued { job, arrival: max(arrival, @now) }],
+      @reservations[@index_of(id)].queue.items(),
+      (old @reservations)[@index_of(id)].queue.items()
+        + [Queued { job, arrival: max(arrival, @now) }],
     )
   }
 
   // No budget or deadline changes, not even its own reservation's.
   claim @now == old @now and @running == old @running and @has_changed_only(id, old self)
   claim if succeeds {
-    identical(@reservations[id.index].account, (old @reservations)[id.index].account)
-      and @reservations[id.index].pace == (old @reservations)[id.index].pace
+    identical(@reservations[@index_of(id)].account, (old @reservations)[@index_of(id)].account)
+      and @reservations[@index_of(id)].pace == (old @reservations)[@index_of(id)].pace
   }
 
   // A reservation that had no job doesn't go on under its old deadline, but waits to be woken.
   claim if succeeds {
-    spec was = (old @reservations)[id.index].state
-    spec state = @reservations[id.index].state
+    spec was = (old @reservations)[@index_of(id)].state
+    spec state = @reservations[@index_of(id)].state
     if was is :idle { state is :waiting(_) } else { state == was }
   }
 
-  edit reservation = @reservations.get(id.index) else fail :unknown_reservation
+  index = @index_of(id)
+  edit reservation = @reservations.get(index) else fail :unknown_reservation
   check_time(arrival)
 
   was_idle = reservation.state is :idle
   reservation.enqueue(job, max(arrival, @now))
   if was_idle {
-    add_to_agenda(id.index, reservation, edit @ready, edit @waiting)
+    add_to_agenda(index, reservation, edit @ready, edit @waiting)
   }
 }
 
@@ -242,7 +253,7 @@ pub fn Scheduler.next(edit self, now: MonotonicTime) -> Decision<Job> fails Prob
   claim if succeeds and result is :run(slice, _) {
     @running == slice
       and slice.start == @now
-      and (old @reservations)[slice.reservation.index].has_work_at(@now)
+      and (old @reservations)[@index_of(slice.reservation)].has_work_at(@now)
   }
 
   // A wait ends at the very first time when something can run. It's idle only if it has no job.
@@ -262,14 +273,14 @@ pub fn Scheduler.next(edit self, now: MonotonicTime) -> Decision<Job> fails Prob
   claim if succeeds and result is :run(slice, _) {
     0s
         < slice.length
-        <= @reservations[slice.reservation.index].status(@now, @decision_end()).remaining
-      and slice.length <= @rates()[slice.reservation.index].budget
+        <= @reservations[@index_of(slice.reservation)].status(@now, @decision_end()).remaining
+      and slice.length <= @rates()[@index_of(slice.reservation)].budget
   }
 
   // A slice is as long as it may be. It ends only when its budget is spent, when its deadline is
   // about to move, or when another reservation can start.
   claim if succeeds and result is :run(slice, _) {
-    spec chosen = (old @reservations)[slice.reservation.index]
+    spec chosen = (old @reservations)[@index_of(slice.reservation)]
     spec credit = chosen.pace_at(@now, decision_end).credit
     spec allowed = min(chosen.balance_at(@now, decision_end), credit.micros())
     spec end = slice.start + slice.length
@@ -284,7 +295,7 @@ pub fn Scheduler.next(edit self, now: MonotonicTime) -> Decision<Job> fails Prob
   // The job is the first in its reservation's queue, and every other job stays where it was.
   claim if succeeds {
     @reservations.size == old @reservations.size and every index, each in old @reservations {
-      if result is :run(slice, job) and slice.reservation.index == index {
+      if result is :run(slice, job) and @index_of(slice.reservation) == index {
         @reservations[index].has_handed_over(each, job)
       } else {
         identical(@reservations[index].queue, each.queue)
@@ -312,9 +323,9 @@ pub fn Scheduler.next(edit self, now: MonotonicTime) -> Decision<Job> fails Prob
 
   // A tie goes to the reservation that was made first.
   claim if succeeds and result is :run(slice, _) {
-    every other in @reservations[..slice.reservation.index] {
+    every other in @reservations[..@index_of(slice.reservation)] {
       if other.can_run(@now) {
-        @reservations[slice.reservation.index].pace.deadline < other.pace.deadline
+        @reservations[@index_of(slice.reservation)].pace.deadline < other.pace.deadline
       }
     }
   }
@@ -324,7 +335,7 @@ pub fn Scheduler.next(edit self, now: MonotonicTime) -> Decision<Job> fails Prob
     every other in @reservations {
       if other.can_run(@now) {
         result is :run(slice, _)
-          and @reservations[slice.reservation.index].pace.deadline <= other.pace.deadline
+          and @reservations[@index_of(slice.reservation)].pace.deadline <= other.pace.deadline
       }
     }
   }
@@ -356,7 +367,8 @@ pub fn Scheduler.next(edit self, now: MonotonicTime) -> Decision<Job> fails Prob
 
   (job, allowed) = @reservations[chosen.index].start(@now)
   length = if wakeup is some(time) { min(allowed, time - @now) } else { allowed }
-  slice = TimeSlice { reservation: ReservationId { index: chosen.index }, start: @now, length }
+  id = ReservationId { number: @roster.numbers[chosen.index] }
+  slice = TimeSlice { reservation: id, start: @now, length }
   @running = slice
   @decided_until = @now + length
   :run(slice, job)
@@ -386,30 +398,36 @@ pub fn Scheduler.pause(edit self, used: Duration, take job: Job) fails Problem {
 // Describes a reservation at the latest time that the scheduler has seen. A slice that's still
 // running hasn't been charged, and is taken to end as it was granted.
 pub fn Scheduler.status(self, id: ReservationId) -> Status fails Problem {
-  claim if id.index < @reservations.size { succeeds } else { fails :unknown_reservation }
+  claim if @index_of(id) < @reservations.size { succeeds } else { fails :unknown_reservation }
   claim if succeeds {
-    result == @reservations[id.index].status(@now, @decision_end())
+    result == @reservations[@index_of(id)].status(@now, @decision_end())
   }
 
-  claim if succeeds and @reservations[id.index].account.policy() == :sporadic {
-    result.remaining.micros() + sporadic.total(result.refills) == @rates()[id.index].budget.micros()
+  claim if succeeds and @reservations[@index_of(id)].account.policy() == :sporadic {
+    result.remaining.micros() + sporadic.total(result.refills)
+      == @rates()[@index_of(id)].budget.micros()
   }
 
-  claim if succeeds and @reservations[id.index].account.max_refills() is some(limit) {
+  claim if succeeds and @reservations[@index_of(id)].account.max_refills() is some(limit) {
     result.refills.size <= limit
   }
 
   claim if succeeds { sporadic.is_in_order(result.refills) }
-  claim if succeeds { result.queued_jobs == @reservations[id.index].queue.size }
-
-  // An exhausted reservation has budget again exactly at `resumes_at`.
-  claim if succeeds and @reservations[id.index].state is not :running {
-    @reservations[id.index].is_described_by(result, @now, @decision_end())
+  claim if succeeds {
+    result.queued_jobs == @reservations[@index_of(id)].queue.size
   }
 
-  reservation = @reservations.get(id.index) else fail :unknown_reservation
+  // An exhausted reservation has budget again exactly at `resumes_at`.
+  claim if succeeds and @reservations[@index_of(id)].state is not :running {
+    @reservations[@index_of(id)].is_described_by(result, @now, @decision_end())
+  }
+
+  reservation = @reservations.get(@index_of(id)) else fail :unknown_reservation
   reservation.status(@now, @decision_end())
 }
+
+// An unknown id's index is past the end of the reservations.
+fn Scheduler.index_of(self, id: ReservationId) -> Size { @roster.find_or_end(id.number) }
 
 fn Scheduler.add_reservation(
   edit self,
@@ -436,7 +454,7 @@ fn Scheduler.add_reservation(
 
   @now = max(@now, now)
   @reservations.push(Reservation.new(rate, policy, max_refills, @now))
-  ReservationId { index: @reservations.size - 1 }
+  ReservationId { number: @roster.add() }
 }
 
 fn Scheduler.report(edit self, used: Duration, take unfinished: Job?) fails Problem {
@@ -454,9 +472,10 @@ fn Scheduler.report(edit self, used: Duration, take unfinished: Job?) fails Prob
   @now = max(@now, end)
   @running = none
   @decided_until = min(@decided_until, end)
-  edit reservation = @reservations[slice.reservation.index]
+  index = @index_of(slice.reservation)
+  edit reservation = @reservations[index]
   reservation.stop(slice.start, used, unfinished)
-  add_to_agenda(slice.reservation.index, reservation, edit @ready, edit @waiting)
+  add_to_agenda(index, reservation, edit @ready, edit @waiting)
 }
 
 // No new job can start until the last wait or slice is over, so no deadline may count from before
@@ -471,6 +490,7 @@ fn Scheduler.wake_due(edit self) {
   claim @now == old @now and @running == old @running and @rates() == (old self).rates()
   claim @waiting.first() is not some(entry) or entry.time > @now
   claim @decided_until == old @decided_until and @has_only_woken(old self)
+  claim identical(@roster, old @roster) and identical(@ledger, old @ledger)
 
   decision_end = @decision_end()
   while @waiting.first() is some(entry) and entry.time <= @now {
@@ -510,14 +530,14 @@ spec fn Scheduler.has_work_at(self, time: MonotonicTime) -> Bool {
 
 spec fn Scheduler.has_changed_only(self, id: ReservationId, before: Scheduler<Job>) -> Bool {
   @reservations.size == before.reservations.size and every index, each in before.reservations {
-    index == id.index or identical(@reservations[index], each)
+    index == @index_of(id) or identical(@reservations[index], each)
   }
 }
 
 // Whether a reservation has the same work, budget and deadline ahead of it in another scheduler.
 internal spec fn Scheduler.treats_alike(self, other: Scheduler<Job>, id: ReservationId) -> Bool {
-  ours = @reservations.get(id.index) else return false
-  theirs = other.reservations.get(id.index) else return false
+  ours = @reservations.get(@index_of(id)) else return false
+  theirs = other.reservations.get(other.index_of(id)) else return false
   @now == other.now
     and @decided_until == other.decided_until
     and @decided_until <= @now
@@ -550,13 +570,15 @@ spec fn Scheduler.has_reserved(
   max_refills: RefillLimit?,
   now: MonotonicTime,
 ) -> Bool {
-  made = @reservations.get(id.index) else return false
-  id.index == before.reservations.size
+  made = @reservations.get(@index_of(id)) else return false
+  @index_of(id) == before.reservations.size
+    and id.number == before.roster.issued
+    and @roster.numbers == before.roster.numbers + [id.number]
     and 0s < budget <= period
     and @rates() == before.rates() + [Rate { budget, period }]
     and @now == max(before.now, now)
     and @running == before.running
-    and identical(@reservations[..id.index], before.reservations)
+    and identical(@reservations[..@index_of(id)], before.reservations)
     and made.account.policy() == policy
     and made.account.max_refills() == max_refills
     and made.balance_at(@now, @decision_end()) == budget.micros()
@@ -584,7 +606,7 @@ spec fn Scheduler.has_charged(self, before: Scheduler<Job>, used: Duration) -> B
   before.running is some(slice)
     and @reservations.size == before.reservations.size
     and every index, each in before.reservations {
-      if index == slice.reservation.index {
+      if index == @index_of(slice.reservation) {
         @reservations[index].pace.has_paid(each.pace, used)
           and @reservations[index].pace.has_moved_by_periods(each.pace, used)
           and @reservations[index].account.has_paid(each.account, used)
@@ -604,7 +626,7 @@ spec fn Scheduler.has_ended_slice(
   unfinished: Job?,
 ) -> Bool {
   slice = before.running else return false
-  (index, end) = (slice.reservation.index, slice.start + used)
+  (index, end) = (@index_of(slice.reservation), slice.start + used)
   @running is none
     and @now == max(before.now, end)
     and @decided_until == slice.start + min(slice.length, used)
