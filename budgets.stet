@@ -49,6 +49,9 @@ pub type Decision<Job> =
   | wait_until(MonotonicTime)  // There are jobs, but none can run before then.
   | idle                       // There are no jobs.
 
+// A removed reservation's queued jobs, in order, and when its share will be free at the latest.
+pub data Removal<Job: Owned> { jobs: List<Job>, settles_at: MonotonicTime }
+
 // A call that fails changes nothing.
 pub table Problem     | message: Str {
   invalid_budget      | "a budget has to be positive, and no longer than its period"
@@ -89,11 +92,15 @@ pub type Scheduler<Job: Owned> {
   }
 
   claim every pub method { @ledger.capacity.limit == old @ledger.capacity.limit }
-  claim every pub method except [reserve, reserve_sporadic] { @rates() == (old self).rates() }
-  claim every pub method except [reserve, reserve_sporadic] { identical(@roster, old @roster) }
+  claim every pub method except [reserve, reserve_sporadic, remove] {
+    @rates() == (old self).rates()
+  }
+  claim every pub method except [reserve, reserve_sporadic, remove] {
+    identical(@roster, old @roster)
+  }
 
   // A reservation keeps the limit on refills that it was made with.
-  claim every pub method {
+  claim every pub method except [remove] {
     every index, each in old @reservations {
       @reservations.get(index) is some(kept)
         and kept.account.max_refills() == each.account.max_refills()
@@ -171,6 +178,24 @@ pub fn Scheduler.reserve_sporadic(
   }
 
   @add_reservation(budget, period, :sporadic, max_refills, now)
+}
+
+// Removes a reservation and hands back its jobs. Its id is unknown from then on. Its share is held
+// until it settles, or until `next` says to wait or that there are no jobs.
+pub fn Scheduler.remove(edit self, id: ReservationId, now: MonotonicTime) -> Removal<Job>
+    fails Problem {
+  index = @index_to_change(id)
+  check_time(now)
+
+  settles_at = @settling_time(index, now)
+  @now = max(@now, now)
+  @ledger.remove(index, settles_at, @now)
+  @roster.remove(index)
+  @ready.remove(index)
+  @ready.close_gap(index)
+  @waiting.remove(index)
+  @waiting.close_gap(index)
+  Removal { jobs: @reservations.remove(index).into_jobs(), settles_at }
 }
 
 // Queues a job behind the reservation's others, to run no earlier than `arrival`. If that's in the
@@ -361,10 +386,13 @@ pub fn Scheduler.next(edit self, now: MonotonicTime) -> Decision<Job> fails Prob
   proof @firsts_are_earliest()
   wakeup = @waiting.first()?.time
   chosen = @ready.take_first() else {
+    // Nobody is still behind because of a share that was spent, so none needs to be held.
+    @ledger.release(MonotonicTime.distant_future())
     @decided_until = wakeup else MonotonicTime.distant_future()
     return if wakeup is some(time) { :wait_until(time) } else { :idle }
   }
 
+  @ledger.release(@now)
   (job, allowed) = @reservations[chosen.index].start(@now)
   length = if wakeup is some(time) { min(allowed, time - @now) } else { allowed }
   id = ReservationId { number: @roster.numbers[chosen.index] }
@@ -428,6 +456,22 @@ pub fn Scheduler.status(self, id: ReservationId) -> Status fails Problem {
 
 // An unknown id's index is past the end of the reservations.
 fn Scheduler.index_of(self, id: ReservationId) -> Size { @roster.find_or_end(id.number) }
+
+// There's no telling when a reservation settles until its slice has been charged.
+fn Scheduler.index_to_change(self, id: ReservationId) -> Size fails Problem {
+  index = @index_of(id)
+  reservation = @reservations.get(index) else fail :unknown_reservation
+  if reservation.state is :running { fail :slice_running }
+  index
+}
+
+// It's never before the last resize settles. The deadline would say as much, unless a very long
+// period has put that beyond the clock's range.
+fn Scheduler.settling_time(self, index: Size, now: MonotonicTime) -> MonotonicTime {
+  require index < @reservations.size
+
+  @reservations[index].settles_at(max(max(@now, now), @ledger.shares[index].settles_at))
+}
 
 fn Scheduler.add_reservation(
   edit self,

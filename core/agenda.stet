@@ -45,6 +45,20 @@ pub fn Agenda.take_first(edit self) -> Entry? {
   @entries.pop(is_before)
 }
 
+// Takes out a reservation's entry, if it has one.
+pub fn Agenda.remove(edit self, index: Size) {
+  @entries.retain(entry => entry.index != index, is_before)
+}
+
+// Moves each index that's above a removed one down a place.
+pub fn Agenda.close_gap(edit self, removed: Size) {
+  @entries = Heap.of(@entries.unordered().map(entry => entry.after_removing(removed)), is_before)
+}
+
+fn Entry.after_removing(self, removed: Size) -> Entry {
+  if @index > removed { Entry { time: @time, index: @index - 1 } } else { self }
+}
+
 pub spec fn Agenda.count(self, entry: Entry) -> Int {
   @entries.items().count(each => each == entry)
 }

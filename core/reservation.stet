@@ -155,6 +155,12 @@ pub fn Reservation.settles_at(self, now: MonotonicTime) -> MonotonicTime {
   max(@account.whole_at(now), @pace.fresh_at(now))
 }
 
+pub fn Reservation.into_jobs(take self) -> List<Job> {
+  var jobs = List<Job>()
+  for queued in take (take @queue).into_list() { jobs.push(take queued.job) }
+  jobs
+}
+
 // A running reservation is shown as it was when its slice began, since that isn't charged yet.
 pub fn Reservation.status(self, now: MonotonicTime, decision_end: MonotonicTime) -> Status {
   claim if @state is not :running

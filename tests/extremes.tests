@@ -54,6 +54,8 @@ test "a job needn't be copyable, and an id can be a key" {
   scheduler.submit(id, Buffer { samples: [0.5] }, at(0s))
   :run(slice, buffer) = scheduler.next(at(0s)) else panic("nothing ran")
   expect names.get(slice.reservation) == "audio" and buffer.samples == [0.5]
+  scheduler.pause(1ms, buffer)
+  expect scheduler.remove(id, at(1ms)).jobs[0].samples == [0.5]
 }
 
 test "times of any size keep the rules" (

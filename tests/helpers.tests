@@ -37,3 +37,29 @@ pub fn reserve_micros<Job: Owned>(
     scheduler.reserve(budget * 1us, period * 1us, policy, at(now * 1us))
   }
 }
+
+// Makes a constant-bandwidth reservation at 0, with jobs that arrive then.
+pub fn reserve_with(
+  edit scheduler: Scheduler<Text>,
+  budget: Duration,
+  period: Duration,
+  jobs: [Str],
+) -> ReservationId {
+  id = scheduler.reserve(budget, period, :constant_bandwidth, at(0s))
+  for job in jobs { scheduler.submit(id, job, at(0s)) }
+  id
+}
+
+// Tries to make a reservation, and returns false if it's over the capacity.
+pub fn admits(
+  edit scheduler: Scheduler<Text>,
+  budget: Duration,
+  period: Duration,
+  now: Duration,
+) -> Bool {
+  _ = scheduler.reserve(budget, period, :constant_bandwidth, at(now)) catch :over_capacity {
+    return false
+  }
+
+  true
+}
