@@ -37,8 +37,8 @@
   the time on, so it frees no share.
 - A reservation never settles before its last resize does, even if the held shares were freed early.
   A size that's replaced before it settles is held like any other.
-- A debt that can't be paid within the clock's range settles in the distant future. Its share is then
-  held until `next` says to wait or that there are no jobs.
+- A deferrable or sporadic debt that can't be paid within the clock's range settles in the distant
+  future. Its share is then held until `next` says to wait or that there are no jobs.
 - Time never goes back. A `now` or an arrival that's earlier than the latest time seen counts as
   that time, and reporting a slice moves the time on to its end.
 - A job that turns up during a wait, while the scheduler is idle, or before the first `next` has its

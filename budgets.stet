@@ -92,7 +92,7 @@ pub type Scheduler<Job: Owned> {
   }
 
   claim every pub method { @ledger.capacity.limit == old @ledger.capacity.limit }
-  claim every pub method except [reserve, reserve_sporadic, remove] {
+  claim every pub method except [reserve, reserve_sporadic, resize, remove] {
     @rates() == (old self).rates()
   }
   claim every pub method except [reserve, reserve_sporadic, remove] {
@@ -178,6 +178,32 @@ pub fn Scheduler.reserve_sporadic(
   }
 
   @add_reservation(budget, period, :sporadic, max_refills, now)
+}
+
+// Gives a reservation a new budget and period, and returns when it settles. That's once it would
+// have had its whole budget and a fresh deadline, and it starts over as if it were made then. Its
+// old share is held until then, or until `next` says to wait or that there are no jobs.
+pub fn Scheduler.resize(
+  edit self,
+  id: ReservationId,
+  budget: Duration,
+  period: Duration,
+  now: MonotonicTime,
+) -> MonotonicTime fails Problem {
+  index = @index_to_change(id)
+  if not 0s < budget <= period { fail :invalid_budget }
+  check_time(now)
+  rate = Rate { budget, period }
+  settles_at = @settling_time(index, now)
+  if not @ledger.resize(index, rate, settles_at, max(@now, now)) { fail :over_capacity }
+
+  @now = max(@now, now)
+  @ready.remove(index)
+  @waiting.remove(index)
+  edit reservation = @reservations[index]
+  reservation.restart(rate, settles_at, @now)
+  add_to_agenda(index, reservation, edit @ready, edit @waiting)
+  settles_at
 }
 
 // Removes a reservation and hands back its jobs. Its id is unknown from then on. Its share is held

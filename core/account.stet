@@ -25,6 +25,15 @@ pub fn Account.new(
   }
 }
 
+// Starts over with a new rate, and no budget until `start`.
+pub fn Account.restart(edit self, rate: Rate, start: MonotonicTime, now: MonotonicTime) {
+  self = match self {
+    :deferrable(_) => :deferrable(Deferrable.starting_at(rate, start, now))
+    :sporadic(budget) => :sporadic(Sporadic.starting_at(rate, budget.max_refills, start, now))
+    :constant_bandwidth => :constant_bandwidth
+  }
+}
+
 pub fn Account.remaining(self, pace: Pace) -> Duration {
   match self {
     :deferrable(budget) => budget.remaining()

@@ -12,10 +12,15 @@ pub type Deferrable {
 }
   claim @balance <= @rate.budget and @now <= @period_end
   claim @now < @period_end or @period_end == MonotonicTime.distant_future()
-  claim @period_end >= MonotonicTime.distant_past() + @rate.period
 
 pub fn Deferrable.new(rate: Rate, now: MonotonicTime) -> Deferrable {
   Deferrable { rate, balance: rate.budget, now, period_end: now + rate.period }
+}
+
+// Returns a budget that's empty until `start`, and as good as new then.
+pub fn Deferrable.starting_at(rate: Rate, start: MonotonicTime, now: MonotonicTime) -> Deferrable {
+  if start <= now { return Deferrable.new(rate, now) }
+  Deferrable { rate, balance: 0s, now, period_end: start }
 }
 
 pub fn Deferrable.remaining(self) -> Duration { max(@balance, 0s) }
@@ -64,7 +69,9 @@ pub fn Deferrable.advance(edit self, now: MonotonicTime) {
   @now = max(@now, now)
   if now < @period_end { return }
   periods = (now - @period_end) / @rate.period + 1
-  @balance = min(@balance + @rate.budget * periods, @rate.budget)
+
+  // The last budget is added separately, since all of them together may not fit in a Duration.
+  @balance = min(@balance + @rate.budget * (periods - 1), 0s) + @rate.budget
   @period_end += @rate.period * periods
 }
 

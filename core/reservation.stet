@@ -37,9 +37,8 @@ pub type Reservation<Job: Owned> {
   claim @account.has_rate(@pace.rate)
   claim @account.is_within_refill_limit()
   claim every method { @account.max_refills() == (old @account).max_refills() }
-  claim every method {
-    @pace.rate == old @pace.rate and @account.policy() == (old @account).policy()
-  }
+  claim every method { @account.policy() == (old @account).policy() }
+  claim every method except [restart] { @pace.rate == old @pace.rate }
 
 pub fn Reservation.new(
   rate: Rate,
@@ -153,6 +152,16 @@ pub fn Reservation.stop(edit self, start: MonotonicTime, used: Duration, take un
 // on waking. By then its share has paid for all that it has spent.
 pub fn Reservation.settles_at(self, now: MonotonicTime) -> MonotonicTime {
   max(@account.whole_at(now), @pace.fresh_at(now))
+}
+
+// Starts over with a new rate, as if it were made at `start`. The first job waits to be woken, like
+// one that has just been submitted.
+pub fn Reservation.restart(edit self, rate: Rate, start: MonotonicTime, now: MonotonicTime) {
+  require @state is not :running
+
+  @pace = Pace.new(rate, start)
+  @account.restart(rate, start, now)
+  if @queue.first() is some(first) { @state = :waiting(@account.earliest_start(first.arrival)) }
 }
 
 pub fn Reservation.into_jobs(take self) -> List<Job> {

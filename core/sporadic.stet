@@ -52,6 +52,22 @@ pub fn Sporadic.new(rate: Rate, max_refills: RefillLimit?, now: MonotonicTime) -
   }
 }
 
+// Returns a budget that's empty until `start`, and as good as new then.
+pub fn Sporadic.starting_at(
+  rate: Rate,
+  max_refills: RefillLimit?,
+  start: MonotonicTime,
+  now: MonotonicTime,
+) -> Sporadic {
+  whole = Sporadic.new(rate, max_refills, now)
+  if start <= now { return whole }
+  Sporadic {
+    ..whole,
+    remaining: 0s,
+    refills: Deque.of([Refill { at: start, amount: rate.budget }]),
+  }
+}
+
 // If there's no budget, returns the time of the first refill.
 pub fn Sporadic.resumes_at(self) -> MonotonicTime? {
   claim every time: MonotonicTime {

@@ -16,6 +16,7 @@ test "removing hands back the jobs, and holds the share until it settles" {
 
   expect scheduler.submit(removed, "job", at(8ms)) fails :unknown_reservation
   expect scheduler.status(removed) fails :unknown_reservation
+  expect scheduler.resize(removed, 1ms, 10ms, at(8ms)) fails :unknown_reservation
   expect scheduler.remove(removed, at(8ms)) fails :unknown_reservation
 }
 
