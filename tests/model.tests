@@ -1,7 +1,7 @@
 // Compares the scheduler with a model that has no heaps and no division. The model steps through
 // every microsecond, and looks at every reservation.
 
-import budgets { Policy, RefillLimit, ReservationId, Scheduler }
+import budgets { Policy, Problem, RefillLimit, ReservationId, Scheduler }
 import random
 import ./helpers { at, offset_of, reserve_micros }
 
@@ -17,7 +17,21 @@ type Class {
   tokens: List<Int>,            // Sporadic only: when each microsecond of the budget is available.
   jobs: List<(Int, Int)> = [],  // Each job and its arrival, including one that's running.
   ran: List<(Int, Int)> = [],   // The start and end of each slice that used any time.
+  held: List<(Int, Int)> = [],  // Each share that it has given up, and when that settles.
   is_active: Bool = false,
+  is_removed: Bool = false,
+}
+
+// Every period that a step can have divides 2520.
+fn share_of(budget: Int, period: Int) -> Int { budget * 2520 / period }
+
+fn Class.counted(self, now: Int) -> Int {
+  var largest = if @is_removed { 0 } else { share_of(@budget, @period) }
+  for (share, until) in @held {
+    if now < until { largest = max(largest, share) }
+  }
+
+  largest
 }
 
 fn Class.remaining(self, now: Int) -> Int {
@@ -98,6 +112,16 @@ fn Class.first_time_with_budget(self, now: Int, arrival: Int) -> Int {
   time
 }
 
+fn Class.settling_time(self, now: Int) -> Int {
+  var future = copy self, time = now
+  loop {
+    is_whole = @policy is :constant_bandwidth or future.remaining(time) == @budget
+    if is_whole and @credit * @period >= (@deadline - time) * @budget { return time }
+    time += 1
+    future.reach(time)
+  }
+}
+
 type Model {
   now: Int = 0,
   classes: List<Class> = [],
@@ -118,9 +142,49 @@ fn Model.look_for_work(edit self) {
   for edit class in @classes { class.activate(@now, @now) }
 }
 
-// Every period that a step can have divides 2520.
-fn Model.fits(self, budget: Int, period: Int) -> Bool {
-  @classes.sum(class => class.budget * 2520 / class.period) + budget * 2520 / period <= 2520
+fn Model.room(self) -> Int { 2520 - @classes.sum(class => class.counted(@now)) }
+
+fn Model.fits(self, budget: Int, period: Int) -> Bool { share_of(budget, period) <= @room() }
+
+// Gives up a class's share, and returns when that settles.
+fn Model.give_up(edit self, index: Int) -> Int {
+  edit class = @classes[index]
+  if class.is_removed { fail Problem.unknown_reservation }
+  if @running == index { fail Problem.slice_running }
+  settles = class.settling_time(@now)
+  class.held.push((share_of(class.budget, class.period), settles))
+  class.is_active = false
+  settles
+}
+
+fn Model.resize(edit self, index: Int, budget: Int, period: Int) -> Text {
+  settles = @give_up(index)
+  if budget > period { fail Problem.invalid_budget }
+
+  is_settled = settles == @now
+  @classes[index] = Class {
+    ..@classes[index],
+    budget,
+    period,
+    credit: budget,
+    deadline: settles + period,
+    balance: if is_settled { budget } else { 0 },
+    period_end: if is_settled { settles + period } else { settles },
+    tokens: List.filled(budget, settles),
+    ran: [],
+  }
+
+  if @room() < 0 { fail Problem.over_capacity }
+  "settles at {settles}"
+}
+
+fn Model.remove(edit self, index: Int) -> Text {
+  settles = @give_up(index)
+  edit class = @classes[index]
+  class.is_removed = true
+  jobs = class.jobs.map(((job, _)) => job)
+  class.jobs.clear()
+  "settles at {settles} with {jobs}"
 }
 
 fn Model.next(edit self) -> Text {
@@ -139,6 +203,10 @@ fn Model.next(edit self) -> Text {
 
   @running = chosen
   @asleep_until = wakeup else Int.max_value()
+  if chosen is none {
+    for edit class in @classes { class.held.clear() }
+  }
+
   index = chosen else return if wakeup is some(time) { "wait until {time}" } else { "idle" }
   class = @classes[index]
   var length = min(class.remaining(@now), class.credit)
@@ -166,6 +234,7 @@ fn Model.report(edit self, index: Int, used: Int, is_finished: Bool) {
 
 type Small = Int where 0 <= it <= 9
 type Use = whole_slice | exactly(Small) | runaway
+type Change = resize(Small, Small) | remove
 
 type Step =
   | reserve(Policy, Small, Small)  // These give the budget and the period.
@@ -173,6 +242,7 @@ type Step =
   | submit(Small, Small)  // These pick a reservation and an arrival, which may be in the past.
   | next(Small)  // This much time passes first.
   | report(Use, Bool)
+  | change(Small, Change, Small)  // These pick a reservation, and how much time passes first.
 
 type Pair {
   scheduler: Scheduler<Int> = Scheduler.new(),
@@ -211,6 +281,11 @@ fn Pair.reserve(edit self, policy: Policy, budget: Int, period: Int, max_refills
 
 fn Pair.submit(edit self, index: Int, arrival: Int) {
   @jobs_made += 1
+  if @model.classes[index].is_removed {
+    expect @scheduler.submit(@ids[index], @jobs_made, at(arrival * 1us)) fails :unknown_reservation
+    return
+  }
+
   @scheduler.submit(@ids[index], @jobs_made, at(arrival * 1us))
   @model.classes[index].jobs.push((@jobs_made, arrival))
 }
@@ -242,12 +317,61 @@ fn Pair.report(edit self, index: Int, use: Use, is_finished: Bool) {
   @model.report(index, used, is_finished)
 }
 
+// The model only keeps a change that succeeds, along with the time that passed before it.
+fn Pair.change(edit self, index: Int, change: Change, delay: Int) {
+  var changed = copy @model
+  changed.pass(delay)
+  now = at(changed.now * 1us)
+  expected = {
+    match change {
+      :resize(a, b) => changed.resize(index, a / 2 + 1, b + 1)
+      :remove => changed.remove(index)
+    }
+  } catch problem {
+    _ = @change_scheduler(index, change, now) catch actual {
+      expect actual == problem
+      return
+    }
+
+    panic("it should have been refused")
+  }
+
+  expect @change_scheduler(index, change, now) == expected
+  @model = changed
+}
+
+fn Pair.change_scheduler(edit self, index: Int, change: Change, now: MonotonicTime) -> Text {
+  match change {
+    :resize(a, b) => {
+      settles = @scheduler.resize(@ids[index], (a / 2 + 1) * 1us, (b + 1) * 1us, now)
+      "settles at {micros(settles)}"
+    }
+    :remove => {
+      removal = @scheduler.remove(@ids[index], now)
+      "settles at {micros(removal.settles_at)} with {removal.jobs}"
+    }
+  }
+}
+
+// Picks a reservation that hasn't been removed, or else the first, which may have been.
+fn Pair.picked(self, pick: Small) -> Int {
+  indexes = List
+    .filled_by(@ids.size, index => index)
+    .filter(index => index == 0 or not @model.classes[index].is_removed)
+  indexes[pick % indexes.size]
+}
+
 fn Pair.compare_statuses(self) {
   now = @model.now
   var awake = copy @model
   counted_from = if @model.running is none { now } else { @model.asleep_until }
   for edit class in awake.classes { class.activate(now, counted_from) }
   for index, class in awake.classes {
+    if class.is_removed {
+      expect @scheduler.status(@ids[index]) fails :unknown_reservation
+      continue
+    }
+
     status = @scheduler.status(@ids[index])
     expect status.queued_jobs == class.jobs.size - Int(@model.running == index)
     expect status.deadline.map(micros) == if class.is_active { some(class.deadline) } else { none }
@@ -274,11 +398,14 @@ fn Pair.apply(edit self, step: Step) {
     :reserve(policy, a, b) => @reserve(policy, a / 2 + 1, b + 1, none)
     :reserve_sporadic(a, b, c) => @reserve(:sporadic, a / 2 + 1, b + 1, c % 3 + 1)
     :submit(pick, offset) => if not @ids.is_empty() {
-      @submit(pick % @ids.size, max(@model.now + 2 * offset - 8, 0))
+      @submit(@picked(pick), max(@model.now + 2 * offset - 8, 0))
     }
     :next(delay) => if @model.running is none { @next(max(delay - 5, 0)) }
     :report(use, is_finished) => if @model.running is some(index) {
       @report(index, use, is_finished)
+    }
+    :change(pick, change, delay) => if not @ids.is_empty() {
+      @change(@picked(pick), change, if @model.running is none { max(delay - 5, 0) } else { 0 })
     }
   }
 
@@ -290,21 +417,37 @@ test "the scheduler agrees with the model" (steps: List<Step>) {
   for step in steps { pair.apply(step) }
 }
 
+fn random_step(edit rng: random.Rng, has_limits: Bool) -> Step {
+  (a, b) = (rng.below(10), rng.below(10))
+  match rng.below(20) {
+    0 if has_limits => :reserve_sporadic(a, max(b, 5), rng.below(10))
+    0..=1 => :reserve(Policy.all[rng.below(3)], a / 2, max(b, 5))
+    2..=5 => :submit(a, b)
+    6..=12 => :next(a)
+    13 => :report(if a == 0 { :runaway } else { :exactly(b) }, b < 5)
+    14 => :report(:exactly(b / 4), a < 5)
+    else => :report(:whole_slice, a < 6)
+  }
+}
+
 // Generated lists are short, so few of them get as far as several busy reservations.
 test "the scheduler agrees with the model over long runs" {
   for seed in 0..200 {
     var pair = Pair {}, rng = random.new(u64(seed))
+    for _ in 0..500 { pair.apply(random_step(edit rng, has_limits: seed >= 100)) }
+  }
+}
+
+test "the scheduler agrees with the model while reservations are resized and removed" {
+  for seed in 0..200 {
+    var pair = Pair {}, rng = random.new(u64(seed))
     for _ in 0..500 {
-      (a, b) = (rng.below(10), rng.below(10))
-      pair.apply(match rng.below(20) {
-        0 if seed >= 100 => :reserve_sporadic(a, max(b, 5), rng.below(10))
-        0..=1 => :reserve(Policy.all[rng.below(3)], a / 2, max(b, 5))
-        2..=5 => :submit(a, b)
-        6..=12 => :next(a)
-        13 => :report(if a == 0 { :runaway } else { :exactly(b) }, b < 5)
-        14 => :report(:exactly(b / 4), a < 5)
-        else => :report(:whole_slice, a < 6)
-      })
+      pair.apply(random_step(edit rng, has_limits: true))
+      while rng.below(3 + seed % 10) == 0 {
+        resize = Change.resize(rng.below(10), rng.below(10))
+        change: Change = if rng.below(8) == 0 { :remove } else { resize }
+        pair.apply(:change(rng.below(10), change, rng.below(10)))
+      }
     }
   }
 }
