@@ -99,6 +99,17 @@ pub type Scheduler<Job: Owned> {
     identical(@roster, old @roster)
   }
 
+  claim every pub method except [reserve, reserve_sporadic, resize, remove, next] {
+    identical(@ledger, old @ledger)
+  }
+
+  // A removed reservation's id is unknown for good.
+  claim every pub method {
+    every number: Size {
+      if (old @roster).is_retired(number) { @roster.is_retired(number) }
+    }
+  }
+
   // A reservation keeps the limit on refills that it was made with.
   claim every pub method except [remove] {
     every index, each in old @reservations {
@@ -190,6 +201,27 @@ pub fn Scheduler.resize(
   period: Duration,
   now: MonotonicTime,
 ) -> MonotonicTime fails Problem {
+  spec refusal = (old self).why_not_resized(id, budget, period, now)
+  spec place = (old self).index_of(id)
+
+  claim if fails Problem(problem) { refusal == problem } else { refusal is none }
+  claim if fails { identical(self, old self) }
+  claim @running == old @running and @has_changed_only(id, old self)
+  claim if succeeds {
+    @now == max(old @now, now) and (old self).is_settling_time(result, place, @now)
+  }
+
+  claim if succeeds {
+    0s < budget <= period
+      and @reservations[place].has_started_over(
+        (old @reservations)[place],
+        Rate { budget, period },
+        result,
+        @now,
+      )
+      and @ledger.has_resized(old @ledger, place, Rate { budget, period }, result, @now)
+  }
+
   index = @index_to_change(id)
   if not 0s < budget <= period { fail :invalid_budget }
   check_time(now)
@@ -210,6 +242,29 @@ pub fn Scheduler.resize(
 // until it settles, or until `next` says to wait or that there are no jobs.
 pub fn Scheduler.remove(edit self, id: ReservationId, now: MonotonicTime) -> Removal<Job>
     fails Problem {
+  spec refusal = (old self).why_not_removed(id, now)
+  spec place = (old self).index_of(id)
+
+  claim if fails Problem(problem) { refusal == problem } else { refusal is none }
+  claim if fails { identical(self, old self) }
+  claim @running == old @running
+  claim if succeeds {
+    @now == max(old @now, now)
+      and (old self).is_settling_time(result.settles_at, place, @now)
+      and @ledger.has_removed(old @ledger, place, result.settles_at, @now)
+  }
+
+  claim if succeeds {
+    identical(result.jobs, (old @reservations)[place].queue.items().map(queued => queued.job))
+  }
+
+  // The others are left alone, and keep their ids and their order.
+  claim if succeeds {
+    identical(@reservations, (old @reservations).without(place))
+      and @roster.numbers == (old @roster).numbers.without(place)
+      and @roster.is_retired(id.number)
+  }
+
   index = @index_to_change(id)
   check_time(now)
 
@@ -297,6 +352,12 @@ pub fn Scheduler.next(edit self, now: MonotonicTime) -> Decision<Job> fails Prob
       :wait_until(end) => end
       :idle => MonotonicTime.distant_future()
     }
+  }
+
+  // A held share is freed when it settles, or as soon as there's nothing to run.
+  claim if succeeds {
+    spec freed_until = if result is :run(_, _) { @now } else { MonotonicTime.distant_future() }
+    @ledger.has_released(old @ledger, freed_until)
   }
 
   // Something runs whenever a job has arrived and has budget, and only such a job runs.
@@ -539,10 +600,10 @@ fn Scheduler.report(edit self, used: Duration, take unfinished: Job?) fails Prob
   end = slice.start + used
   check_time(end)
 
+  index = @index_of(slice.reservation)
   @now = max(@now, end)
   @running = none
   @decided_until = min(@decided_until, end)
-  index = @index_of(slice.reservation)
   edit reservation = @reservations[index]
   reservation.stop(slice.start, used, unfinished)
   add_to_agenda(index, reservation, edit @ready, edit @waiting)
@@ -629,6 +690,47 @@ spec fn Scheduler.why_not_reserved(
   none
 }
 
+spec fn Scheduler.why_not_changed(self, id: ReservationId) -> Problem? {
+  if not @roster.numbers.has(id.number) { return :unknown_reservation }
+  if @running is some(slice) and slice.reservation == id { return :slice_running }
+  none
+}
+
+spec fn Scheduler.why_not_resized(
+  self,
+  id: ReservationId,
+  budget: Duration,
+  period: Duration,
+  now: MonotonicTime,
+) -> Problem? {
+  if @why_not_changed(id) is some(problem) { return problem }
+  if not 0s < budget <= period { return :invalid_budget }
+  if now == MonotonicTime.distant_future() { return :end_of_time }
+  has_room = @ledger.has_room_to_resize(@index_of(id), Rate { budget, period }, max(@now, now))
+  if has_room { none } else { :over_capacity }
+}
+
+spec fn Scheduler.why_not_removed(self, id: ReservationId, now: MonotonicTime) -> Problem? {
+  if @why_not_changed(id) is some(problem) { return problem }
+  if now == MonotonicTime.distant_future() { :end_of_time } else { none }
+}
+
+// Whether it's the first time at which a reservation is settled, from `now` and its last resize on.
+spec fn Scheduler.is_settling_time(
+  self,
+  settles_at: MonotonicTime,
+  index: Size,
+  now: MonotonicTime,
+) -> Bool {
+  reservation = @reservations.get(index) else return false
+  earliest = max(now, @ledger.shares[index].settles_at)
+  settles_at >= earliest and every time: MonotonicTime {
+    if earliest <= time < MonotonicTime.distant_future() {
+      reservation.is_settled_at(time) == (time >= settles_at)
+    }
+  }
+}
+
 // There's one more reservation, which starts with a full budget, and the others are left alone.
 spec fn Scheduler.has_reserved(
   self,
@@ -647,6 +749,7 @@ spec fn Scheduler.has_reserved(
     and 0s < budget <= period
     and @rates() == before.rates() + [Rate { budget, period }]
     and @now == max(before.now, now)
+    and @ledger.has_admitted(before.ledger, Rate { budget, period }, @now)
     and @running == before.running
     and identical(@reservations[..@index_of(id)], before.reservations)
     and made.account.policy() == policy

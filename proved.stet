@@ -1,7 +1,7 @@
 // Rules about several calls, stated with nothing but what a user can see. This file is only here
 // for its proofs, and can't be imported.
 
-import ./budgets { Problem, ReservationId, Scheduler }
+import ./budgets { Policy, Problem, ReservationId, Scheduler }
 
 // An exhausted reservation has budget again at the time that `status` gave, and not before.
 pub fn resumes_when_status_said(
@@ -95,6 +95,39 @@ pub fn a_slice_is_owed_to_nobody_else(
   if is_finished { scheduler.finish(used) } else { scheduler.pause(used, job) }
   prove scheduler.treats_alike(fresh, id)
   agree_after_asking(edit scheduler, edit fresh, id, later)
+}
+
+// Resizing is no way out of a debt: an exhausted reservation resumes no sooner than it would have.
+pub fn resizing_never_resumes_sooner(
+  edit scheduler: Scheduler<Int>,
+  id: ReservationId,
+  budget: Duration,
+  period: Duration,
+  now: MonotonicTime,
+) -> Bool fails Problem {
+  claim if succeeds { result }
+
+  promised = scheduler.status(id).resumes_at else return true
+  settles_at = scheduler.resize(id, budget, period, now)
+  resumes_at = scheduler.status(id).resumes_at else now
+  promised <= settles_at <= resumes_at
+}
+
+// A removed reservation's id never reaches one that's made later.
+pub fn a_removed_id_stays_unknown(
+  edit scheduler: Scheduler<Int>,
+  id: ReservationId,
+  budget: Duration,
+  period: Duration,
+  policy: Policy,
+  now: MonotonicTime,
+) -> Bool fails Problem {
+  claim if succeeds { result }
+
+  _ = scheduler.remove(id, now)
+  _ = scheduler.reserve(budget, period, policy, now)
+  _ = scheduler.status(id) catch :unknown_reservation { return true }
+  false
 }
 
 // Asks both schedulers what to do, and compares a reservation's budget and deadline.

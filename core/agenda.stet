@@ -47,11 +47,27 @@ pub fn Agenda.take_first(edit self) -> Entry? {
 
 // Takes out a reservation's entry, if it has one.
 pub fn Agenda.remove(edit self, index: Size) {
+  claim every entry: Entry {
+    @count(entry) == if entry.index == index { 0 } else { (old self).count(entry) }
+  }
+
   @entries.retain(entry => entry.index != index, is_before)
 }
 
 // Moves each index that's above a removed one down a place.
 pub fn Agenda.close_gap(edit self, removed: Size) {
+  proved require every entry: Entry { entry.index != removed or @count(entry) == 0 }
+
+  claim every entry: Entry {
+    spec index = if entry.index < removed { entry.index } else { entry.index + 1 }
+    @count(entry)
+      == if Size.of(index) is some(was) {
+        (old self).count(Entry { ..entry, index: was })
+      } else {
+        0
+      }
+  }
+
   @entries = Heap.of(@entries.unordered().map(entry => entry.after_removing(removed)), is_before)
 }
 

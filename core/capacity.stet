@@ -1,7 +1,9 @@
 // An exact total of rates, and the limit that it has to fit within.
 
+part proofs/capacity
+
 import big { Nat }
-import ./rate { Rate, budget_of, period_of }
+import ./rate { Rate, budget_of, is_at_most, period_of }
 
 pub type Percent = Int where 1 <= it <= 100
 
@@ -34,6 +36,21 @@ pub fn Capacity.admit(edit self, rate: Rate) -> Bool {
 
 // Puts `rate` in place of one that's in the total, whether or not it fits.
 pub fn Capacity.replace(edit self, was: Rate?, rate: Rate?) {
+  claim @limit == old @limit
+  claim every rates: [Rate?] {
+    every index in 0..rates.size {
+      if (old self).is_sum_of(rates) and rates[index] == was {
+        @is_sum_of(rates.with_item_at(index, rate))
+      }
+    }
+  } by {
+    add_last(rates, index)
+    add_last(rates.with_item_at(index, rate), index)
+    prove rates.with_item_at(index, rate).without(index) == rates.without(index)
+    prove (old self).is_sum_of(rates.without(index) + [was])
+    prove @is_sum_of(rates.without(index) + [rate])
+  }
+
   if rate != was { self = @minus(was).plus(rate) }
 }
 
@@ -42,6 +59,11 @@ pub fn Capacity.fits(self) -> Bool {
 }
 
 fn Capacity.plus(self, rate: Rate?) -> Capacity {
+  claim result.limit == @limit
+  claim every rates: [Rate?] {
+    if @is_sum_of(rates) { result.is_sum_of(rates + [rate]) }
+  }
+
   (budget, period) = as_fraction(rate else return self)
   Capacity {
     limit: @limit,
@@ -52,6 +74,17 @@ fn Capacity.plus(self, rate: Rate?) -> Capacity {
 
 // The period is divided out again, or the fraction would grow with every rate that was ever in it.
 fn Capacity.minus(self, rate: Rate?) -> Capacity {
+  claim result.limit == @limit
+  claim every rates: [Rate?] {
+    if @is_sum_of(rates + [rate]) { result.is_sum_of(rates) }
+  } by {
+    prove @denominator.value() == common_period(rates) * period_of(rate)
+    prove @numerator.value()
+      == demand(rates) * period_of(rate) + common_period(rates) * budget_of(rate)
+    prove result.denominator.value() == common_period(rates)
+    big.division_is_unique(demand(rates) * period_of(rate), period_of(rate), demand(rates), 0)
+  }
+
   (budget, period) = as_fraction(rate else return self)
   denominator = quotient(@denominator, period)
   rest = @numerator.checked_sub(denominator.mul(budget)) else panic("the rate is in the total")
@@ -76,14 +109,22 @@ pub spec fn fit_within(rates: [Rate?], limit: Int) -> Bool {
   100 * demand(rates) <= limit * common_period(rates)
 }
 
+pub spec fn have_same_total(rates: [Rate?], others: [Rate?]) -> Bool {
+  demand(rates) == demand(others) and common_period(rates) == common_period(others)
+}
+
 // A span of microseconds that holds a whole number of each rate's periods.
 spec fn common_period(rates: [Rate?]) -> Int {
+  claim result > 0
+
   last = rates.last() else return 1
   common_period(rates[..rates.size - 1]) * period_of(last)
 }
 
 // The microseconds of budget that the rates are given, all together, in their common period.
 spec fn demand(rates: [Rate?]) -> Int {
+  claim result >= 0
+
   last = rates.last() else return 0
   earlier = rates[..rates.size - 1]
   demand(earlier) * period_of(last) + common_period(earlier) * budget_of(last)

@@ -38,6 +38,13 @@ pub fn Deferrable.resumes_at(self) -> MonotonicTime? {
 
 // The first time, from `now` on, at which it has its whole budget.
 pub fn Deferrable.whole_at(self, now: MonotonicTime) -> MonotonicTime {
+  claim result >= now
+  claim every time: MonotonicTime {
+    if now <= time < MonotonicTime.distant_future() {
+      (@balance_at(time) == @rate.budget.micros()) == (time >= result)
+    }
+  }
+
   if @balance == @rate.budget { return now }
   periods_in_debt = if @balance >= 0s { 0 } else { (-@balance - 1us) / @rate.budget + 1 }
   max(now, @period_end + @rate.period * periods_in_debt)

@@ -36,6 +36,11 @@ pub fn Pace.wake(edit self, now: MonotonicTime) {
 
 // The first time, from `now` on, at which it would start afresh on waking.
 pub fn Pace.fresh_at(self, now: MonotonicTime) -> MonotonicTime {
+  claim result >= now
+  claim every time: MonotonicTime {
+    if time >= now { @is_fresh_at(time) == (time >= result) }
+  }
+
   // This is how long the credit would last at its rate, rounded down.
   lasts = product(@credit, @rate.period) / i128(@rate.budget.micros())
   max(now, @deadline - Int(lasts) * 1us)
@@ -59,10 +64,12 @@ pub fn Pace.charge(edit self, used: Duration) {
   @credit = @rate.budget - excess % @rate.budget
 }
 
+pub spec fn Pace.is_fresh_at(self, now: MonotonicTime) -> Bool {
+  @credit.micros() * @rate.period.micros() >= (@deadline - now).micros() * @rate.budget.micros()
+}
+
 pub spec fn Pace.woken_at(self, now: MonotonicTime) -> Pace {
-  is_behind =
-    @credit.micros() * @rate.period.micros() >= (@deadline - now).micros() * @rate.budget.micros()
-  if is_behind {
+  if @is_fresh_at(now) {
     Pace { rate: @rate, credit: @rate.budget, deadline: now + @rate.period }
   } else {
     self

@@ -151,6 +151,11 @@ pub fn Reservation.stop(edit self, start: MonotonicTime, used: Duration, take un
 // The first time, from `now` on, at which it would have both its whole budget and a fresh deadline
 // on waking. By then its share has paid for all that it has spent.
 pub fn Reservation.settles_at(self, now: MonotonicTime) -> MonotonicTime {
+  claim result >= now
+  claim every time: MonotonicTime {
+    if now <= time < MonotonicTime.distant_future() { @is_settled_at(time) == (time >= result) }
+  }
+
   max(@account.whole_at(now), @pace.fresh_at(now))
 }
 
@@ -159,12 +164,17 @@ pub fn Reservation.settles_at(self, now: MonotonicTime) -> MonotonicTime {
 pub fn Reservation.restart(edit self, rate: Rate, start: MonotonicTime, now: MonotonicTime) {
   require @state is not :running
 
+  claim @state is :idle | :waiting(_) and @is_no_later_than(now) and @pace.rate == rate
+  claim if now <= start { @has_started_over(old self, rate, start, now) }
+
   @pace = Pace.new(rate, start)
   @account.restart(rate, start, now)
   if @queue.first() is some(first) { @state = :waiting(@account.earliest_start(first.arrival)) }
 }
 
 pub fn Reservation.into_jobs(take self) -> List<Job> {
+  claim identical(result, (old @queue).items().map(queued => queued.job))
+
   var jobs = List<Job>()
   for queued in take (take @queue).into_list() { jobs.push(take queued.job) }
   jobs
@@ -257,6 +267,37 @@ pub spec fn Reservation.is_woken_from(
     and @state is :ready
     and identical(@queue, before.queue)
     and @has_future_of(before, now, decision_end)
+}
+
+// Whether it would have its whole budget and a fresh deadline on waking at a time.
+pub spec fn Reservation.is_settled_at(self, time: MonotonicTime) -> Bool {
+  @pace.is_fresh_at(time)
+    and @account.balance_at(@pace.woken_at(time), time) == @pace.rate.budget.micros()
+}
+
+// Whether it has kept its policy and jobs, and is otherwise as if it were made at `start`. Until
+// then, only a constant-bandwidth reservation has any budget.
+pub spec fn Reservation.has_started_over(
+  self,
+  before: Reservation<Job>,
+  rate: Rate,
+  start: MonotonicTime,
+  now: MonotonicTime,
+) -> Bool {
+  identical(@queue, before.queue)
+    and @state is :idle | :waiting(_)
+    and @account.policy() == before.account.policy()
+    and @account.max_refills() == before.account.max_refills()
+    and @pace.rate == rate
+    and @pace.credit == rate.budget
+    and @pace.deadline == start + rate.period
+    and (@account is not :deferrable(budget) or budget.period_end_at(start) == start + rate.period)
+    and (@account is not :sporadic(budget) or budget.streak_start == budget.streak_end)
+    and every time: MonotonicTime {
+      if now <= time < MonotonicTime.distant_future() and @account is not :constant_bandwidth {
+        @account.balance_at(@pace, time) == if time < start { 0 } else { rate.budget.micros() }
+      }
+    }
 }
 
 // Whether the job was at the front of the queue, and the rest are still there in order.

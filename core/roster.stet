@@ -36,3 +36,7 @@ pub fn Roster.find_or_end(self, number: Size) -> Size {
   index = @numbers.partition_point(each => each < number)
   if @numbers.get(index) == number { index } else { @numbers.size }
 }
+
+pub spec fn Roster.is_retired(self, number: Size) -> Bool {
+  number < @issued and not @numbers.has(number)
+}

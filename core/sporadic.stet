@@ -79,6 +79,13 @@ pub fn Sporadic.resumes_at(self) -> MonotonicTime? {
 
 // The first time, from `now` on, at which it has its whole budget.
 pub fn Sporadic.whole_at(self, now: MonotonicTime) -> MonotonicTime {
+  claim result >= now
+  claim every time: MonotonicTime {
+    if now <= time < MonotonicTime.distant_future() {
+      (@remaining_at(time) == @rate.budget.micros()) == (time >= result)
+    }
+  }
+
   if @refills.last() is some(last) { max(now, last.at) } else { now }
 }
 
