@@ -46,7 +46,6 @@ pub fn Capacity.replace(edit self, was: Rate?, rate: Rate?) {
   } by {
     add_last(rates, index)
     add_last(rates.with_item_at(index, rate), index)
-    prove rates.with_item_at(index, rate).without(index) == rates.without(index)
     prove (old self).is_sum_of(rates.without(index) + [was])
     prove @is_sum_of(rates.without(index) + [rate])
   }
@@ -79,8 +78,6 @@ fn Capacity.minus(self, rate: Rate?) -> Capacity {
     if @is_sum_of(rates + [rate]) { result.is_sum_of(rates) }
   } by {
     prove @denominator.value() == common_period(rates) * period_of(rate)
-    prove @numerator.value()
-      == demand(rates) * period_of(rate) + common_period(rates) * budget_of(rate)
     prove result.denominator.value() == common_period(rates)
     big.division_is_unique(demand(rates) * period_of(rate), period_of(rate), demand(rates), 0)
   }

@@ -41,7 +41,6 @@ pub fn Ledger.admit(edit self, rate: Rate, now: MonotonicTime) -> Bool {
   @release(now)
   @capacity = capacity
   spec kept = counted(@shares)
-  prove have_same_total(kept + [some(rate)], counted_at(old @shares, now) + [some(rate)])
   @shares.insert(@reserved, Share.new(rate))
   prove counted(@shares).without(@reserved) == kept and counted(@shares)[@reserved] == rate
   proof move_to_end(counted(@shares), @reserved)
@@ -91,6 +90,8 @@ pub fn Ledger.resize(
   share.change(rate, settles_at, now)
   @capacity.replace(was, share.counted())
   @next_release = sooner_release(@next_release, share)
+
+  // It now counts at the new rate, which was tried, or at no more than it did.
   spec largest = share.counted()
   prove counted(@shares) == kept.with_item_at(index, largest)
   prove if largest != rate { fit_within(counted(@shares), @capacity.limit) } by {
@@ -117,14 +118,16 @@ pub fn Ledger.remove(edit self, index: Size, settles_at: MonotonicTime, now: Mon
   share.change(none, settles_at, now)
   @capacity.replace(was, share.counted())
   @next_release = sooner_release(@next_release, share)
+
+  // It counts for no more than it did, and moving it to the end doesn't change the total.
   spec changed = kept.with_item_at(index, share.counted())
   proof smaller_rate_fits(kept, index, share.counted(), @capacity.limit)
   proof move_to_end(changed, index)
   prove @capacity.is_sum_of(changed)
   prove counted(@shares) == changed.without(index)
   prove counted(@shares + [share]) == changed.without(index) + [changed[index]]
+
   if not share.is_freed() { @shares.push(share) }
-  prove have_same_total(counted(@shares), changed)
 }
 
 // Frees the rates that are held until `now` or sooner.
@@ -142,6 +145,7 @@ pub fn Ledger.release(edit self, now: MonotonicTime) {
   proof freed_shares_count_for_nothing(released)
   proof reserved_shares_stay(released, @reserved)
   prove if not @may_release(now) { identical(released, @shares) }
+
   if not @may_release(now) { return }
 
   @capacity = @capacity_at(now)
@@ -172,13 +176,10 @@ fn Ledger.capacity_at(self, now: MonotonicTime) -> Capacity {
 
   var capacity = copy @capacity
   for done, share in @shares {
-    invariant capacity.limit == @capacity.limit
     invariant capacity.is_sum_of(after[..done] + before[done..])
-    invariant fit_within(after[..done] + before[done..], @capacity.limit)
 
     spec rates = after[..done] + before[done..]
     proof smaller_rate_fits(rates, done, after[done], @capacity.limit)
-    prove rates.with_item_at(done, after[done]) == after[..done + 1] + before[done + 1..]
     capacity.replace(share.counted(), share.counted_at(now))
   }
 

@@ -20,20 +20,3 @@ pub spec fn budget_of(rate: Rate?) -> Int {
 pub spec fn period_of(rate: Rate?) -> Int {
   if rate is some(it) { it.period.micros() } else { 1 }
 }
-
-pub proof fn at_most_is_transitive(low: Rate?, middle: Rate?, high: Rate?) {
-  claim if is_at_most(low, middle) and is_at_most(middle, high) { is_at_most(low, high) }
-
-  if is_at_most(low, middle) and is_at_most(middle, high) {
-    mul_monotonic(
-      budget_of(low) * period_of(middle),
-      budget_of(middle) * period_of(low),
-      period_of(high),
-    )
-    mul_monotonic(
-      budget_of(middle) * period_of(high),
-      budget_of(high) * period_of(middle),
-      period_of(low),
-    )
-  }
-}

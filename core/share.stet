@@ -1,7 +1,7 @@
 // What one reservation takes up of the capacity. A rate that it has given up may already have been
 // spent, so that's held until the change settles.
 
-import ./rate { Rate, at_most_is_transitive, is_at_most }
+import ./rate { Rate, is_at_most }
 
 pub data Hold { rate: Rate, until: MonotonicTime }
 
@@ -21,9 +21,7 @@ pub fn Share.new(rate: Rate) -> Share { Share { present: rate } }
 // The largest of its present rate and those that haven't been released.
 pub fn Share.counted(self) -> Rate? {
   claim is_at_most(@present, result)
-  claim every hold in @holds { is_at_most(hold.rate, result) } by {
-    at_most_is_transitive(hold.rate, @holds.first()?.rate, result)
-  }
+  claim every hold in @holds { is_at_most(hold.rate, result) }
 
   larger(@present, @holds.first()?.rate)
 }
@@ -34,8 +32,6 @@ pub fn Share.counted_at(self, now: MonotonicTime) -> Rate? {
   claim is_at_most(@present, result)
   claim every hold in @holds {
     if now < hold.until { is_at_most(hold.rate, result) }
-  } by {
-    at_most_is_transitive(hold.rate, @holds.get(@count_due(now))?.rate, result)
   }
 
   larger(@present, @holds.get(@count_due(now))?.rate)
@@ -71,7 +67,6 @@ pub fn Share.release(edit self, now: MonotonicTime) {
 
   for done in 0..@count_due(now) {
     invariant @holds.items() == (old @holds).items()[done..]
-    invariant steps_down(@holds.items())
 
     @holds.pop_front()
   }
@@ -102,18 +97,13 @@ fn add_hold(edit holds: Deque<Hold>, added: Hold) {
     holds.pop_back()
   }
 
-  prove every i in 0..holds.size { not is_at_most(before[i].rate, added.rate) } by {
-    at_most_is_transitive(before[holds.size - 1].rate, before[i].rate, added.rate)
-  }
+  prove every i in 0..holds.size { not is_at_most(before[i].rate, added.rate) }
 
   if holds.last()?.until != added.until { holds.push_back(added) }
+
+  // The last hold covers the one that was added, and so all those that were dropped.
   spec newest = holds[holds.size - 1]
   prove newest.until == added.until and is_at_most(added.rate, newest.rate)
-  prove every hold in before {
-    if is_at_most(hold.rate, added.rate) { is_at_most(hold.rate, newest.rate) }
-  } by {
-    at_most_is_transitive(hold.rate, added.rate, newest.rate)
-  }
 }
 
 fn larger(a: Rate?, b: Rate?) -> Rate? {

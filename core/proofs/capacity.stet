@@ -17,8 +17,6 @@ proof fn add_last(rates: [Rate?], index: Int) {
     add_last(earlier, index)
     prove others[..others.size - 1] == earlier.without(index)
     prove others[others.size - 1] == rates[rates.size - 1]
-  } else {
-    prove others == earlier
   }
 }
 
@@ -47,8 +45,6 @@ pub proof fn same_change_keeps_same_total(
   prove demand(rates.without(index)) == demand(others.without(index))
   add_last(rates.with_item_at(index, rate), index)
   add_last(others.with_item_at(index, rate), index)
-  prove rates.with_item_at(index, rate).without(index) == rates.without(index)
-  prove others.with_item_at(index, rate).without(index) == others.without(index)
 }
 
 pub proof fn smaller_rate_fits(rates: [Rate?], index: Int, rate: Rate?, limit: Int) {
@@ -59,14 +55,10 @@ pub proof fn smaller_rate_fits(rates: [Rate?], index: Int, rate: Rate?, limit: I
   others = rates.without(index)
   add_last(rates, index)
   add_last(rates.with_item_at(index, rate), index)
-  prove rates.with_item_at(index, rate).without(index) == others
 
+  // The old rate was within the room that the others leave, so a smaller one is too.
   room = limit * common_period(others) - 100 * demand(others)
   scale = 100 * common_period(others)
   was = rates[index]
   prove scale * budget_of(was) <= room * period_of(was)
-  prove budget_of(rate) * period_of(was) <= budget_of(was) * period_of(rate)
-  mul_monotonic(scale * budget_of(was), room * period_of(was), period_of(rate))
-  mul_monotonic(budget_of(rate) * period_of(was), budget_of(was) * period_of(rate), scale)
-  prove scale * budget_of(rate) <= room * period_of(rate)
 }

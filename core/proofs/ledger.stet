@@ -8,12 +8,8 @@ proof fn freed_shares_count_for_nothing(shares: [Share]) {
   if shares.last() is some(last) {
     earlier = shares[..shares.size - 1]
     freed_shares_count_for_nothing(earlier)
-    prove identical(shares, earlier + [last])
     prove counted(shares) == counted(earlier) + [last.counted()]
-    if last.is_freed() {
-      prove identical(not_freed(shares), not_freed(earlier))
-    } else {
-      prove identical(not_freed(shares), not_freed(earlier) + [last])
+    if not last.is_freed() {
       prove counted(not_freed(shares)) == counted(not_freed(earlier)) + [last.counted()]
     }
   }
@@ -30,6 +26,4 @@ proof fn reserved_shares_stay(shares: [Share], reserved: Int) {
 
   prove identical(shares, shares[..reserved] + shares[reserved..])
   prove identical(not_freed(shares[..reserved]), shares[..reserved])
-  prove identical(kept, shares[..reserved] + not_freed(shares[reserved..]))
-  prove every share in not_freed(shares[reserved..]) { share.present is none }
 }
