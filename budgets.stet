@@ -472,6 +472,14 @@ pub fn Scheduler.next(edit self, now: MonotonicTime) -> Decision<Job> fails Prob
   @wake_due()
   proof @firsts_are_earliest()
   wakeup = @waiting.first()?.time
+
+  // This names the reservation that a slice may end for, which is slow to find otherwise.
+  prove if @waiting.first() is some(first) and first.time < MonotonicTime.distant_future() {
+    (old @reservations).get(first.index) is some(other)
+      and other.has_work_at(first.time)
+      and not other.has_work_at(@now)
+  }
+
   chosen = @ready.take_first() else {
     // Nobody is still behind because of a share that was spent, so none needs to be held.
     @ledger.release(MonotonicTime.distant_future())
@@ -535,6 +543,10 @@ pub fn Scheduler.status(self, id: ReservationId) -> Status fails Problem {
   // An exhausted reservation has budget again exactly at `resumes_at`.
   claim if succeeds and @reservations[@index_of(id)].state is not :running {
     @reservations[@index_of(id)].is_described_by(result, @now, @decision_end())
+  }
+
+  claim if succeeds and result.resumes_at is some(time) {
+    time > @now and @reservations[@index_of(id)].account is not :constant_bandwidth
   }
 
   reservation = @reservations.get(@index_of(id)) else fail :unknown_reservation
@@ -665,16 +677,22 @@ spec fn Scheduler.has_changed_only(self, id: ReservationId, before: Scheduler<Jo
   }
 }
 
-// Whether a reservation has the same work, budget and deadline ahead of it in another scheduler.
-internal spec fn Scheduler.treats_alike(self, other: Scheduler<Job>, id: ReservationId) -> Bool {
+// Whether a reservation has the same work, budget and deadline ahead of it in another scheduler,
+// if both are next asked at `now`.
+internal spec fn Scheduler.treats_alike(
+  self,
+  other: Scheduler<Job>,
+  id: ReservationId,
+  now: MonotonicTime,
+) -> Bool {
+  asked = max(@now, now)
   ours = @reservations.get(@index_of(id)) else return false
   theirs = other.reservations.get(other.index_of(id)) else return false
   @now == other.now
     and @decided_until == other.decided_until
-    and @decided_until <= @now
-    and ours.has_future_of(theirs, @now, @decided_until)
+    and ours.has_future_of(theirs, asked, min(@decided_until, asked))
     and every time: MonotonicTime {
-      if time >= @now { ours.has_work_at(time) == theirs.has_work_at(time) }
+      if time >= asked { ours.has_work_at(time) == theirs.has_work_at(time) }
     }
 }
 

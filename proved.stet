@@ -64,11 +64,9 @@ pub fn idle_time_is_owed_to_nobody(
   // It gets the same budget and deadline as a job that has only just arrived.
   var fresh = copy scheduler
   fresh.submit(id, 0, later)
-  _ = fresh.next(later)
   scheduler.submit(id, 0, arrival)
-  _ = scheduler.next(later)
-  (got, fair) = (scheduler.status(id), fresh.status(id))
-  got.remaining == fair.remaining and got.deadline == fair.deadline
+  prove scheduler.treats_alike(fresh, id, later)
+  agree_after_asking(edit scheduler, edit fresh, id, later)
 }
 
 // Nor is a job owed any of another reservation's slice, if it's submitted during that slice.
@@ -93,7 +91,7 @@ pub fn a_slice_is_owed_to_nobody_else(
   if is_finished { fresh.finish(used) } else { fresh.pause(used, job) }
   scheduler.submit(id, 0, arrival)
   if is_finished { scheduler.finish(used) } else { scheduler.pause(used, job) }
-  prove scheduler.treats_alike(fresh, id)
+  prove scheduler.treats_alike(fresh, id, later)
   agree_after_asking(edit scheduler, edit fresh, id, later)
 }
 
@@ -110,7 +108,11 @@ pub fn resizing_never_resumes_sooner(
   promised = scheduler.status(id).resumes_at else return true
   settles_at = scheduler.resize(id, budget, period, now)
   resumes_at = scheduler.status(id).resumes_at else now
-  promised <= settles_at <= resumes_at
+
+  // The proof is slow unless it takes these one at a time.
+  prove promised <= settles_at
+  prove settles_at <= resumes_at
+  promised <= resumes_at
 }
 
 // A removed reservation's id never reaches one that's made later.
@@ -137,7 +139,7 @@ fn agree_after_asking(
   id: ReservationId,
   now: MonotonicTime,
 ) -> Bool fails Problem {
-  claim if succeeds and (old scheduler).treats_alike(old other, id) { result }
+  claim if succeeds and (old scheduler).treats_alike(old other, id, now) { result }
 
   _ = scheduler.next(now)
   _ = other.next(now)
