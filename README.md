@@ -55,6 +55,8 @@ fn main() {
 |-|-|
 | `reserve(budget, period, policy, now)` | Makes a reservation, unless the total would be over the capacity. |
 | `reserve_sporadic(budget, period, max_refills, now)` | Makes a sporadic reservation with a limit on its pending refills. |
+| `resize(id, budget, period, now)` | Gives a reservation a new size, and returns when it settles. |
+| `remove(id, now)` | Removes a reservation, and returns its queued `jobs` and the time that it `settles_at`. |
 | `submit(id, job, arrival)` | Queues a job of any type. A reservation's jobs run in the order that they were submitted. |
 | `next(now)` | Hands over a job and its slice, or says how long to wait. The earliest deadline goes first. |
 | `finish(used)` | Charges the slice. The job is over, or you've given up on it. |
@@ -79,7 +81,8 @@ be late by its longest such wait, on top of any overruns.
 The scheduler can't interrupt a job, so an overrun delays everyone before it's charged. **The
 overruns of different reservations add up.** Regular constant-bandwidth work may be late by the sum
 of each reservation's longest overrun, so two runaways that each overrun by 20 ms can make a tick up
-to 40 ms late.
+to 40 ms late. Only overruns since `next` last had nothing to run count. A reservation that has been
+removed since then still counts, and one that was resized counts once more for each resize.
 
 Only constant-bandwidth work makes up for an overrun or such a wait. Other work catches up out of
 the budget that it has to spare, so if it has none, it stays behind.
@@ -115,9 +118,59 @@ only known at run time, so check a number from outside with `RefillLimit.of(n)`.
 
 In bench/main.stet, granting and charging a slice takes about 40 ns with 3 reservations, and 200 ns
 with 10,000. Queues allocate as they grow, and `reserve` and `status` allocate too. `reserve` gets
-slower with each reservation: making 10,000 takes 0.1 s in all, and 100,000 takes 7 s. A reservation
-can't be changed or removed. A report that joins refills looks at all of them, so a slice then takes
-about 100 ns with a limit of 8, and 4 µs with a limit of 1,000.
+slower with each reservation: making 10,000 takes 0.1 s in all, and 100,000 takes 7 s. A report that
+joins refills looks at all of them, so a slice then takes about 100 ns with a limit of 8, and 4 µs
+with a limit of 1,000.
+
+## Changing modes
+
+You can resize or remove a reservation at any time, except during its own slice. It *settles* at the
+first microsecond when it would have both its whole budget and a fresh deadline. Its old share may
+already have been spent, so that's held until then, or until `next` says to wait or that there are
+no jobs. Whatever needs that room fails with `:over_capacity` meanwhile, so try it again later.
+
+```stet
+import realtime/budgets { Scheduler }
+
+fn main() {
+  var scheduler = Scheduler<Text>.new(), now = Clock.monotonic()
+  audio = scheduler.reserve(2ms, 10ms, :constant_bandwidth, now)
+  reverb = scheduler.reserve(5ms, 10ms, :constant_bandwidth, now)
+  scheduler.submit(reverb, "tail", now)
+  :run(_, job) = scheduler.next(now) else return
+  scheduler.pause(4ms, job)
+  now += 4ms
+
+  // Unload the reverb, to make room for smaller buffers.
+  removal = scheduler.remove(reverb, now)
+  for dropped in removal.jobs { Console.print("dropped {dropped}") }
+
+  starts_at = scheduler.resize(audio, 3ms, 5ms, now) catch :over_capacity {
+    Console.print("its share is held for up to {removal.settles_at - now}")
+    now = removal.settles_at  // This stands in for running your usual loop until then.
+    scheduler.resize(audio, 3ms, 5ms, now)
+  }
+
+  for buffer in 0..3 { scheduler.submit(audio, "buffer", starts_at + 5ms * buffer) }
+}
+```
+
+A resized reservation keeps its id, policy, limit on refills, jobs and place in ties, and starts over
+as if it were made when it settles. Until then a deferrable or sporadic one has no budget. A
+constant-bandwidth one may go on at once, with a deadline one new period after it settles. Admission
+counts each at the largest of its present and held shares, so growth needs room only for the
+difference.
+
+- **Resize regular work between its jobs,** and queue the new ones from the time that `resize`
+  returns. A job that's under way loses its deadline, and may lose its budget until then.
+- **Spare time that was used can hold a share for long.** A constant-bandwidth reservation of 2 ms
+  in 10 that has had the whole processor for a minute settles four minutes later. If other work
+  always has something to run, its share is held for all that time.
+
+Resizing and removing allocate, and look at every reservation. Each takes about 1 µs with 100
+reservations, and 40 to 70 µs with 10,000. The call that frees a held share, which may be `next`,
+allocates too, and takes up to about as long again for each. Freeing 10,000 at once takes 0.2 s.
+Nothing is kept of a share once it's freed, though lists keep the room that they once needed.
 
 ## What's proved
 
@@ -127,32 +180,42 @@ about 100 ns with a limit of 8, and 4 µs with a limit of 1,000.
 - **What runs.** A job runs whenever one has arrived, is first in its queue and has budget. It's
   from the reservation with the earliest deadline, or the oldest of those that tie.
 - **Resuming.** A wait ends at the very first time when a job can run, and `next` is idle only if
-  there are no jobs. An exhausted reservation has budget again exactly at its `resumes_at`.
+  there are no jobs. An exhausted reservation has budget again exactly at its `resumes_at`, unless
+  you resize or remove it.
 - **Idle time.** A job that turns up during a wait, or while the scheduler is idle, is owed none of
   that time. If you ask `next` by the end of the wait, it gets the budget and the deadline of a job
   that arrives then.
 - **Jobs submitted during a slice.** If a job for another reservation arrives by the slice's end, it
   gets the budget and the deadline of a job that arrives at that end.
- After a report, a reservation goes on under its deadline exactly if it has a job that
+- **Breaks.** After a report, a reservation goes on under its deadline exactly if it has a job that
   can run straight away. Otherwise it has a break, and may get a fresh deadline afterward.
 - **Jobs.** Each reservation's jobs come back in the order that they were submitted, with a paused
-  job first. None is lost or repeated.
+  job first, either to run or from `remove`. None is lost or repeated.
 - **Charges.** All the time that's reported, overrun included, comes out of that reservation's
   budget, and returns as the table of policies says, unless refills are joined. Its deadline moves a
   period for each budget. Sporadic slices with no gap between them count as spent when the first
   began.
 - **Runaways.** If a slice uses all of a deferrable or sporadic reservation's remaining budget, and
   n whole budgets more, that reservation gets nothing until over n periods after the slice began.
-- **Bystanders.** `finish`, `pause`, `submit` and `reserve` change no other reservation, though a
-  report settles where its slice ended. `next` only lets time pass, and leaves every budget and
-  deadline as it was going to be.
+- **Bystanders.** `finish`, `pause`, `submit`, `reserve`, `resize` and `remove` change no other
+  reservation, though a report fixes where its slice ended. `next` only lets time pass and frees held
+  shares, and leaves every budget and deadline as it was going to be.
 - **Sporadic budgets.** The remaining budget plus the pending refills always equals the full budget,
   even after an overrun. `status` lists the refills in order of time, and each comes when it says.
 - **Limits on refills.** A reservation never has more pending refills than its limit. Joining never
   brings budget back sooner, never puts it off past the next refill that's left, and doesn't touch
   what's back by the slice's end. It happens only over the limit, and stops at it.
-- **Admission.** A valid reservation is accepted exactly when the total fits the capacity, with no
-  rounding.
+- **Settling.** `resize` and `remove` give the first time at which the reservation would have its
+  whole budget and a fresh deadline, counting from `now`, or from when its last resize settles.
+- **Resizing.** A reservation keeps its id, policy, limit on refills, jobs and place in ties. It has
+  the whole new budget when it settles, and its deadline starts a new period later. A deferrable or
+  sporadic one has none before then, so it never resumes sooner than it would have.
+- **Removing.** The id is unknown for good, whatever is reserved later.
+- **Admission.** Each reservation counts at the largest of its present share and those held for it,
+  and the total never exceeds the capacity. A valid reservation or resize is accepted exactly when
+  the total fits, with no rounding.
+- **Held shares.** An old share counts until it settles or `next` has nothing to run, and no longer.
+  A removed reservation's record is dropped once nothing is held for it.
 - **Failures.** A call fails only for the reason that its `Problem` gives, and then leaves the
   scheduler as it was. A `submit` or a `pause` that fails doesn't hand its job back.
 
@@ -174,6 +237,10 @@ Where the proofs stop:
   slices that are paused early, and jobs that turn up during a slice, for which the caller pauses at
   once. In other runs regular work is queued ahead, and the caller doesn't pause for new jobs, or
   only looks for them after each wait or report. No time passes between slices.
+- Regular work that's queued ahead stays on time while other reservations keep being made, resized
+  and removed, during slices and between them, and take all the capacity that they can get. With
+  overruns, constant-bandwidth work keeps to the limit on lateness above.
+- After a million rounds of reserving, resizing and removing, time and memory are level.
 - Regular constant-bandwidth work is late by no more than one overrun for each reservation, plus its
   longest wait for a slice during which it turned up, if the caller follows the advice above.
 - Without overruns, the hard limits in the table of policies hold, with or without a limit on
@@ -186,5 +253,7 @@ Where the proofs stop:
 
 ## What's checked at run time
 
-Two `panic` calls test that a ready reservation has a job, and that an exhausted sporadic budget has
-a refill. The package's own indexes and arithmetic are proved safe.
+Four `panic` calls test that a ready reservation has a job, that an exhausted sporadic budget has a
+refill, and that a share which is taken out of the total fits in it and has a period. The package's
+own indexes and arithmetic are proved safe, apart from the count of reservations ever made, which
+would panic at 2^56.

@@ -68,7 +68,8 @@ Problem is Shown {
 }
 
 // A ready reservation is in `ready` under its deadline, and a waiting one is in `waiting` under the
-// end of its wait. Neither time changes until the reservation has been taken out again.
+// end of its wait. Neither time changes until the reservation has been taken out again. A
+// reservation has the same index in `reservations`, the roster and the ledger.
 pub type Scheduler<Job: Owned> {
   ledger: Ledger,
   now: MonotonicTime = MonotonicTime.distant_past(),
