@@ -155,8 +155,8 @@ fn main() {
 }
 ```
 
-A resized reservation keeps its id, policy, limit on refills, jobs and place in ties, and starts over
-as if it were made when it settles. Until then a deferrable or sporadic one has no budget. A
+A resized reservation keeps its id, policy, limit on refills, jobs and place in ties, and starts
+over as if it were made when it settles. Until then a deferrable or sporadic one has no budget. A
 constant-bandwidth one may go on at once, with a deadline one new period after it settles. Admission
 counts each at the largest of its present and held shares, so growth needs room only for the
 difference.
@@ -198,8 +198,8 @@ Nothing is kept of a share once it's freed, though lists keep the room that they
 - **Runaways.** If a slice uses all of a deferrable or sporadic reservation's remaining budget, and
   n whole budgets more, that reservation gets nothing until over n periods after the slice began.
 - **Bystanders.** `finish`, `pause`, `submit`, `reserve`, `resize` and `remove` change no other
-  reservation, though a report fixes where its slice ended. `next` only lets time pass and frees held
-  shares, and leaves every budget and deadline as it was going to be.
+  reservation, though a report fixes where its slice ended. `next` only lets time pass and frees
+  held shares, and leaves every budget and deadline as it was going to be.
 - **Sporadic budgets.** The remaining budget plus the pending refills always equals the full budget,
   even after an overrun. `status` lists the refills in order of time, and each comes when it says.
 - **Limits on refills.** A reservation never has more pending refills than its limit. Joining never
