@@ -1,10 +1,10 @@
 # Notes
 
 ## Open questions
-- Memory mustn't grow with past resizes, but admission has to count every held share exactly. These
-  clash if a reservation shrinks again and again, each time with a later settling time that hasn't
-  come, and `next` never waits. Admission stays exact, so each such share takes a few words until
-  it's freed. Would you rather have a limit on them, and hold some shares for longer?
+- A short slice is to be lengthened to exactly its reservation's shortest slice, but that can break
+  rule 1 or rule 5, so I kept those. It stops at the remaining budget, and it still ends for work
+  with an earlier deadline unless that's sure to be on time. Would you rather have the whole
+  shortest slice in either case, and give up the rule?
 
 ## Rules that must always hold
 1. I'm never granted a slice that's longer than my reservation's remaining budget.
@@ -24,6 +24,8 @@
 8. Resizing never brings deferrable or sporadic budget back sooner.
 9. Time and memory don't grow with the number of reservations that are gone and freed, or of past
    resizes whose shares no longer count.
+10. From the same state, `next` hands over the same job at the same start with a shortest slice as
+    without one, and the slice is never shorter for it.
 
 ## Other rules that a user would notice
 - Sporadic budget counts as spent when its slice began, so waiting for a turn also delays the
@@ -35,6 +37,7 @@
 - Resizing or removing fails for the first of these: an unknown id, the reservation's own slice not
   yet reported, an invalid budget, the distant future, over capacity. A call that fails doesn't move
   the time on, so it frees no share.
+- There's no limit on held shares. Each takes a few words until it's freed.
 - A reservation never settles before its last resize does, even if the held shares were freed early.
   A size that's replaced before it settles is held like any other.
 - A deferrable or sporadic debt that can't be paid within the clock's range settles in the distant
@@ -49,7 +52,10 @@
   clock's range is kept as the distant future, so it never comes.
 - Equal deadlines go to the reservation that was made first.
 - A slice may be shorter than the remaining budget. It ends when another reservation can start, even
-  one that won't go first, and when its own deadline is about to move.
+  one that won't go first, and when its own deadline is about to move, unless it's lengthened.
+- Setting a shortest slice fails for the first of these: an unknown id, a negative time.
+- A job that was queued before a lengthened slice was granted keeps the deadline that it would have
+  had. If its reservation is resized during the slice, it counts as submitted then.
 - A job that hasn't arrived yet holds up those that were submitted after it to that reservation.
 - A deferrable reservation's periods count from when it was made, or when its last resize settled. A
   slice that crosses into a new period is charged to each period for its part.
