@@ -45,6 +45,21 @@ pub fn Agenda.take_first(edit self) -> Entry? {
   @entries.pop(is_before)
 }
 
+// Returns the entries before a time, and keeps them. Taking them out and putting them back saves
+// looking at all the others.
+pub fn Agenda.entries_before(edit self, time: MonotonicTime) -> List<Entry> {
+  var found = List<Entry>()
+  while @first() is some(first) and first.time < time {
+    decreases @size()
+
+    _ = @take_first()
+    found.push(first)
+  }
+
+  for each in found { @add(each) }
+  found
+}
+
 // Takes out a reservation's entry, if it has one.
 pub fn Agenda.remove(edit self, index: Size) {
   claim every entry: Entry {
