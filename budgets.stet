@@ -12,6 +12,7 @@ import ./core/account
 import ./core/agenda { Agenda, Entry }
 import ./core/capacity
 import ./core/ledger { Ledger }
+import ./core/lengthening { Lengthening, Rival }
 import ./core/rate { Rate }
 import ./core/reservation { Queued, Reservation }
 import ./core/roster { Roster }
@@ -280,6 +281,14 @@ pub fn Scheduler.remove(edit self, id: ReservationId, now: MonotonicTime) -> Rem
   Removal { jobs: @reservations.remove(index).into_jobs(), settles_at }
 }
 
+// From now on, a slice of this reservation's that would be shorter than `length` is lengthened to
+// it. That never goes beyond the remaining budget, or puts another reservation's deadline at risk.
+pub fn Scheduler.set_shortest_slice(edit self, id: ReservationId, length: Duration) fails Problem {
+  edit reservation = @reservations.get(@index_of(id)) else fail :unknown_reservation
+  if length < 0s { fail :negative_time }
+  reservation.set_shortest_slice(length)
+}
+
 // Queues a job behind the reservation's others, to run no earlier than `arrival`. If that's in the
 // future, as a control loop's next tick is, slices are cut short so that it can start on time.
 // If it's during a wait or another reservation's slice, the deadline counts from when that ends.
@@ -332,7 +341,8 @@ pub fn Scheduler.submit(edit self, id: ReservationId, take job: Job, arrival: Mo
 }
 
 // Says what to do at `now`. Of the reservations that can run, the one with the earliest deadline
-// hands over its first job. The slice ends with its budget, or when another reservation can start.
+// hands over its first job. The slice ends with its budget, or when another reservation can start,
+// unless it's lengthened toward its reservation's shortest slice.
 pub fn Scheduler.next(edit self, now: MonotonicTime) -> Decision<Job> fails Problem {
   claim terminates
   claim fails == (old @running is not none or now == MonotonicTime.distant_future())
@@ -492,9 +502,15 @@ pub fn Scheduler.next(edit self, now: MonotonicTime) -> Decision<Job> fails Prob
   (job, allowed) = @reservations[chosen.index].start(@now)
   length = if wakeup is some(time) { min(allowed, time - @now) } else { allowed }
   id = ReservationId { number: @roster.numbers[chosen.index] }
-  slice = TimeSlice { reservation: id, start: @now, length }
+  var slice = TimeSlice { reservation: id, start: @now, length }
   @running = slice
   @decided_until = @now + length
+  if length < @reservations[chosen.index].shortest_slice {
+    slice.length = @lengthened(chosen.index, length)
+    @running = slice
+    @decided_until = @now + slice.length
+  }
+
   :run(slice, job)
 }
 
@@ -620,6 +636,38 @@ fn Scheduler.report(edit self, used: Duration, take unfinished: Job?) fails Prob
   edit reservation = @reservations[index]
   reservation.stop(slice.start, used, unfinished)
   add_to_agenda(index, reservation, edit @ready, edit @waiting)
+}
+
+// Returns how long a slice that begins now may be, if its `length` is under the shortest slice.
+fn Scheduler.lengthened(edit self, index: Size, length: Duration) -> Duration {
+  require index < @reservations.size
+
+  pace = @reservations[index].pace
+  wanted = min(@reservations[index].shortest_slice, @reservations[index].account.remaining(pace))
+  if wanted <= length { return length }
+
+  var rivals = @expect_before(@now + wanted)
+  if wanted > pace.credit {
+    // The deadline will move during the slice, so one that's ready now may come to go first.
+    for entry in @ready.entries_before(pace.deadline + pace.rate.period) {
+      rivals.push(Rival { start: @now, pace: @reservations[entry.index].pace })
+    }
+  }
+
+  Lengthening { start: @now, pace }.length(wanted, rivals)
+}
+
+// Returns the reservations whose wait is over before `end`, and has them keep their deadlines.
+fn Scheduler.expect_before(edit self, end: MonotonicTime) -> List<Rival> {
+  var rivals = List<Rival>()
+  for entry in @waiting.entries_before(end) {
+    @reservations[entry.index].mark_expected()
+    var pace = copy @reservations[entry.index].pace
+    pace.wake(entry.time)
+    rivals.push(Rival { start: entry.time, pace })
+  }
+
+  rivals
 }
 
 // No new job can start until the last wait or slice is over, so no deadline may count from before

@@ -24,6 +24,10 @@ pub type Reservation<Job: Owned> {
   pub readonly pace: Pace,
   pub readonly account: Account,
   pub readonly queue: Deque<Queued<Job>>,
+  pub readonly shortest_slice: Duration = 0s,
+
+  // Whether it was already waiting when a slice was to be lengthened past the end of that wait.
+  pub readonly is_expected: Bool = false,
 }
   claim @state is :running or (@state is :idle) == (@queue.size == 0)
   claim if @state is :ready | :running { @account.resumes_at() is none }
@@ -55,8 +59,22 @@ pub fn Reservation.enqueue(edit self, take job: Job, arrival: MonotonicTime) {
   if @state is :idle { @state = :waiting(@account.earliest_start(arrival)) }
 }
 
-// Ends a wait. The deadline counts from when the wait was over, however late that was noticed, but
-// not from before `decision_end`, when the scheduler's last wait or slice ended.
+pub fn Reservation.set_shortest_slice(edit self, length: Duration) { @shortest_slice = length }
+
+// Keeps a slice that goes on past the end of its wait from putting off its deadline.
+pub fn Reservation.mark_expected(edit self) { @is_expected = true }
+
+// A deadline counts from when the wait was over, however late that was noticed. Unless the job was
+// expected, that's no sooner than `decision_end`, when the scheduler's last wait or slice ended.
+fn Reservation.counts_from(
+  self,
+  until: MonotonicTime,
+  decision_end: MonotonicTime,
+) -> MonotonicTime {
+  if @is_expected { until } else { max(until, decision_end) }
+}
+
+// Ends a wait.
 pub fn Reservation.wake(edit self, decision_end: MonotonicTime) {
   require @state is :waiting(until) and until < MonotonicTime.distant_future()
 
@@ -69,7 +87,8 @@ pub fn Reservation.wake(edit self, decision_end: MonotonicTime) {
 
   :waiting(until) = @state else panic("only a waiting reservation is woken")
   @account.advance(until)
-  @pace.wake(max(until, decision_end))
+  @pace.wake(@counts_from(until, decision_end))
+  @is_expected = false
   @state = :ready
 }
 
@@ -169,6 +188,7 @@ pub fn Reservation.restart(edit self, rate: Rate, start: MonotonicTime, now: Mon
 
   @pace = Pace.new(rate, start)
   @account.restart(rate, start, now)
+  @is_expected = false
   if @queue.first() is some(first) { @state = :waiting(@account.earliest_start(first.arrival)) }
 }
 
@@ -197,7 +217,7 @@ pub fn Reservation.status(self, now: MonotonicTime, decision_end: MonotonicTime)
   if @state is not :running { account.advance(now) }
   match @state {
     :idle => pace.wake(now)
-    :waiting(until) => pace.wake(if until <= now { max(until, decision_end) } else { now })
+    :waiting(until) => pace.wake(if until <= now { @counts_from(until, decision_end) } else { now })
     :ready | :running => {}
   }
 
@@ -235,7 +255,8 @@ pub spec fn Reservation.balance_at(self, time: MonotonicTime, decision_end: Mono
 pub spec fn Reservation.pace_at(self, time: MonotonicTime, decision_end: MonotonicTime) -> Pace {
   match @state {
     :idle => @pace.woken_at(time)
-    :waiting(until) => @pace.woken_at(if until <= time { max(until, decision_end) } else { time })
+    :waiting(until) =>
+      @pace.woken_at(if until <= time { @counts_from(until, decision_end) } else { time })
     :ready | :running => @pace
   }
 }

@@ -1,0 +1,167 @@
+import budgets { Policy, Refill, ReservationId, Scheduler }
+import ./helpers { admits, ask, at, four_in_ten, reserve_with }
+
+// Returns a scheduler whose one reservation has 4 ms in every 10, a shortest slice and a job for 0.
+fn with_shortest(
+  length: Duration,
+  policy: Policy = :constant_bandwidth,
+) -> (Scheduler<Text>, ReservationId) {
+  var (scheduler, id) = four_in_ten(policy, 0s)
+  scheduler.set_shortest_slice(id, length)
+  (scheduler, id)
+}
+
+// Makes another reservation at 0, and queues a job for it.
+fn add_other(
+  edit scheduler: Scheduler<Text>,
+  budget: Duration,
+  period: Duration,
+  arrival: Duration,
+  policy: Policy = :constant_bandwidth,
+) -> ignorable ReservationId {
+  id = scheduler.reserve(budget, period, policy, at(0s))
+  scheduler.submit(id, "other", at(arrival))
+  id
+}
+
+test "a tick with a shortest slice isn't cut in two by a refill" {
+  (shortest, granted) = each((0s, 800us), (1ms, 1ms))
+  var scheduler = Scheduler<Text>.new()
+  control = reserve_with(edit scheduler, 2ms, 10ms, ["tick"])
+  scheduler.submit(control, "tick", at(10ms))
+  scheduler.set_shortest_slice(control, shortest)
+  add_other(edit scheduler, 4ms, 10ms, 0s, :sporadic)
+
+  expect ask(edit scheduler, 0s) == "run tick for 2ms"
+  scheduler.finish(800us)
+  expect ask(edit scheduler, 800us) == "run other for 4ms"
+  scheduler.pause(4ms, "other")
+  expect ask(edit scheduler, 4800us) == "wait until 10ms"
+  expect ask(edit scheduler, 10ms) == "run tick for {granted}"
+  scheduler.finish(granted)
+  expect ask(edit scheduler, 10ms + granted) == "run other for 4ms"
+}
+
+test "a slice is lengthened past several arrivals, and using all of it is no overrun" {
+  var (scheduler, id) = with_shortest(1ms, each(Policy.all))
+  add_other(edit scheduler, 10ms, 100ms, 300us)
+  add_other(edit scheduler, 5ms, 50ms, 600us, :deferrable)
+  expect ask(edit scheduler, 0s) == "run job for 1ms"
+  scheduler.pause(1ms, "job")
+  expect scheduler.status(id).remaining == 3ms and scheduler.status(id).deadline == at(10ms)
+  expect ask(edit scheduler, 1ms) == "run job for 3ms"
+}
+
+test "a slice that's already as long stays as it is" {
+  (arrival, granted) = each((999us, 1ms), (1ms, 1ms), (1001us, 1001us))
+  var (scheduler, _) = with_shortest(1ms)
+  add_other(edit scheduler, 10ms, 100ms, arrival)
+  expect ask(edit scheduler, 0s) == "run job for {granted}"
+}
+
+test "a slice that nothing cuts short has the whole budget" {
+  var (scheduler, _) = with_shortest(1ms)
+  _ = reserve_with(edit scheduler, 10ms, 100ms, [])
+  expect ask(edit scheduler, 0s) == "run job for 4ms"
+}
+
+test "a shortest slice lengthens no other reservation's slices" {
+  var (scheduler, _) = four_in_ten(:constant_bandwidth, 0s)
+  other = add_other(edit scheduler, 10ms, 100ms, 300us)
+  scheduler.set_shortest_slice(other, 1ms)
+  expect ask(edit scheduler, 0s) == "run job for 0.3ms"
+}
+
+test "only the time that's reported is charged" {
+  var (scheduler, id) = with_shortest(2ms, :sporadic)
+  other = add_other(edit scheduler, 10ms, 100ms, 500us)
+  expect ask(edit scheduler, 0s) == "run job for 2ms"
+  scheduler.finish(200us)
+  expect scheduler.status(id).remaining == 3800us
+  expect scheduler.status(id).refills == [Refill { at: at(10ms), amount: 200us }]
+  expect ask(edit scheduler, 200us) == "wait until 0.5ms"
+  expect ask(edit scheduler, 500us) == "run other for 10ms"
+  expect scheduler.status(other).deadline == at(100500us)
+}
+
+test "a job submitted during a lengthened slice counts from its end, and one queued ahead doesn't" {
+  var (scheduler, _) = with_shortest(2ms)
+  queued_ahead = add_other(edit scheduler, 10ms, 100ms, 500us)
+  surprised = reserve_with(edit scheduler, 5ms, 50ms, [])
+  expect ask(edit scheduler, 0s) == "run job for 2ms"
+  scheduler.submit(surprised, "surprise", at(1ms))
+  scheduler.finish(2ms)
+  expect scheduler.status(queued_ahead).deadline == at(100500us)
+  expect ask(edit scheduler, 2ms) == "run surprise for 5ms"
+  expect scheduler.status(surprised).deadline == at(52ms)
+  expect scheduler.status(queued_ahead).deadline == at(100500us)
+}
+
+test "a job whose reservation is resized during a lengthened slice counts from its end" {
+  var (scheduler, _) = with_shortest(2ms)
+  other = add_other(edit scheduler, 10ms, 100ms, 500us)
+  expect ask(edit scheduler, 0s) == "run job for 2ms"
+  _ = scheduler.resize(other, 1ms, 2ms, at(0s))
+  scheduler.finish(2ms)
+  expect scheduler.status(other).deadline == at(4ms)
+}
+
+test "setting it during its own slice leaves that as granted" {
+  var (scheduler, id) = with_shortest(1ms)
+  add_other(edit scheduler, 10ms, 100ms, 300us)
+  add_other(edit scheduler, 5ms, 50ms, 1200us)
+  expect ask(edit scheduler, 0s) == "run job for 1ms"
+  before = scheduler.status(id)
+  scheduler.set_shortest_slice(id, 0s)
+  expect scheduler.status(id) == before
+  scheduler.pause(1ms, "job")
+  expect ask(edit scheduler, 1ms) == "run job for 0.2ms"
+}
+
+test "a failure to set it changes nothing, and resizing keeps it" {
+  var (scheduler, id) = with_shortest(1ms)
+  add_other(edit scheduler, 10ms, 100ms, 300us)
+  removed = reserve_with(edit scheduler, 5ms, 50ms, [])
+  _ = scheduler.remove(removed, at(0s))
+  expect scheduler.set_shortest_slice(removed, -1us) fails :unknown_reservation
+  expect scheduler.set_shortest_slice(id, -1us) fails :negative_time
+  _ = scheduler.resize(id, 3ms, 6ms, at(0s))
+  expect ask(edit scheduler, 0s) == "run job for 1ms"
+  expect scheduler.status(id).deadline == at(6ms)
+}
+
+test "it takes no capacity" {
+  var (scheduler, _) = with_shortest(24h)
+  expect admits(edit scheduler, 6ms, 10ms, 0s)
+}
+
+test "a slice is lengthened no further than the remaining budget" {
+  forever = Duration.from_seconds(Int.max_value())
+  var (scheduler, _) = with_shortest(each(4001us, forever), each(Policy.all))
+  add_other(edit scheduler, 10ms, 100ms, 3700us)
+  expect ask(edit scheduler, 0s) == "run job for 4ms"
+  scheduler.pause(3500us, "job")
+  expect ask(edit scheduler, 3500us) == "run job for 0.5ms"
+}
+
+test "a slice is lengthened only as far as a tick that it would make late" {
+  var (scheduler, _) = with_shortest(3ms, each(Policy.all))
+  add_other(edit scheduler, 10ms, 100ms, 300us)
+  add_other(edit scheduler, 1ms, 2ms, 500us)
+  expect ask(edit scheduler, 0s) == "run job for 0.5ms"
+}
+
+// At 10 ms, its deferrable reservation has 4 ms of budget, but its deadline moves from 18 ms to
+// 28 ms once 2 ms of that is spent.
+fn with_deadline_about_to_move() -> Scheduler<Text> {
+  var (scheduler, id) = four_in_ten(:deferrable, 8ms)
+  scheduler.set_shortest_slice(id, 4ms)
+  expect ask(edit scheduler, 8ms) == "run job for 4ms"
+  scheduler.pause(2ms, "job")
+  scheduler
+}
+
+test "a slice is lengthened past a move of its own deadline" {
+  var scheduler = with_deadline_about_to_move()
+  expect ask(edit scheduler, 10ms) == "run job for 4ms"
+}
