@@ -654,7 +654,7 @@ fn Scheduler.lengthened(edit self, index: Size, length: Duration) -> Duration {
     }
   }
 
-  Lengthening { start: @now, pace }.length(wanted, rivals)
+  Lengthening { start: @now, pace, capacity: @ledger.capacity.limit }.length(wanted, rivals)
 }
 
 // Returns the reservations whose wait is over before `end`, and has them keep their deadlines.

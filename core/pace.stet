@@ -46,6 +46,12 @@ pub fn Pace.fresh_at(self, now: MonotonicTime) -> MonotonicTime {
   max(now, @deadline - Int(lasts) * 1us)
 }
 
+// How much it will have spent in advance of its share at a time, rounded down. That's negative if
+// its share alone couldn't supply its credit by the deadline.
+pub fn Pace.lead_at(self, time: MonotonicTime) -> Duration {
+  @rate.share_of(@deadline - time) - @credit
+}
+
 // Each time that the credit runs out, it's refilled at once and the deadline moves a period later.
 pub fn Pace.charge(edit self, used: Duration) {
   require used >= 0s

@@ -10,6 +10,11 @@ pub fn is_at_most(rate: Rate?, bound: Rate?) -> Bool {
   product(ours.budget, theirs.period) <= product(theirs.budget, ours.period)
 }
 
+// The part of a length of time that a rate is entitled to, rounded down.
+pub fn Rate.share_of(self, time: Duration) -> Duration {
+  (time.micros().mul_div(@budget.micros(), @period.micros(), :floor) else never) * 1us
+}
+
 pub fn product(a: Duration, b: Duration) -> i128 { i128(a.micros()) * i128(b.micros()) }
 
 // These are in microseconds. No rate counts as 0 in 1.

@@ -1,4 +1,4 @@
-import budgets { Policy, Refill, ReservationId, Scheduler }
+import budgets { Percent, Policy, Refill, ReservationId, Scheduler }
 import ./helpers { admits, ask, at, four_in_ten, reserve_with }
 
 // Returns a scheduler whose one reservation has 4 ms in every 10, a shortest slice and a job for 0.
@@ -151,6 +151,45 @@ test "a slice is lengthened only as far as a tick that it would make late" {
   expect ask(edit scheduler, 0s) == "run job for 0.5ms"
 }
 
+test "a slice holds up an earlier deadline, if that's sure to be met" {
+  (shortest, granted) = each((2ms, 2ms), (3500us, 3500us), (3501us, 1ms))
+  var scheduler = Scheduler<Text>.new()
+  id = reserve_with(edit scheduler, 5ms, 10ms, ["job"])
+  scheduler.set_shortest_slice(id, shortest)
+  control = add_other(edit scheduler, 2500us, 5ms, 1ms)
+  expect ask(edit scheduler, 0s) == "run job for {granted}"
+  scheduler.pause(granted, "job")
+  expect ask(edit scheduler, granted) == "run other for 2.5ms"
+  expect scheduler.status(control).deadline == at(6ms)
+}
+
+// Its shortest slice would end at 5 ms, which leaves time for a tick of 2 ms that's due at 11 ms.
+fn with_room_to_spare(capacity: Percent) -> Scheduler<Text> {
+  var scheduler = Scheduler<Text>.new(capacity)
+  id = reserve_with(edit scheduler, 10ms, 100ms, ["job"])
+  scheduler.set_shortest_slice(id, 5ms)
+  add_other(edit scheduler, 2ms, 10ms, 1ms)
+  scheduler
+}
+
+test "a tick isn't held up on the strength of capacity that may yet be reserved" {
+  var scheduler = with_room_to_spare(100)
+  expect ask(edit scheduler, 0s) == "run job for 1ms"
+
+  // Running for 5 ms anyway shows why: the tick ends at 11.13 ms.
+  scheduler.finish(5ms)
+  newcomer = scheduler.reserve(4130us, 5900us, :constant_bandwidth, at(5ms))
+  scheduler.submit(newcomer, "new", at(5ms))
+  expect ask(edit scheduler, 5ms) == "run new for 4.13ms"
+  scheduler.finish(4130us)
+  expect ask(edit scheduler, 9130us) == "run other for 2ms"
+}
+
+test "a tick can catch up in the time that's beyond the capacity" {
+  var scheduler = with_room_to_spare(90)
+  expect ask(edit scheduler, 0s) == "run job for 5ms"
+}
+
 // At 10 ms, its deferrable reservation has 4 ms of budget, but its deadline moves from 18 ms to
 // 28 ms once 2 ms of that is spent.
 fn with_deadline_about_to_move() -> Scheduler<Text> {
@@ -163,5 +202,19 @@ fn with_deadline_about_to_move() -> Scheduler<Text> {
 
 test "a slice is lengthened past a move of its own deadline" {
   var scheduler = with_deadline_about_to_move()
+  expect ask(edit scheduler, 10ms) == "run job for 4ms"
+}
+
+test "a slice still ends when its deadline moves, if ready work might be late otherwise" {
+  var scheduler = with_deadline_about_to_move()
+  add_other(edit scheduler, 6ms, 10ms, 10ms)
+
+  // Nothing is asked until 13 ms, so the job that's due at 20 ms has no time to lose.
+  expect ask(edit scheduler, 13ms) == "run job for 2ms"
+}
+
+test "a slice goes on when its deadline moves, if ready work can wait" {
+  var scheduler = with_deadline_about_to_move()
+  add_other(edit scheduler, 6ms, 10ms, 10ms)
   expect ask(edit scheduler, 10ms) == "run job for 4ms"
 }
