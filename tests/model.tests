@@ -1,5 +1,5 @@
-// Compares the scheduler with a model that has no heaps and no division. The model steps through
-// every microsecond, and looks at every reservation.
+// Compares the scheduler with a model that has no heaps and little division. The model steps
+// through every microsecond, and looks at every reservation.
 
 import budgets { Policy, Problem, RefillLimit, ReservationId, Scheduler }
 import random
@@ -18,6 +18,8 @@ type Class {
   jobs: List<(Int, Int)> = [],  // Each job and its arrival, including one that's running.
   ran: List<(Int, Int)> = [],   // The start and end of each slice that used any time.
   held: List<(Int, Int)> = [],  // Each share that it has given up, and when that settles.
+  shortest_slice: Int = 0,
+  is_known: Bool = false,  // Whether `next` has been asked since its first job began to wait.
   is_active: Bool = false,
   is_removed: Bool = false,
 }
@@ -56,6 +58,7 @@ fn Class.reach(edit self, now: Int) {
 fn Class.activate(edit self, now: Int, counted_from: Int) {
   if not @is_active and @can_run(now) {
     @is_active = true
+    @is_known = false
     if @credit * @period >= (@deadline - counted_from) * @budget {
       @credit = @budget
       @deadline = counted_from + @period
@@ -129,10 +132,13 @@ type Model {
   asleep_until: Int = Int.max_value(),
 }
 
-// The scheduler sleeps through a wait or a slice, but not an overrun, and looks for no work then.
+// The scheduler sleeps through a wait or a slice, but not an overrun, and finds no new work then.
 fn Model.pass(edit self, micros: Int) {
   for _ in 0..micros {
-    if @now >= @asleep_until { @look_for_work() }
+    for edit class in @classes {
+      if class.is_known or @now >= @asleep_until { class.activate(@now, @now) }
+    }
+
     @now += 1
     for edit class in @classes { class.reach(@now) }
   }
@@ -154,6 +160,7 @@ fn Model.give_up(edit self, index: Int) -> Int {
   settles = class.settling_time(@now)
   class.held.push((share_of(class.budget, class.period), settles))
   class.is_active = false
+  class.is_known = false
   settles
 }
 
@@ -187,8 +194,44 @@ fn Model.remove(edit self, index: Int) -> Text {
   "settles at {settles} with {jobs}"
 }
 
+// What its share comes to between two times.
+fn Class.supply(self, from: Int, to: Int) -> Int { (@budget * (to - from)).floor_div(@period) }
+
+fn Class.lead(self, now: Int) -> Int { @supply(now, @deadline) - @credit }
+
+// Whether, by each of their deadlines, it gives back as much as the others have fallen behind.
+fn Class.makes_up_for(self, others: [Class], now: Int, is_ahead: Bool) -> Bool {
+  others.all(due => {
+    sooner = others.filter(other => other.deadline <= due.deadline)
+    given_back = if is_ahead { min(@lead(now), @supply(now, due.deadline)) } else { 0 }
+    sooner.sum(other => max(-other.lead(now), 0)) <= given_back
+  })
+}
+
+// Tries out a slice of the `wanted` length, and sees whom it holds up.
+fn Model.lengthened(self, index: Int, wanted: Int) -> Int {
+  var trial = copy self, first_turn: Model? = none, held_up = List<Class>()
+  for _ in 0..wanted {
+    trial.look_for_work()
+    deadline = trial.classes[index].deadline
+    held_up = trial.classes.filter(class => class.is_active and class.deadline < deadline)
+    if first_turn is none and not held_up.is_empty() { first_turn = trial }
+    trial.classes[index].spend_one(@now, @now)
+    trial.pass(1)
+  }
+
+  turn = first_turn else return wanted
+  is_ahead = turn.classes[index].lead(turn.now) >= 0
+  is_safe = [turn, trial].all(end => end.classes[index].makes_up_for(held_up, end.now, is_ahead))
+  if is_safe { wanted } else { turn.now - @now }
+}
+
 fn Model.next(edit self) -> Text {
   @look_for_work()
+  for edit class in @classes {
+    class.is_known = not class.is_active and not class.jobs.is_empty()
+  }
+
   wakeup = @classes
     .filter(class => not class.is_active)
     .filter_map(class => class.first_time_with_budget(@now, (try class.jobs.first()).1))
@@ -211,6 +254,10 @@ fn Model.next(edit self) -> Text {
   class = @classes[index]
   var length = min(class.remaining(@now), class.credit)
   if wakeup is some(time) { length = min(length, time - @now) }
+  if length < class.shortest_slice {
+    length = @lengthened(index, min(class.shortest_slice, class.remaining(@now)))
+  }
+
   @asleep_until = @now + length
   "run {class.jobs[0].0} of {index} from {@now} for {length}"
 }
@@ -242,7 +289,8 @@ type Step =
   | submit(Small, Small)  // These pick a reservation and an arrival, which may be in the past.
   | next(Small)  // This much time passes first.
   | report(Use, Bool)
-  | change(Small, Change, Small)  // These pick a reservation, and how much time passes first.
+  | change(Small, Change, Small)      // These pick a reservation, and how much time passes first.
+  | set_shortest_slice(Small, Small)  // These pick a reservation and a length.
 
 type Pair {
   scheduler: Scheduler<Int> = Scheduler.new(),
@@ -353,6 +401,17 @@ fn Pair.change_scheduler(edit self, index: Int, change: Change, now: MonotonicTi
   }
 }
 
+fn Pair.set_shortest_slice(edit self, index: Int, length: Int) {
+  if @model.classes[index].is_removed {
+    expect @scheduler.set_shortest_slice(@ids[index], length * 1us) fails :unknown_reservation
+  } else if length < 0 {
+    expect @scheduler.set_shortest_slice(@ids[index], length * 1us) fails :negative_time
+  } else {
+    @scheduler.set_shortest_slice(@ids[index], length * 1us)
+    @model.classes[index].shortest_slice = length
+  }
+}
+
 // Picks a reservation that hasn't been removed, or else the first, which may have been.
 fn Pair.picked(self, pick: Small) -> Int {
   indexes = List
@@ -407,6 +466,9 @@ fn Pair.apply(edit self, step: Step) {
     :change(pick, change, delay) => if not @ids.is_empty() {
       @change(@picked(pick), change, if @model.running is none { max(delay - 5, 0) } else { 0 })
     }
+    :set_shortest_slice(pick, length) => if not @ids.is_empty() {
+      @set_shortest_slice(@picked(pick), length - 1)
+    }
   }
 
   @compare_statuses()
@@ -447,6 +509,25 @@ test "the scheduler agrees with the model while reservations are resized and rem
         resize = Change.resize(rng.below(10), rng.below(10))
         change: Change = if rng.below(8) == 0 { :remove } else { resize }
         pair.apply(:change(rng.below(10), change, rng.below(10)))
+      }
+    }
+  }
+}
+
+test "the scheduler agrees with the model while slices are lengthened" {
+  for seed in 0..300 {
+    var pair = Pair {}, rng = random.new(u64(seed))
+
+    // Few random budgets are large enough to have their slices cut short.
+    pair.reserve(Policy.all[seed % 3], 3 + rng.below(3), 10, none)
+    for _ in 0..400 {
+      pair.apply(random_step(edit rng, has_limits: seed % 2 == 0))
+      (a, b) = (rng.below(10), rng.below(10))
+      match rng.below(200) {
+        0 => pair.apply(:change(a, :remove, b))
+        1..=5 => pair.apply(:change(a, :resize(rng.below(10), rng.below(10)), b))
+        6..=25 => pair.apply(:set_shortest_slice(a, b))
+        else => {}
       }
     }
   }
