@@ -11,6 +11,7 @@ type Class {
   budget: Int,
   period: Int,
   made_at: Int = 0,
+  shortest_slice: Int = 0,
   is_runaway: Bool = false,
   id: ReservationId? = none,  // None until it's made.
   ran: List<Int> = [],  // Each microsecond in which it had the processor.
@@ -19,6 +20,17 @@ type Class {
 }
 
 fn Class.period_of(self, time: Int) -> Int { (time - @made_at) / @period }
+
+fn Class.check_hard_limit(self) {
+  for i in @budget..@ran.size {
+    (first, one_too_many) = (@ran[i - @budget], @ran[i])
+    match @policy {
+      :deferrable => expect @period_of(first) < @period_of(one_too_many)
+      :sporadic => expect one_too_many - first >= @period
+      :constant_bandwidth => {}
+    }
+  }
+}
 
 // Something that the scheduler is told at a time, about the class with this index.
 data Event { time: Int, index: Int, action: Action }
@@ -149,6 +161,12 @@ fn Run.with_long_slices(seed: u64) -> Run {
   run
 }
 
+// Gives each class a shortest slice, from none to a little over its budget.
+fn Run.with_shortest_slices(take self) -> Run {
+  for edit class in @classes { class.shortest_slice = @rng.below(class.budget + 3) }
+  self
+}
+
 // Tells the scheduler of each event up to `until`. If it `stops_at_job`, it returns the time of the
 // first job that's submitted. Otherwise it returns `until`.
 fn Run.tell(edit self, until: Int, stops_at_job: Bool) -> Int {
@@ -158,7 +176,9 @@ fn Run.tell(edit self, until: Int, stops_at_job: Bool) -> Int {
     match event.action {
       :reserve => {
         Class { budget, period, policy, .. } = class
-        class.id = reserve_micros(edit @scheduler, budget, period, policy, @max_refills, event.time)
+        id = reserve_micros(edit @scheduler, budget, period, policy, @max_refills, event.time)
+        @scheduler.set_shortest_slice(id, class.shortest_slice * 1us)
+        class.id = id
       }
       :submit(job, arrival) => {
         @scheduler.submit(class.id else panic("it isn't made yet"), job, at(arrival * 1us))
@@ -268,6 +288,39 @@ test "no flood makes queued work late, whether or not the caller pauses for new 
   }
 }
 
+test "no shortest slice makes regular work late, or breaks a hard limit" {
+  pauses_early = each(false, true)
+  for seed in 0..200 {
+    for run in [Run.queued_ahead(u64(seed)), Run.live(u64(seed))] {
+      for class in run.with_shortest_slices().run_all(Caller { pauses_early }) {
+        expect class.lateness == 0
+        class.check_hard_limit()
+      }
+    }
+  }
+}
+
+test "no shortest slice makes queued work late if the caller doesn't pause for new jobs" {
+  caller = Caller { pauses_for_new_jobs: false, polls: each(false, true) }
+  for seed in 0..300 {
+    for run in [Run.with_surprises(u64(seed)), Run.with_long_slices(u64(seed))] {
+      for class in run.with_shortest_slices().run_all(caller) { expect class.lateness == 0 }
+    }
+  }
+}
+
+test "shortest slices add nothing to the lateness that an overrun or a wait causes" {
+  pauses_for_new_jobs = each(false, true)
+  for seed in 0..300 {
+    caller = Caller { overrun: seed % 20, pauses_for_new_jobs }
+    for class in Run.live(u64(seed)).with_shortest_slices().run_all(caller) {
+      if class.policy is :constant_bandwidth {
+        expect class.lateness <= class.longest_wait + caller.overrun
+      }
+    }
+  }
+}
+
 // This shows that the runs are tight enough for a mistake to make something late.
 test "regular work that isn't queued ahead is often late if the caller doesn't pause for it" {
   var late_runs = 0
@@ -358,16 +411,7 @@ test "a deferrable budget is lost if another's overrun takes up its whole period
 
 test "a deferrable class gets one budget in each period, and a sporadic one in any such window" {
   for seed in 0..100 {
-    for class in classes_of_each_run(u64(seed), 0) {
-      for i in class.budget..class.ran.size {
-        (first, one_too_many) = (class.ran[i - class.budget], class.ran[i])
-        match class.policy {
-          :deferrable => expect class.period_of(first) < class.period_of(one_too_many)
-          :sporadic => expect one_too_many - first >= class.period
-          :constant_bandwidth => {}
-        }
-      }
-    }
+    for class in classes_of_each_run(u64(seed), 0) { class.check_hard_limit() }
   }
 }
 

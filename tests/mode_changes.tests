@@ -10,6 +10,7 @@ data Job { left: Int, due: Int? }  // Only regular jobs are due.
 type Engine {
   rng: random.Rng,
   max_overrun: Int,
+  has_shortest_slices: Bool,
   scheduler: Scheduler<Job> = Scheduler.new(),
   plug_ins: List<ReservationId> = [],
   outstanding: Int = 0,  // The work that has neither run nor been handed back.
@@ -28,6 +29,12 @@ fn Engine.submit(edit self, id: ReservationId, job: Job, arrival: Int) {
   @outstanding += job.left
 }
 
+fn Engine.pick_shortest_slice(edit self, id: ReservationId, budget: Int) {
+  if @has_shortest_slices {
+    @scheduler.set_shortest_slice(id, @rng.below(budget + 3) * 1us)
+  }
+}
+
 // Deferrable work doesn't make up for an overrun, so it's only regular in runs that have none.
 fn Engine.add_regular(edit self, now: Int) {
   is_deferrable = @max_overrun == 0 and @rng.below(2) == 0
@@ -38,6 +45,7 @@ fn Engine.add_regular(edit self, now: Int) {
     return
   }
 
+  @pick_shortest_slice(id, budget)
   for tick in 1..=(horizon - now) / period {
     @submit(id, Job { left: budget, due: now + tick * period }, now + (tick - 1) * period)
   }
@@ -54,6 +62,7 @@ fn Engine.grab(edit self, resized: ReservationId?, now: Int) {
       } else {
         id = reserve_micros(edit @scheduler, budget, period, policy, none, now)
         @plug_ins.push(id)
+        @pick_shortest_slice(id, budget)
         @submit(id, Job { left: 1 + @rng.below(100), due: none }, now)
       }
     } catch :over_capacity {
@@ -111,8 +120,8 @@ fn Engine.perform(edit self, id: ReservationId, job: Job, start: Int, allowed: I
   start + used
 }
 
-fn run_engine(seed: u64, max_overrun: Int) {
-  var engine = Engine { rng: random.new(seed), max_overrun }, now = 0
+fn run_engine(seed: u64, max_overrun: Int, has_shortest_slices: Bool = false) {
+  var engine = Engine { rng: random.new(seed), max_overrun, has_shortest_slices }, now = 0
   engine.add_regular(now)
   loop {
     if engine.rng.below(20) == 0 { engine.add_regular(now) }
@@ -143,4 +152,10 @@ test "no series of mode changes makes queued work late, from a generated seed" (
 
 test "while modes change, each reservation's longest overrun counts once for each size it has had" {
   for seed in 0..300 { run_engine(u64(seed), 1 + seed % 20) }
+}
+
+test "while modes change, no shortest slice makes queued work late, or adds to an overrun" {
+  for seed in 0..600 {
+    run_engine(u64(seed), seed % 2 * (seed % 20), has_shortest_slices: true)
+  }
 }
