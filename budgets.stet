@@ -120,6 +120,13 @@ pub type Scheduler<Job: Owned> {
     }
   }
 
+  // Nothing else changes a shortest slice, not even a resize.
+  claim every pub method except [remove, set_shortest_slice] {
+    every index, each in old @reservations {
+      @reservations.get(index) is some(kept) and kept.shortest_slice == each.shortest_slice
+    }
+  }
+
   claim every pub method except [next, finish, pause] { @decided_until == old @decided_until }
 
   // Each reservation is listed where its state says, just once, and nowhere else.
@@ -284,6 +291,26 @@ pub fn Scheduler.remove(edit self, id: ReservationId, now: MonotonicTime) -> Rem
 // From now on, a slice of this reservation's that would be shorter than `length` is lengthened to
 // it. That never goes beyond the remaining budget, or puts another reservation's deadline at risk.
 pub fn Scheduler.set_shortest_slice(edit self, id: ReservationId, length: Duration) fails Problem {
+  spec is_known = (old @roster).numbers.has(id.number)
+
+  claim if not is_known {
+    fails :unknown_reservation
+  } else if length < 0s {
+    fails :negative_time
+  } else {
+    succeeds
+  }
+
+  claim if fails { identical(self, old self) }
+  claim @now == old @now and @running == old @running and @has_changed_only(id, old self)
+  claim if succeeds {
+    spec was = (old @reservations)[@index_of(id)]
+    spec changed = @reservations[@index_of(id)]
+    changed.shortest_slice == length
+      and changed.has_work_of(was)
+      and changed.is_expected == was.is_expected
+  }
+
   edit reservation = @reservations.get(@index_of(id)) else fail :unknown_reservation
   if length < 0s { fail :negative_time }
   reservation.set_shortest_slice(length)
@@ -401,18 +428,25 @@ pub fn Scheduler.next(edit self, now: MonotonicTime) -> Decision<Job> fails Prob
   }
 
   // A slice is as long as it may be. It ends only when its budget is spent, when its deadline is
-  // about to move, or when another reservation can start.
+  // about to move, when another reservation can start, or at the shortest slice.
   claim if succeeds and result is :run(slice, _) {
     spec chosen = (old @reservations)[@index_of(slice.reservation)]
     spec credit = chosen.pace_at(@now, decision_end).credit
     spec allowed = min(chosen.balance_at(@now, decision_end), credit.micros())
-    spec end = slice.start + slice.length
-    slice.length.micros() <= allowed
-      and (slice.length.micros() == allowed
-        or end == MonotonicTime.distant_future()
-        or any other in old @reservations {
-          other.has_work_at(end) and not other.has_work_at(@now)
-        })
+    (slice.length.micros() <= allowed or @may_be_lengthened(slice))
+      and (slice.length.micros() >= allowed or any other in old @reservations {
+        other.state is :waiting(until)
+          and until - @now <= slice.length
+          and (until == MonotonicTime.distant_future() or other.has_work_at(until))
+          and not other.has_work_at(@now)
+      })
+  }
+
+  // It's under the shortest slice only if its budget is, or if it gives way to an earlier deadline.
+  claim if succeeds and result is :run(slice, _) {
+    spec chosen = @reservations[@index_of(slice.reservation)]
+    slice.length >= min(chosen.shortest_slice, chosen.account.remaining(chosen.pace))
+      or @must_give_way(slice)
   }
 
   // The job is the first in its reservation's queue, and every other job stays where it was.
@@ -432,12 +466,15 @@ pub fn Scheduler.next(edit self, now: MonotonicTime) -> Decision<Job> fails Prob
     @reservations[index].has_future_of(each, @now, decision_end)
   }
 
-  // Each reservation that has work now has its deadline, and the rest aren't touched.
+  // Each reservation that has work now has its deadline, and the rest aren't touched, unless a
+  // short slice has them marked as expected.
   claim if succeeds {
     every index, each in old @reservations {
       if each.has_work_at(@now) {
         @reservations[index].state is :ready | :running
           and @reservations[index].pace == each.pace_at(@now, decision_end)
+      } else if result is :run(slice, _) and @may_be_lengthened(slice) {
+        @reservations[index].is_only_marked_from(each)
       } else {
         identical(@reservations[index], each)
       }
@@ -463,12 +500,14 @@ pub fn Scheduler.next(edit self, now: MonotonicTime) -> Decision<Job> fails Prob
     }
   }
 
-  // No slice or wait goes on past the time when another reservation can start.
+  // No slice or wait goes on past the time when another reservation can start, unless the slice is
+  // lengthened. Even then, that reservation's deadline counts from when it could have started.
   claim if succeeds {
     every other in @reservations {
       if other.state is :waiting(until) {
         match result {
-          :run(slice, _) => slice.start + slice.length <= until
+          :run(slice, _) => (slice.length <= until - @now or @may_be_lengthened(slice))
+            and (slice.start + slice.length <= until or other.is_expected)
           :wait_until(time) => @now < time <= until
           :idle => false
         }
@@ -485,9 +524,10 @@ pub fn Scheduler.next(edit self, now: MonotonicTime) -> Decision<Job> fails Prob
   wakeup = @waiting.first()?.time
 
   // This names the reservation that a slice may end for, which is slow to find otherwise.
-  prove if @waiting.first() is some(first) and first.time < MonotonicTime.distant_future() {
+  prove if @waiting.first() is some(first) {
     (old @reservations).get(first.index) is some(other)
-      and other.has_work_at(first.time)
+      and other.state == :waiting(first.time)
+      and (first.time == MonotonicTime.distant_future() or other.has_work_at(first.time))
       and not other.has_work_at(@now)
   }
 
@@ -502,16 +542,29 @@ pub fn Scheduler.next(edit self, now: MonotonicTime) -> Decision<Job> fails Prob
   (job, allowed) = @reservations[chosen.index].start(@now)
   length = if wakeup is some(time) { min(allowed, time - @now) } else { allowed }
   id = ReservationId { number: @roster.numbers[chosen.index] }
-  var slice = TimeSlice { reservation: id, start: @now, length }
+  slice = TimeSlice { reservation: id, start: @now, length }
   @running = slice
   @decided_until = @now + length
-  if length < @reservations[chosen.index].shortest_slice {
-    slice.length = @lengthened(chosen.index, length)
-    @running = slice
-    @decided_until = @now + slice.length
+  prove every index, each in old @reservations {
+    @reservations[index].has_future_of(each, @now, decision_end)
   }
 
-  :run(slice, job)
+  prove every index, each in old @reservations {
+    if each.has_work_at(@now) {
+      @reservations[index].state is :ready | :running
+        and @reservations[index].pace == each.pace_at(@now, decision_end)
+    } else {
+      identical(@reservations[index], each)
+    }
+  }
+
+  prove (old @reservations).get(chosen.index) is some(was)
+    and allowed.micros()
+      == min(was.balance_at(@now, decision_end), was.pace_at(@now, decision_end).credit.micros())
+  prove @index_of(id) == chosen.index
+
+  is_short = length < @reservations[chosen.index].shortest_slice
+  :run(if is_short { @lengthen(slice) } else { slice }, job)
 }
 
 // Reports that the job is over, and how long it ran from the start of its slice. All of that is
@@ -638,33 +691,82 @@ fn Scheduler.report(edit self, used: Duration, take unfinished: Job?) fails Prob
   add_to_agenda(index, reservation, edit @ready, edit @waiting)
 }
 
-// Returns how long a slice that begins now may be, if its `length` is under the shortest slice.
-fn Scheduler.lengthened(edit self, index: Size, length: Duration) -> Duration {
-  require index < @reservations.size
+// Lengthens the slice that has just been granted toward its reservation's shortest slice.
+fn Scheduler.lengthen(edit self, slice: TimeSlice) -> TimeSlice {
+  proved require @running == slice and slice.start == @now
+  proved require @reservations.get(@index_of(slice.reservation)) is some(own)
+    and slice.length <= own.pace.credit
+  proved require every other in @reservations {
+    match other.state {
+      :waiting(until) => slice.length <= until - @now
+      :ready => @reservations[@index_of(slice.reservation)].pace.deadline <= other.pace.deadline
+      :idle | :running => true
+    }
+  }
 
+  spec chosen = (old @reservations)[(old self).index_of(slice.reservation)]
+  spec longest = min(chosen.shortest_slice, chosen.account.remaining(chosen.pace))
+
+  claim @running == result and result == TimeSlice { ..slice, length: result.length }
+  claim @has_only_marked(old self)
+  claim slice.length <= result.length <= max(slice.length, longest)
+  claim result.length <= chosen.pace.rate.budget
+  claim result.length >= longest or @must_give_way(result)
+  claim every other in @reservations {
+    if other.state is :waiting(until) and until < @now + result.length { other.is_expected }
+  }
+
+  index = @index_of(slice.reservation)
   pace = @reservations[index].pace
   wanted = min(@reservations[index].shortest_slice, @reservations[index].account.remaining(pace))
-  if wanted <= length { return length }
+  if wanted <= slice.length { return slice }
 
   var rivals = @expect_before(@now + wanted)
   if wanted > pace.credit {
     // The deadline will move during the slice, so one that's ready now may come to go first.
-    for entry in @ready.entries_before(pace.deadline + pace.rate.period) {
-      rivals.push(Rival { start: @now, pace: @reservations[entry.index].pace })
-    }
+    rivals += @ready_before(pace.deadline + pace.rate.period)
   }
 
-  Lengthening { start: @now, pace, capacity: @ledger.capacity.limit }.length(wanted, rivals)
+  lengthening = Lengthening { start: @now, pace, capacity: @ledger.capacity.limit }
+  lengthened = TimeSlice { ..slice, length: lengthening.length(wanted, rivals) }
+  @running = lengthened
+  @decided_until = @now + lengthened.length
+  lengthened
+}
+
+// Returns the reservations that are ready, with a deadline before this one.
+fn Scheduler.ready_before(edit self, deadline: MonotonicTime) -> List<Rival> {
+  claim @has_only_marked(old self) and identical(@reservations, old @reservations)
+  claim @running == old @running
+  claim every rival in result { @is_rival(rival) }
+
+  @ready.entries_before(deadline)
+    .map(entry => Rival { start: @now, pace: @reservations[entry.index].pace })
 }
 
 // Returns the reservations whose wait is over before `end`, and has them keep their deadlines.
 fn Scheduler.expect_before(edit self, end: MonotonicTime) -> List<Rival> {
+  claim @has_only_marked(old self) and @running == old @running
+  claim every rival in result { @is_rival(rival) }
+  claim every other in @reservations {
+    if other.state is :waiting(until) and until < end { other.is_expected }
+  }
+
   var rivals = List<Rival>()
-  for entry in @waiting.entries_before(end) {
+  entries = @waiting.entries_before(end)
+  for done, entry in entries {
+    invariant every marked in entries[..done] {
+      @reservations.get(marked.index) is some(other) and other.is_expected
+    }
+
     @reservations[entry.index].mark_expected()
     var pace = copy @reservations[entry.index].pace
     pace.wake(entry.time)
     rivals.push(Rival { start: entry.time, pace })
+  }
+
+  prove every index, other in @reservations {
+    if other.state is :waiting(until) and until < end { entries.has(Entry { time: until, index }) }
   }
 
   rivals
@@ -825,6 +927,7 @@ spec fn Scheduler.has_reserved(
     and made.pace.credit == budget
     and made.pace.deadline == @now + period
     and made.queue.size == 0
+    and made.shortest_slice == 0s
     and match made.account {
       :deferrable(account) => account.period_end == @now + period
       :sporadic(account) => account.streak_start == @now and account.streak_end == @now
@@ -879,6 +982,36 @@ spec fn Scheduler.has_only_woken(self, before: Scheduler<Job>) -> Bool {
   @reservations.size == before.reservations.size and every index, each in before.reservations {
     identical(@reservations[index], each)
       or @reservations[index].is_woken_from(each, @now, @decision_end())
+  }
+}
+
+spec fn Scheduler.has_only_marked(self, before: Scheduler<Job>) -> Bool {
+  @now == before.now
+    and identical(@roster, before.roster)
+    and identical(@ledger, before.ledger)
+    and @reservations.size == before.reservations.size
+    and every index, each in before.reservations { @reservations[index].is_only_marked_from(each) }
+}
+
+spec fn Scheduler.may_be_lengthened(self, slice: TimeSlice) -> Bool {
+  @reservations.get(@index_of(slice.reservation)) is some(chosen)
+    and slice.length <= chosen.shortest_slice
+}
+
+spec fn Scheduler.is_rival(self, rival: Rival) -> Bool {
+  any other in @reservations {
+    (other.state is :ready and rival == Rival { start: @now, pace: other.pace })
+      or (other.state == :waiting(rival.start) and rival.pace == other.pace.woken_at(rival.start))
+  }
+}
+
+// Whether another reservation can run by the end of a slice, and has the earlier deadline then.
+spec fn Scheduler.must_give_way(self, slice: TimeSlice) -> Bool {
+  chosen = @reservations.get(@index_of(slice.reservation)) else return false
+  end = slice.start + slice.length
+  any other in @reservations {
+    other.can_run(end)
+      and other.pace_at(end, slice.start).deadline < chosen.pace.deadline_after(slice.length)
   }
 }
 

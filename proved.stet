@@ -42,6 +42,28 @@ pub fn slice_fits_what_status_said(edit scheduler: Scheduler<Int>, id: Reservati
   slice.reservation != id or slice.length <= remaining
 }
 
+// A shortest slice changes nothing about what runs and when, and never shortens its own slices.
+pub fn a_shortest_slice_only_lengthens(
+  edit scheduler: Scheduler<Int>,
+  id: ReservationId,
+  now: MonotonicTime,
+) -> Bool fails Problem {
+  claim if succeeds { result }
+
+  var plain = copy scheduler
+  plain.set_shortest_slice(id, 0s)
+  usual = plain.next(now)
+  match scheduler.next(now) {
+    :run(slice, job) => usual is :run(usual_slice, usual_job)
+      and slice.reservation == usual_slice.reservation
+      and slice.start == usual_slice.start
+      and job == usual_job
+      and (slice.reservation != id or slice.length >= usual_slice.length)
+    :wait_until(time) => usual is :wait_until(usual_time) and time == usual_time
+    :idle => usual is :idle
+  }
+}
+
 // A job that turns up while the processor has nothing to do is owed none of that time, however long
 // ago it arrived. It would otherwise make that time up at the expense of regular work.
 pub fn idle_time_is_owed_to_nobody(

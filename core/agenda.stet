@@ -48,15 +48,31 @@ pub fn Agenda.take_first(edit self) -> Entry? {
 // Returns the entries before a time, and keeps them. Taking them out and putting them back saves
 // looking at all the others.
 pub fn Agenda.entries_before(edit self, time: MonotonicTime) -> List<Entry> {
+  claim every entry: Entry { @count(entry) == (old self).count(entry) }
+  claim every entry: Entry {
+    result.has(entry) == (@count(entry) > 0 and entry.time < time)
+  }
+
   var found = List<Entry>()
   while @first() is some(first) and first.time < time {
     decreases @size()
+    invariant every entry in found { entry.time < time }
+    invariant every entry: Entry {
+      @count(entry) + found.count(each => each == entry) == (old self).count(entry)
+    }
 
     _ = @take_first()
     found.push(first)
   }
 
-  for each in found { @add(each) }
+  for done, taken in found {
+    invariant every entry: Entry {
+      @count(entry) + found[done..].count(each => each == entry) == (old self).count(entry)
+    }
+
+    @add(taken)
+  }
+
   found
 }
 

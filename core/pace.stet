@@ -82,6 +82,11 @@ pub spec fn Pace.woken_at(self, now: MonotonicTime) -> Pace {
   }
 }
 
+// The deadline once `used` has been spent, if that's less than a budget.
+pub spec fn Pace.deadline_after(self, used: Duration) -> MonotonicTime {
+  if used < @credit { @deadline } else { @deadline + @rate.period }
+}
+
 // Whether every microsecond that was used since `before` has been paid for, with credit or with a
 // later deadline at the reservation's rate.
 pub spec fn Pace.has_paid(self, before: Pace, used: Duration) -> Bool {

@@ -43,6 +43,8 @@ pub type Reservation<Job: Owned> {
   claim every method { @account.max_refills() == (old @account).max_refills() }
   claim every method { @account.policy() == (old @account).policy() }
   claim every method except [restart] { @pace.rate == old @pace.rate }
+  claim every method except [set_shortest_slice] { @shortest_slice == old @shortest_slice }
+  claim if @is_expected { @state is :waiting(_) }
 
 pub fn Reservation.new(
   rate: Rate,
@@ -62,7 +64,11 @@ pub fn Reservation.enqueue(edit self, take job: Job, arrival: MonotonicTime) {
 pub fn Reservation.set_shortest_slice(edit self, length: Duration) { @shortest_slice = length }
 
 // Keeps a slice that goes on past the end of its wait from putting off its deadline.
-pub fn Reservation.mark_expected(edit self) { @is_expected = true }
+pub fn Reservation.mark_expected(edit self) {
+  require @state is :waiting(_)
+
+  @is_expected = true
+}
 
 // A deadline counts from when the wait was over, however late that was noticed. Unless the job was
 // expected, that's no sooner than `decision_end`, when the scheduler's last wait or slice ended.
@@ -86,8 +92,8 @@ pub fn Reservation.wake(edit self, decision_end: MonotonicTime) {
   }
 
   :waiting(until) = @state else panic("only a waiting reservation is woken")
-  @account.advance(until)
   @pace.wake(@counts_from(until, decision_end))
+  @account.advance(until)
   @is_expected = false
   @state = :ready
 }
@@ -118,7 +124,7 @@ pub fn Reservation.start(edit self, now: MonotonicTime) -> (Job, Duration) {
 
 // Charges a slice. A job that's unfinished goes back to the front of the queue.
 pub fn Reservation.stop(edit self, start: MonotonicTime, used: Duration, take unfinished: Job?) {
-  require used >= 0s
+  require @state is :running, used >= 0s
   require start + used < MonotonicTime.distant_future()
 
   claim @state is not :running and @pace.has_paid(old @pace, used)
@@ -287,7 +293,22 @@ pub spec fn Reservation.is_woken_from(
     and until <= now
     and @state is :ready
     and identical(@queue, before.queue)
+    and @shortest_slice == before.shortest_slice
     and @has_future_of(before, now, decision_end)
+}
+
+// Whether nothing has changed, except that it may now be expected.
+pub spec fn Reservation.is_only_marked_from(self, before: Reservation<Job>) -> Bool {
+  identical(self, before)
+    or (@is_expected and @shortest_slice == before.shortest_slice and @has_work_of(before))
+}
+
+// Whether it has the same state, budget, deadline and jobs.
+pub spec fn Reservation.has_work_of(self, before: Reservation<Job>) -> Bool {
+  @state == before.state
+    and @pace == before.pace
+    and identical(@account, before.account)
+    and identical(@queue, before.queue)
 }
 
 // Whether it would have its whole budget and a fresh deadline on waking at a time.
