@@ -57,6 +57,8 @@ pub fn Agenda.entries_before(edit self, time: MonotonicTime) -> List<Entry> {
   while @first() is some(first) and first.time < time {
     decreases @size()
     invariant every entry in found { entry.time < time }
+
+    // Each entry is either still there, or has been found.
     invariant every entry: Entry {
       @count(entry) + found.count(each => each == entry) == (old self).count(entry)
     }
