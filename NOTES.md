@@ -53,9 +53,11 @@
 - Equal deadlines go to the reservation that was made first.
 - A slice may be shorter than the remaining budget. It ends when another reservation can start, even
   one that won't go first, and when its own deadline is about to move, unless it's lengthened.
-- Setting a shortest slice fails for the first of these: an unknown id, a negative time.
-- A job that was queued before a lengthened slice was granted keeps the deadline that it would have
-  had. If its reservation is resized during the slice, it counts as submitted then.
+- Whether an earlier deadline can wait for a lengthened slice is judged with caution. Its work is
+  taken to need its whole budget, even if it's sporadic or isn't regular, and what a third
+  reservation has spent in advance isn't counted as time to catch up. An equal deadline waits.
+- If a reservation is resized during another's lengthened slice, its first job counts as submitted
+  during that slice, however long it has been queued.
 - A job that hasn't arrived yet holds up those that were submitted after it to that reservation.
 - A deferrable reservation's periods count from when it was made, or when its last resize settled. A
   slice that crosses into a new period is charged to each period for its part.

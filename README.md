@@ -20,6 +20,9 @@ fn main() {
   var now = Clock.monotonic()
   control = scheduler.reserve(2ms, 10ms, :constant_bandwidth, now)
 
+  // A tick needs 1 ms, so a shorter slice wouldn't be worth the switch.
+  scheduler.set_shortest_slice(control, 1ms)
+
   // A limit of 8 pending refills keeps slices long, but some budget then comes back late.
   requests = scheduler.reserve_sporadic(4ms, 10ms, 8, now)
 
@@ -57,6 +60,7 @@ fn main() {
 | `reserve_sporadic(budget, period, max_refills, now)` | Makes a sporadic reservation with a limit on its pending refills. |
 | `resize(id, budget, period, now)` | Gives a reservation a new size, and returns when it settles. |
 | `remove(id, now)` | Removes a reservation, and returns its queued `jobs` and the time that it `settles_at`. |
+| `set_shortest_slice(id, length)` | Has a reservation's shorter slices lengthened, within its budget and others' deadlines. |
 | `submit(id, job, arrival)` | Queues a job of any type. A reservation's jobs run in the order that they were submitted. |
 | `next(now)` | Hands over a job and its slice, or says how long to wait. The earliest deadline goes first. |
 | `finish(used)` | Charges the slice. The job is over, or you've given up on it. |
@@ -122,6 +126,32 @@ slower with each reservation: making 10,000 takes 0.1 s in all, and 100,000 take
 joins refills looks at all of them, so a slice then takes about 100 ns with a limit of 8, and 4 µs
 with a limit of 1,000.
 
+## A shortest slice
+
+A slice usually ends as soon as another reservation can start, even one that won't go first, so it
+can be too short to be worth the switch. After `set_shortest_slice(id, length)`, a slice of that
+reservation's that would be shorter is lengthened to exactly `length`. The same job runs, from the
+same start. **You can still get a shorter slice,** for two reasons:
+
+- **It never goes beyond the remaining budget.**
+- **It never puts another reservation's deadline at risk.** It holds up work with an earlier
+  deadline only if that's sure to catch up in time, whatever you submit, resize or reserve
+  afterward. Otherwise it ends when the first such work can run. The time for catching up has to be
+  beyond the capacity, or be part of this reservation's share that it has spent in advance. Capacity
+  that's merely unreserved doesn't count, so a capacity under 100% lets more slices be lengthened.
+
+The lengthened slice is the slice as granted. Using all of it is no overrun, and only the time that
+you report is charged. A job that you submit for another reservation during it counts from its end,
+while one that was already queued keeps its deadline.
+
+A reservation starts with a shortest slice of zero, which lengthens nothing. You can set any length
+from zero up, under any policy and at any time, though a slice that's running stays as granted.
+Setting it moves no time on and takes no capacity, and resizing keeps it. It fails with
+`:unknown_reservation`, or else with `:negative_time`.
+
+Lengthening a slice allocates, and looks at each reservation that it might hold up. With a shortest
+slice of 200 µs for every reservation, the benchmark's slices take about twice as long.
+
 ## Changing modes
 
 You can resize or remove a reservation at any time, except during its own slice. It *settles* at the
@@ -155,11 +185,11 @@ fn main() {
 }
 ```
 
-A resized reservation keeps its id, policy, limit on refills, jobs and place in ties, and starts
-over as if it were made when it settles. Until then a deferrable or sporadic one has no budget. A
-constant-bandwidth one may go on at once, with a deadline one new period after it settles. Admission
-counts each at the largest of its present and held shares, so growth needs room only for the
-difference.
+A resized reservation keeps its id, policy, limit on refills, shortest slice, jobs and place in
+ties, and starts over as if it were made when it settles. Until then a deferrable or sporadic one
+has no budget. A constant-bandwidth one may go on at once, with a deadline one new period after it
+settles. Admission counts each at the largest of its present and held shares, so growth needs room
+only for the difference.
 
 - **Resize regular work between its jobs,** and queue the new ones from the time that `resize`
   returns. A job that's under way loses its deadline, and may lose its budget until then.
@@ -175,8 +205,13 @@ Nothing is kept of a share once it's freed, though lists keep the room that they
 ## What's proved
 
 - **Slices.** A slice starts at `now`, or at the latest time seen if that's later. It's never empty,
-  and never longer than the remaining budget that `status` reports. It ends exactly when its budget
-  is spent, its deadline is about to move or another reservation can start, whichever is first.
+  and never longer than the remaining budget that `status` reports. Unless it's lengthened, it ends
+  exactly when its budget is spent, its deadline is about to move or another reservation can start,
+  whichever is first.
+- **Shortest slices.** The same job runs from the same start with one as without, and its slice is
+  never shorter for it, nor lengthened beyond it. A slice falls short of it only if the remaining
+  budget does, or if work with an earlier deadline can run by the slice's end. Setting it changes
+  nothing else, and nothing else changes it. Whether such work can wait is only tested.
 - **What runs.** A job runs whenever one has arrived, is first in its queue and has budget. It's
   from the reservation with the earliest deadline, or the oldest of those that tie.
 - **Resuming.** A wait ends at the very first time when a job can run, and `next` is idle only if
@@ -198,8 +233,9 @@ Nothing is kept of a share once it's freed, though lists keep the room that they
 - **Runaways.** If a slice uses all of a deferrable or sporadic reservation's remaining budget, and
   n whole budgets more, that reservation gets nothing until over n periods after the slice began.
 - **Bystanders.** `finish`, `pause`, `submit`, `reserve`, `resize` and `remove` change no other
-  reservation, though a report fixes where its slice ended. `next` only lets time pass and frees
-  held shares, and leaves every budget and deadline as it was going to be.
+  reservation, though a report fixes where its slice ended. `next` only lets time pass, frees held
+  shares and notes which jobs a lengthened slice may hold up. It leaves every budget and deadline as
+  it was going to be.
 - **Sporadic budgets.** The remaining budget plus the pending refills always equals the full budget,
   even after an overrun. `status` lists the refills in order of time, and each comes when it says.
 - **Limits on refills.** A reservation never has more pending refills than its limit. Joining never
@@ -240,6 +276,9 @@ Where the proofs stop:
 - Regular work that's queued ahead stays on time while other reservations keep being made, resized
   and removed, during slices and between them, and take all the capacity that they can get. With
   overruns, constant-bandwidth work keeps to the limit on lateness above.
+- With random shortest slices, regular work still meets its deadlines in both those kinds of run,
+  and the limits on lateness and the hard limits still hold. A job that was queued before a
+  lengthened slice keeps its deadline.
 - After a million rounds of reserving, resizing and removing, time and memory are level.
 - Regular constant-bandwidth work is late by no more than one overrun for each reservation, plus its
   longest wait for a slice during which it turned up, if the caller follows the advice above.
