@@ -261,8 +261,8 @@ pub spec fn Reservation.balance_at(self, time: MonotonicTime, decision_end: Mono
 pub spec fn Reservation.pace_at(self, time: MonotonicTime, decision_end: MonotonicTime) -> Pace {
   match @state {
     :idle => @pace.woken_at(time)
-    :waiting(until) =>
-      @pace.woken_at(if until <= time { @counts_from(until, decision_end) } else { time })
+    :waiting(until) if @is_expected => @pace.woken_at(min(until, time))
+    :waiting(until) => @pace.woken_at(if until <= time { max(until, decision_end) } else { time })
     :ready | :running => @pace
   }
 }
