@@ -204,26 +204,31 @@ Nothing is kept of a share once it's freed, though lists keep the room that they
 
 ## What's proved
 
+These rules are proved. That they keep regular work on time is only tested.
+
 - **Slices.** A slice starts at `now`, or at the latest time seen if that's later. It's never empty,
   and never longer than the remaining budget that `status` reports. Unless it's lengthened, it ends
   exactly when its budget is spent, its deadline is about to move or another reservation can start,
   whichever is first.
-- **Shortest slices.** The same job runs from the same start with one as without, and its slice is
-  never shorter for it, nor lengthened beyond it. A slice falls short of it only if the remaining
-  budget does, or if work with an earlier deadline can run by the slice's end. Setting it changes
-  nothing else, and nothing else changes it. Whether such work can wait is only tested.
+- **Shortest slices.** The same job runs from the same start with one as without. Its slice is never
+  shorter for it, nor lengthened beyond it. A slice falls short of it only if the remaining budget
+  does, or if other work can run by the slice's end and has the earlier deadline then. Judging
+  whether that work can wait is only tested. Setting a shortest slice changes nothing else, and no
+  other call changes it.
 - **What runs.** A job runs whenever one has arrived, is first in its queue and has budget. It's
   from the reservation with the earliest deadline, or the oldest of those that tie.
 - **Resuming.** A wait ends at the very first time when a job can run, and `next` is idle only if
   there are no jobs. An exhausted reservation has budget again exactly at its `resumes_at`, unless
   you resize or remove it.
-- **Idle time.** A job that turns up during a wait, or while the scheduler is idle, is owed none of
-  that time. If you ask `next` by the end of the wait, it gets the budget and the deadline of a job
-  that arrives then.
+- **Idle time.** If `next` has said to wait or that it's idle, a job that turns up meanwhile gets
+  the budget and the deadline of one that arrives when you ask again. After a wait, you have to ask
+  by its end. If you sleep after a report without asking `next`, the deadline counts from the job's
+  arrival, and catching up can make other work late.
 - **Jobs submitted during a slice.** If a job for another reservation arrives by the slice's end, it
-  gets the budget and the deadline of a job that arrives at that end.
-- **Breaks.** After a report, a reservation goes on under its deadline exactly if it has a job that
-  can run straight away. Otherwise it has a break, and may get a fresh deadline afterward.
+  gets the budget and the deadline of a job that arrives at that end. That's the end as granted or
+  as reported, whichever is sooner.
+- **Breaks.** After a report, a reservation carries on under its deadline if it has a job that can
+  run straight away. Otherwise it may get a fresh deadline when it can next run.
 - **Jobs.** Each reservation's jobs come back in the order that they were submitted, with a paused
   job first, either to run or from `remove`. None is lost or repeated.
 - **Charges.** All the time that's reported, overrun included, comes out of that reservation's
@@ -233,19 +238,22 @@ Nothing is kept of a share once it's freed, though lists keep the room that they
 - **Runaways.** If a slice uses all of a deferrable or sporadic reservation's remaining budget, and
   n whole budgets more, that reservation gets nothing until over n periods after the slice began.
 - **Bystanders.** `finish`, `pause`, `submit`, `reserve`, `resize` and `remove` change no other
-  reservation, though a report fixes where its slice ended. `next` only lets time pass, frees held
-  shares and notes which jobs a lengthened slice may hold up. It leaves every budget and deadline as
-  it was going to be.
+  reservation, except that a report sets the slice's end for jobs submitted during it. `next` leaves
+  every budget and deadline as it was going to be. Time still passes, so an overrun delays the
+  others, and a deferrable one can lose a period's budget to it.
 - **Sporadic budgets.** The remaining budget plus the pending refills always equals the full budget,
-  even after an overrun. `status` lists the refills in order of time, and each comes when it says.
-- **Limits on refills.** A reservation never has more pending refills than its limit. Joining never
-  brings budget back sooner, never puts it off past the next refill that's left, and doesn't touch
-  what's back by the slice's end. It happens only over the limit, and stops at it.
+  even after an overrun. `status` lists the refills in order of time. Each comes when it says,
+  unless an overrun, a join or a resize of that reservation puts it off.
+- **Limits on refills.** A reservation never has more pending refills than its limit. A report joins
+  just enough of them to meet the limit, and leaves alone what's back by the slice's end. Joining
+  never brings budget back sooner. It puts budget off no further than the next refill that's left,
+  but each later report can put the same budget off again.
 - **Settling.** `resize` and `remove` give the first time at which the reservation would have its
   whole budget and a fresh deadline, counting from `now`, or from when its last resize settles.
-- **Resizing.** A reservation keeps its id, policy, limit on refills, jobs and place in ties. It has
-  the whole new budget when it settles, and its deadline starts a new period later. A deferrable or
-  sporadic one has none before then, so it never resumes sooner than it would have.
+- **Resizing.** A reservation keeps its id, policy, limit on refills, jobs and place in ties. It
+  starts over with the whole new budget, and a deadline one new period after it settles. A
+  deferrable or sporadic one gets that budget only when it settles, so it never resumes sooner than
+  it would have.
 - **Removing.** The id is unknown for good, whatever is reserved later.
 - **Admission.** Each reservation counts at the largest of its present share and those held for it,
   and the total never exceeds the capacity. A valid reservation or resize is accepted exactly when
