@@ -63,3 +63,63 @@ README.md or NOTES.md allows each of these, but each could hurt a user.
 I also saw three gaps that you've accepted or that README.md spells out. Another scheduler's id
 removes this one's reservation, a deferrable burst loses its next period, and two overruns of 20
 make a tick 34 late.
+
+## 2027-01-08, at 0dddeb0
+
+A second look at the same code, where the review above didn't go. I found two bugs. Times and
+reservations are given as above.
+
+### What I tried
+All of it ran from other projects that add the package.
+
+- Building, proving and releasing a program that imports it. The demo's chart matches README.md.
+- What's left of a wait or an overrun minutes later, and the share that a flooded reservation gets.
+- 100,000 random runs in which regular work is itself resized between its jobs, as README.md
+  advises, beside floods and shortest slices. None of 16 million ticks was late, the hard limits
+  held across resizes to the same size, and a removed share always fitted again when it settled.
+- Jobs that are `none`, `()` or 10 MB, and queues of a million. None was lost or slow.
+- 10,000 reservations with periods from a second to 1,000 years, and sporadic budgets that crumble
+  into 98,000 refills. Only `status` got slow, as question 3 says.
+
+### Bug 1: a program that uses the package can't be released
+- **Input.** In an empty folder, run `stet new . tool` and `stet add DIR realtime/budgets`. Replace
+  the files in src/ and test/ with either of README.md's examples, as src/main.stet. Run
+  `stet release`.
+- **Right answer.** It writes out/main, as it does if main doesn't import the package. SPEC.md asks
+  for "a package that other programs import", and `stet release` is how they ship.
+- **What it did.** After a minute or two, it ended with `release: FAILED: the claim at
+  deps/realtime.budgets/core/deferrable.stet:69 isn't proved`, since the search reached its limit.
+  `stet prove` fails there too, with or without `--thorough`. So does the release of a main that
+  only runs one Int job on a constant-bandwidth reservation, and of the second example with the
+  package as it was at 4e8e43e. The user's `stet build` and `stet prove deps` pass, and so does
+  `stet release` in the package's own folder, so the gate doesn't show it.
+
+### Bug 2: after one wait, a control loop's queued ticks can be late for good
+- **Input.** Control has 2 in 10, requests has 4 in 10, and background has a deferrable 40 in 100.
+  Background has a job of 40 for 0, and it and requests each have an endless job for 60 s.
+  Background is granted 40 at 0. During that slice, submit control's first tick, for 1, and then
+  finish with 40 used. Each tick takes 2, and submits the next, for 10 after its own arrival, before
+  it's reported, as in the demo. Nothing overruns, and no time passes between slices.
+- **Right answer.** The first four ticks are late, and no others. README.md says that
+  constant-bandwidth work "makes up for an overrun or such a wait", and rule 5 that work which is
+  queued ahead is on time. That's what happens if the first tick is queued before the slice, and
+  background overruns until 40.
+- **What it did.** The ticks catch up, and are on time for a minute in which the processor is 80%
+  idle. But `status` still gives each a deadline 39 after it's due. From 60 s until I stopped at
+  180 s, six ticks in ten were late, by up to 23. That's within README.md's limit for work that
+  isn't queued ahead, but these ticks were. Ticks of 1.9 do recover.
+- **A slow start does it too.** Queue the first tick before any slice, and first ask `next` at 500.
+  The ticks catch up within a second. From 60 s on, every one is 327 to 363 late.
+
+### For the owner to decide
+README.md or NOTES.md allows each of these, but each could hurt a user.
+
+1. **Should deferrable work be called regular, if one wait leaves it behind for good?** Control has
+   a deferrable 2 in 10. During another's slice from 0 to 40, queue its ticks of 2 for 10, 20 and so
+   on. Every tick in the next two minutes is 22 late, even while the processor is 80% idle.
+2. **Should README.md say that a sporadic reservation may get little over half of its share?** A
+   deferrable 8 in 9 and then a sporadic 1 in 10 each have an endless job. In 60 s the sporadic one
+   gets 3.3 s, where a deferrable one gets all 6 s. It follows from a rule that you kept.
+3. **Should there be a cheap way to read the remaining budget?** Flood a sporadic 4 in 10 that has
+   no limit on refills, with jobs of 0.2 to 3 and 1 µs between slices. Working out 30 s takes 0.3 s,
+   or 46 s with a `status` after each slice. With a limit of 8, it takes 4 ms.
