@@ -80,6 +80,16 @@ pub fn Deferrable.advance(edit self, now: MonotonicTime) {
   // The last budget is added separately, since all of them together may not fit in a Duration.
   @balance = min(@balance + @rate.budget * (periods - 1), 0s) + @rate.budget
   @period_end += @rate.period * periods
+
+  // Without this, the search only succeeds with a saved proof, which a user's release doesn't have.
+  prove every time: MonotonicTime {
+    if now <= time < MonotonicTime.distant_future() {
+      @balance_at(time) == (old self).balance_at(time)
+        and @period_end_at(time) == (old self).period_end_at(time)
+    }
+  } by {
+    @keeps_future(old self, now, time)
+  }
 }
 
 // Charges a slice that begins now. What runs past the end of this period comes out of the next
@@ -139,6 +149,33 @@ pub spec fn Deferrable.has_paid(self, before: Deferrable, used: Duration) -> Boo
   lost = if periods == 0 { 0 } else { max(before.balance.micros() - in_period.micros(), 0) }
   @balance.micros() == before.balance.micros() - used.micros() - lost + periods * budget.micros()
     and @period_end == before.period_end + period * periods
+}
+
+// The periods that begin by a time are those that had begun by `now`, and those since.
+proof fn Deferrable.keeps_future(
+  self,
+  before: Deferrable,
+  now: MonotonicTime,
+  time: MonotonicTime,
+) {
+  require @rate == before.rate, before.period_end <= now <= time < MonotonicTime.distant_future()
+  require @has_reached(before, now)
+
+  claim @balance_at(time) == before.balance_at(time)
+  claim @period_end_at(time) == before.period_end_at(time)
+
+  (budget, period) = (@rate.budget.micros(), @rate.period.micros())
+  begun = (now - before.period_end).micros() / period + 1
+  all = (time - before.period_end).micros() / period + 1
+  if time < @period_end {
+    prove all == begun
+  } else {
+    since = (time - @period_end).micros() / period + 1
+    prove (@period_end - before.period_end).micros() == begun * period
+    prove all == begun + since
+    prove all * budget == begun * budget + since * budget and since * budget > 0
+    prove all * period == begun * period + since * period
+  }
 }
 
 // A slice that spends the whole budget leaves none until the period is over, or for a period longer
