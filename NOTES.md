@@ -26,6 +26,7 @@
    resizes whose shares no longer count.
 10. From the same state, `next` hands over the same job at the same start with a shortest slice as
     without one, and the slice is never shorter for it.
+11. A program that imports the package can be released.
 
 ## Other rules that a user would notice
 - Sporadic budget counts as spent when its slice began, so waiting for a turn also delays the

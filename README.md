@@ -297,10 +297,13 @@ Where the proofs stop:
 - With a limit of 8 and 1 or 20 µs between slices, a flooded budget of 4 ms in 10 gets over 380 ms
   in its fifth second, in under 1,500 slices, and a control loop of 2 ms in 10 stays on time.
 - Over long runs of calls, every answer agrees with a model that steps through each microsecond.
+- A new project can release both examples above, and a program that makes every call.
+  slow/release_with_a_claim.sh does so for one whose own claim relies on the package's.
 
 ## What's checked at run time
 
 Four `panic` calls test that a ready reservation has a job, that an exhausted sporadic budget has a
-refill, and that a share which is taken out of the total fits in it and has a period. The package's
-own indexes and arithmetic are proved safe, apart from the count of reservations ever made, which
-would panic at 2^56.
+refill, and that a share which is taken out of the total fits in it and has a period. A fifth tests
+indexes and states that are also proved, so that your release needn't prove any of the package's
+claims unless your own rely on them. The package's own indexes and arithmetic are proved safe, apart
+from the count of reservations ever made, which would panic at 2^56.

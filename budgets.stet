@@ -236,6 +236,8 @@ pub fn Scheduler.resize(
   check_time(now)
   rate = Rate { budget, period }
   settles_at = @settling_time(index, now)
+  confirm(index < @ledger.reserved <= @ledger.shares.size)
+  confirm(settles_at >= @ledger.shares[index].settles_at)
   if not @ledger.resize(index, rate, settles_at, max(@now, now)) { fail :over_capacity }
 
   @now = max(@now, now)
@@ -279,12 +281,13 @@ pub fn Scheduler.remove(edit self, id: ReservationId, now: MonotonicTime) -> Rem
 
   settles_at = @settling_time(index, now)
   @now = max(@now, now)
+  confirm(index < @ledger.reserved <= @ledger.shares.size)
+  confirm(settles_at >= @ledger.shares[index].settles_at)
   @ledger.remove(index, settles_at, @now)
+  confirm(index < @roster.numbers.size)
   @roster.remove(index)
-  @ready.remove(index)
-  @ready.close_gap(index)
-  @waiting.remove(index)
-  @waiting.close_gap(index)
+  @ready.remove_and_renumber(index)
+  @waiting.remove_and_renumber(index)
   Removal { jobs: @reservations.remove(index).into_jobs(), settles_at }
 }
 
@@ -539,6 +542,8 @@ pub fn Scheduler.next(edit self, now: MonotonicTime) -> Decision<Job> fails Prob
   }
 
   @ledger.release(@now)
+  confirm(chosen.index < @reservations.size and chosen.index < @roster.numbers.size)
+  confirm(@reservations[chosen.index].state is :ready)
   (job, allowed) = @reservations[chosen.index].start(@now)
   length = if wakeup is some(time) { min(allowed, time - @now) } else { allowed }
   id = ReservationId { number: @roster.numbers[chosen.index] }
@@ -639,6 +644,7 @@ fn Scheduler.index_to_change(self, id: ReservationId) -> Size fails Problem {
 fn Scheduler.settling_time(self, index: Size, now: MonotonicTime) -> MonotonicTime {
   require index < @reservations.size
 
+  confirm(index < @ledger.shares.size)
   @reservations[index].settles_at(max(max(@now, now), @ledger.shares[index].settles_at))
 }
 
@@ -686,6 +692,7 @@ fn Scheduler.report(edit self, used: Duration, take unfinished: Job?) fails Prob
   @now = max(@now, end)
   @running = none
   @decided_until = min(@decided_until, end)
+  confirm(index < @reservations.size and @reservations[index].state is :running)
   edit reservation = @reservations[index]
   reservation.stop(slice.start, used, unfinished)
   add_to_agenda(index, reservation, edit @ready, edit @waiting)
@@ -717,6 +724,7 @@ fn Scheduler.lengthen(edit self, slice: TimeSlice) -> TimeSlice {
   }
 
   index = @index_of(slice.reservation)
+  confirm(index < @reservations.size)
   pace = @reservations[index].pace
   wanted = min(@reservations[index].shortest_slice, @reservations[index].account.remaining(pace))
   if wanted <= slice.length { return slice }
@@ -728,6 +736,7 @@ fn Scheduler.lengthen(edit self, slice: TimeSlice) -> TimeSlice {
   }
 
   lengthening = Lengthening { start: @now, pace, capacity: @ledger.capacity.limit }
+  confirm(wanted <= pace.rate.budget)
   lengthened = TimeSlice { ..slice, length: lengthening.length(wanted, rivals) }
   @running = lengthened
   @decided_until = @now + lengthened.length
@@ -740,8 +749,10 @@ fn Scheduler.ready_before(edit self, deadline: MonotonicTime) -> List<Rival> {
   claim @running == old @running
   claim every rival in result { @is_rival(rival) }
 
-  @ready.entries_before(deadline)
-    .map(entry => Rival { start: @now, pace: @reservations[entry.index].pace })
+  @ready.entries_before(deadline).map(entry => {
+    confirm(entry.index < @reservations.size)
+    Rival { start: @now, pace: @reservations[entry.index].pace }
+  })
 }
 
 // Returns the reservations whose wait is over before `end`, and has them keep their deadlines.
@@ -759,6 +770,7 @@ fn Scheduler.expect_before(edit self, end: MonotonicTime) -> List<Rival> {
       @reservations.get(marked.index) is some(other) and other.is_expected
     }
 
+    confirm(entry.index < @reservations.size and @reservations[entry.index].state is :waiting(_))
     @reservations[entry.index].mark_expected()
     var pace = copy @reservations[entry.index].pace
     pace.wake(entry.time)
@@ -791,7 +803,9 @@ fn Scheduler.wake_due(edit self) {
     decreases @waiting.size()
 
     _ = @waiting.take_first()
+    confirm(entry.index < @reservations.size)
     edit reservation = @reservations[entry.index]
+    confirm(reservation.state is :waiting(until) and until < MonotonicTime.distant_future())
     reservation.wake(decision_end)
     @ready.add(Entry { time: reservation.pace.deadline, index: entry.index })
   }
@@ -814,6 +828,14 @@ fn add_to_agenda<Job: Owned>(
 // time could come, such a refill would arrive early.
 fn check_time(time: MonotonicTime) fails Problem {
   if time == MonotonicTime.distant_future() { fail :end_of_time }
+}
+
+// Tests a fact that's also proved, for an index or a `require` that follows. A user's release
+// checks generic code's guards again for its own type of job, and can't use the claims for that.
+inline fn confirm(fact: Bool) {
+  proved require fact
+
+  if not fact { panic("the scheduler's records disagree") }
 }
 
 spec fn Scheduler.rates(self) -> [Rate] { @reservations.map(each => each.pace.rate) }

@@ -87,8 +87,14 @@ pub fn Agenda.remove(edit self, index: Size) {
   @entries.retain(entry => entry.index != index, is_before)
 }
 
-// Moves each index that's above a removed one down a place.
-pub fn Agenda.close_gap(edit self, removed: Size) {
+// Takes out a reservation that's gone, and moves each index that's above it down a place.
+pub fn Agenda.remove_and_renumber(edit self, removed: Size) {
+  @remove(removed)
+  @close_gap(removed)
+}
+
+// This is private, since each user's release would have to prove a `pub` one's `proved require`.
+fn Agenda.close_gap(edit self, removed: Size) {
   proved require every entry: Entry { entry.index != removed or @count(entry) == 0 }
 
   claim every entry: Entry {

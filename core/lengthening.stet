@@ -16,7 +16,7 @@ pub data Lengthening { start: MonotonicTime, pace: Pace, capacity: Percent }
 // Returns the `wanted` length if every rival can wait that long. Otherwise it's the time until one
 // of them would go first.
 pub fn Lengthening.length(self, wanted: Duration, rivals: [Rival]) -> Duration {
-  proved require wanted <= @pace.rate.budget
+  require wanted <= @pace.rate.budget
 
   claim result <= wanted
   claim result == wanted or any rival in rivals {

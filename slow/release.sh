@@ -1,59 +1,0 @@
-#!/bin/sh
-# Releases programs that import the package, each from a new project, as a user would. That proves
-# the package's claims again without proofs/found/, which `stet add` doesn't copy, so it can fail
-# while the package's own proofs pass. It takes some minutes. Run it after changing code or claims.
-
-set -eu
-
-package=$(cd "$(dirname "$0")/.." && pwd)
-scratch=$(mktemp -d)
-trap 'rm -rf "$scratch"' EXIT
-
-# Releases and runs the program on standard input, under the name $1.
-release() (
-  echo "== $1"
-  mkdir "$scratch/$1"
-  cd "$scratch/$1"
-  stet new . tool > /dev/null
-  stet add "$package" realtime/budgets > /dev/null
-  rm src/* test/*
-  cat > src/main.stet
-  stet prove < /dev/null
-  stet release < /dev/null
-  out/main
-)
-
-examples=$(grep -c '^```stet' "$package/README.md")
-for number in $(seq "$examples"); do
-  awk -v wanted="$number" '/^```/ { inside = /stet/ && ++seen == wanted; next } inside' \
-    "$package/README.md" | release "example$number"
-done
-
-# The claims are proved for the calls that a program makes, and for its own type of job. So this
-# makes every call, with a job $2 whose type is $1, after any declaration $3.
-every_call() {
-  cat <<PROGRAM
-import realtime/budgets { Policy, Scheduler }
-
-${3-}
-
-fn main() {
-  var scheduler = Scheduler<$1>.new(), now = Clock.monotonic()
-  var ids = Policy.all.map(policy => scheduler.reserve(1ms, 10ms, policy, now))
-  ids.push(scheduler.reserve_sporadic(1ms, 10ms, 2, now))
-  for id in ids {
-    scheduler.set_shortest_slice(id, 1ms)
-    scheduler.submit(id, $2, now)
-    :run(slice, job) = scheduler.next(now) else panic("nothing ran")
-    scheduler.pause(slice.length / 2, job)
-    if scheduler.next(now) is :run(_, _) { scheduler.finish(slice.length / 2) }
-    _ = scheduler.resize(id, 2ms, 10ms, now)
-    Console.print("{scheduler.status(id).remaining} and {scheduler.remove(id, now).jobs.size} jobs")
-  }
-}
-PROGRAM
-}
-
-every_call Int 0 | release numbers
-every_call Job ':frame("first", [1, 2])' 'type Job = tick | frame(Text, List<Int>)' | release cases
-every_call Job 'Job { samples: [0.5] }' 'unique type Job { samples: List<F32> }' | release buffers

@@ -1,0 +1,57 @@
+#!/bin/sh
+# Releases programs that import the package, from a new project, as a user would. That checks the
+# package again for the user's type of job, so it can fail while the package's own release passes.
+
+set -eu
+
+package=$(cd "$(dirname "$0")/.." && pwd)
+project=$(mktemp -d)
+trap 'rm -rf "$project"' EXIT
+
+cd "$project"
+stet new . tool
+stet add "$package" realtime/budgets
+rm src/* test/*
+
+# Releases and runs the program on standard input.
+release() {
+  cat > src/main.stet
+  stet prove
+  stet release
+  out/main
+}
+
+examples=$(grep -c '^```stet' "$package/README.md")
+for number in $(seq "$examples"); do
+  awk -v wanted="$number" '/^```/ { inside = /stet/ && ++seen == wanted; next } inside' \
+    "$package/README.md" | release
+done
+
+# A release only checks the calls that its program makes. So this makes every call, with a job $2
+# whose type is $1, after any declaration $3.
+every_call() {
+  cat <<PROGRAM
+import realtime/budgets { Policy, Scheduler }
+
+${3-}
+
+fn main() {
+  var scheduler = Scheduler<$1>.new(), now = Clock.monotonic()
+  var ids = Policy.all.map(policy => scheduler.reserve(1ms, 10ms, policy, now))
+  ids.push(scheduler.reserve_sporadic(1ms, 10ms, 2, now))
+  for id in ids {
+    scheduler.set_shortest_slice(id, 1ms)
+    scheduler.submit(id, $2, now)
+    :run(slice, job) = scheduler.next(now) else panic("nothing ran")
+    scheduler.pause(slice.length / 2, job)
+    if scheduler.next(now) is :run(_, _) { scheduler.finish(slice.length / 2) }
+    _ = scheduler.resize(id, 2ms, 10ms, now)
+    Console.print("{scheduler.status(id).remaining} and {scheduler.remove(id, now).jobs.size} jobs")
+  }
+}
+PROGRAM
+}
+
+every_call Int 0 | release
+every_call Job ':frame("first", [1, 2])' 'type Job = tick | frame(Text, List<Int>)' | release
+every_call Job 'Job { samples: [0.5] }' 'unique type Job { samples: List<F32> }' | release
