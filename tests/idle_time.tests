@@ -1,0 +1,103 @@
+// What's owed, and by whom, once there has been nothing to run.
+
+import budgets { Policy, ReservationId, Scheduler }
+import ./helpers { ask, at, reserve_with }
+import ./ticks { Job, endless, lateness_of_ticks, submit_tick }
+
+// Returns a scheduler whose other reservations are flooded from 60 s on, and control's id. The
+// background may have a job for 0 as well.
+fn flooded_after_a_minute(first_job: Duration?) -> (Scheduler<Job>, ReservationId) {
+  var scheduler = Scheduler<Job>.new()
+  control = scheduler.reserve(2ms, 10ms, :constant_bandwidth, at(0s))
+  requests = scheduler.reserve(4ms, 10ms, :constant_bandwidth, at(0s))
+  background = scheduler.reserve(40ms, 100ms, :deferrable, at(0s))
+  if first_job is some(left) { scheduler.submit(background, Job { left }, at(0s)) }
+  for id in [requests, background] { scheduler.submit(id, endless, at(60s)) }
+  (scheduler, control)
+}
+
+fn expect_only_first_late(count: Int, lateness: [Duration]) {
+  expect lateness[..count].all(late => late > 0s)
+  expect lateness[count..].count(late => late > 0s) == 0
+  expect lateness.size >= 6999
+}
+
+test "one wait doesn't make ticks late in a flood a minute later" {
+  var (scheduler, control) = flooded_after_a_minute(40ms)
+  expect scheduler.next(at(0s)) is :run(slice, _) and slice.length == 40ms
+  submit_tick(edit scheduler, control, 1ms, repeats: true)
+  scheduler.finish(40ms)
+  expect_only_first_late(4, lateness_of_ticks(edit scheduler, 40ms, 70s))
+}
+
+test "a late start doesn't make ticks late in a flood a minute later" {
+  var (scheduler, control) = flooded_after_a_minute(none)
+  submit_tick(edit scheduler, control, 1ms, repeats: true)
+  expect_only_first_late(62, lateness_of_ticks(edit scheduler, 500ms, 70s))
+}
+
+// Its reservation of 2 ms in 10 has just used 22 ms, and has another job for 30 ms.
+fn after_overrun(policy: Policy) -> (Scheduler<Text>, ReservationId) {
+  var scheduler = Scheduler<Text>.new()
+  id = scheduler.reserve(2ms, 10ms, policy, at(0s))
+  scheduler.submit(id, "first", at(0s))
+  scheduler.submit(id, "second", at(30ms))
+  expect ask(edit scheduler, 0s) == "run first for 2ms"
+  scheduler.finish(22ms)
+  (scheduler, id)
+}
+
+test "a wait forgives a constant-bandwidth overrun" {
+  var (scheduler, id) = after_overrun(:constant_bandwidth)
+  expect ask(edit scheduler, 22ms) == "wait until 30ms"
+  expect ask(edit scheduler, 30ms) == "run second for 2ms"
+  expect scheduler.status(id).deadline == at(40ms)
+}
+
+test "a constant-bandwidth reservation settles at once, but only after it's been told to wait" {
+  (asks, settles) = each((true, 22ms), (false, 110ms))
+  var (scheduler, id) = after_overrun(:constant_bandwidth)
+  if asks { expect ask(edit scheduler, 22ms) == "wait until 30ms" }
+  expect scheduler.remove(id, at(22ms)).settles_at == at(settles)
+}
+
+test "an overrun is still owed if there's always something to run" {
+  var scheduler = Scheduler<Text>.new()
+  id = reserve_with(edit scheduler, 2ms, 10ms, ["first"])
+  scheduler.submit(id, "second", at(30ms))
+  _ = reserve_with(edit scheduler, 8ms, 200ms, ["other"])
+  expect ask(edit scheduler, 0s) == "run first for 2ms"
+  scheduler.finish(22ms)
+  expect ask(edit scheduler, 22ms) == "run other for 8ms"
+  scheduler.finish(8ms)
+  expect ask(edit scheduler, 30ms) == "run second for 2ms"
+  expect scheduler.status(id).deadline == at(120ms)
+}
+
+test "a wait forgives no deferrable or sporadic debt" {
+  var (scheduler, id) = after_overrun(each(:deferrable, :sporadic))
+  expect ask(edit scheduler, 22ms) == "wait until 110ms"
+  expect ask(edit scheduler, 110ms) == "run second for 2ms"
+  expect scheduler.status(id).deadline == at(120ms)
+}
+
+test "after a wait, a constant-bandwidth job gets the whole budget and a fresh deadline" {
+  var scheduler = Scheduler<Text>.new()
+  id = reserve_with(edit scheduler, 2ms, 10ms, ["first"])
+  scheduler.submit(id, "second", at(2ms))
+  expect ask(edit scheduler, 0s) == "run first for 2ms"
+  scheduler.finish(1ms)
+  expect ask(edit scheduler, 1ms) == "wait until 2ms"
+  expect ask(edit scheduler, 2ms) == "run second for 2ms"
+  expect scheduler.status(id).deadline == at(12ms)
+}
+
+test "a resize that hasn't settled holds back a removal after a wait, but not a deadline" {
+  var (scheduler, id) = after_overrun(:constant_bandwidth)
+  expect scheduler.resize(id, 3ms, 20ms, at(22ms)) == at(110ms)
+  expect ask(edit scheduler, 22ms) == "wait until 30ms"
+  expect ask(edit scheduler, 30ms) == "run second for 3ms"
+  expect scheduler.status(id).deadline == at(50ms)
+  scheduler.finish(3ms)
+  expect scheduler.remove(id, at(33ms)).settles_at == at(110ms)
+}
