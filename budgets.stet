@@ -401,6 +401,16 @@ pub fn Scheduler.next(edit self, now: MonotonicTime) -> Decision<Job> fails Prob
     @ledger.has_released(old @ledger, freed_until)
   }
 
+  // Once there's nothing to run, no constant-bandwidth reservation owes anything. Whenever it next
+  // has a job, that gets the whole budget and a fresh deadline.
+  claim if succeeds and result is not :run(_, _) {
+    every each in @reservations {
+      every time: MonotonicTime {
+        if each.account is :constant_bandwidth and time >= @now { each.is_settled_at(time) }
+      }
+    }
+  }
+
   // Something runs whenever a job has arrived and has budget, and only such a job runs.
   claim if succeeds { (result is :run(_, _)) == (old self).has_work_at(@now) }
   claim if succeeds and result is :run(slice, _) {

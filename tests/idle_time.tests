@@ -1,6 +1,7 @@
 // What's owed, and by whom, once there has been nothing to run.
 
 import budgets { Policy, ReservationId, Scheduler }
+import random
 import ./helpers { ask, at, reserve_with }
 import ./ticks { Job, endless, lateness_of_ticks, submit_tick }
 
@@ -100,4 +101,88 @@ test "a resize that hasn't settled holds back a removal after a wait, but not a 
   expect scheduler.status(id).deadline == at(50ms)
   scheduler.finish(3ms)
   expect scheduler.remove(id, at(33ms)).settles_at == at(110ms)
+}
+
+// A control loop of 2 ms in 10, and two reservations of any policy that have the rest.
+type Past {
+  rng: random.Rng,
+  scheduler: Scheduler<Job> = Scheduler.new(),
+  sizes: List<(ReservationId, Duration, Duration)> = [],  // Each id, budget and period.
+  now: Duration = 0s,
+}
+
+fn Past.new(seed: u64) -> Past {
+  var past = Past { rng: random.new(seed) }
+  past.reserve(2ms, 10ms, :constant_bandwidth)
+  for _ in 0..2 {
+    scale = 1 + past.rng.below(20)
+    past.reserve(2ms * scale, 5ms * scale, Policy.all[past.rng.below(3)])
+  }
+
+  past
+}
+
+fn Past.reserve(edit self, budget: Duration, period: Duration, policy: Policy) {
+  @sizes.push((@scheduler.reserve(budget, period, policy, at(0s)), budget, period))
+}
+
+fn Past.control(self) -> ReservationId { @sizes[0].0 }
+
+// Up to 50 ms, and often nothing.
+fn Past.some_time(edit self) -> Duration { @rng.below(2) * @rng.below(50_000) * 1us }
+
+// Submits a job to one of the reservations from the `first` on, or resizes it to the size it has.
+fn Past.disturb(edit self, first: Size) {
+  (id, budget, period) = @sizes[first + @rng.below(@sizes.size - first)]
+  if @rng.below(5) > 0 {
+    @scheduler.submit(id, Job { left: @some_time() }, at(@now))
+  } else {
+    _ = @scheduler.resize(id, budget, period, at(@now)) catch :slice_running { return }
+  }
+}
+
+// Runs a job, which may overrun. Returns false if there's nothing to run.
+fn Past.run_slice(edit self) -> Bool {
+  :run(slice, job) = @scheduler.next(at(@now)) else return false
+  used = min(job.left, slice.length + @some_time())
+  @now += used
+  if used < job.left {
+    @scheduler.pause(used, Job { left: job.left - used })
+  } else {
+    @scheduler.finish(used)
+  }
+
+  true
+}
+
+// Queues ticks from now on, and floods the others with jobs that arrived at a time.
+fn Past.expect_ticks_on_time(edit self, arrival: Duration) {
+  first = @now + @some_time()
+  for tick in 0..30 {
+    submit_tick(edit @scheduler, @control(), first + 10ms * tick)
+  }
+
+  for (id, _, _) in @sizes[1..] { @scheduler.submit(id, endless, at(arrival)) }
+  lateness = lateness_of_ticks(edit @scheduler, @now, first + 300ms)
+  expect lateness.size == 30 and lateness.all(late => late <= 0s)
+}
+
+fn check_that_a_wait_clears_the_past(seed: u64) {
+  var past = Past.new(seed)
+  for _ in 0..past.rng.below(30) {
+    past.disturb(first: 0)
+    past.now += past.some_time()
+    for _ in 0..past.rng.below(4) { _ = past.run_slice() }
+  }
+
+  while past.run_slice() {}
+  past.expect_ticks_on_time(past.now)
+}
+
+test "once there's nothing to run, nothing that went before makes queued ticks late" {
+  for seed in 0..500 { check_that_a_wait_clears_the_past(u64(seed)) }
+}
+
+test "nothing before a wait makes queued ticks late, from a generated seed" (seed: u64) {
+  check_that_a_wait_clears_the_past(seed)
 }
