@@ -1,10 +1,9 @@
 # Notes
 
 ## Open questions
-- A short slice is to be lengthened to exactly its reservation's shortest slice, but that can break
-  rule 1 or rule 5, so I kept those. It stops at the remaining budget, and it still ends for work
-  with an earlier deadline unless that's sure to be on time. Would you rather have the whole
-  shortest slice in either case, and give up the rule?
+- After a wait, a constant-bandwidth reservation whose resize hasn't settled gets a deadline one
+  period after its next job's start, as rule 12 needs. Only its settling time stays put off. Would
+  you rather have its deadline count from when the resize settles?
 
 ## Rules that must always hold
 1. I'm never granted a slice that's longer than my reservation's remaining budget.
@@ -27,6 +26,8 @@
 10. From the same state, `next` hands over the same job at the same start with a shortest slice as
     without one, and the slice is never shorter for it.
 11. A program that imports the package can be released.
+12. Once I've been told to wait or that there are no jobs, no earlier wait, overrun or use of spare
+    time makes regular constant-bandwidth work late, if I queue it ahead.
 
 ## Other rules that a user would notice
 - Sporadic budget counts as spent when its slice began, so waiting for a turn also delays the
@@ -54,6 +55,7 @@
 - Equal deadlines go to the reservation that was made first.
 - A slice may be shorter than the remaining budget. It ends when another reservation can start, even
   one that won't go first, and when its own deadline is about to move, unless it's lengthened.
+- A shortest slice gives way to rules 1 and 5.
 - Whether an earlier deadline can wait for a lengthened slice is judged with caution. Its work is
   taken to need its whole budget, even if it's sporadic or isn't regular, and what a third
   reservation has spent in advance isn't counted as time to catch up. An equal deadline waits.
@@ -70,6 +72,7 @@
 - Refills are joined only at a report, once the slice has been charged and the refills that are due
   by its end have come back. While more are pending than the limit, the two that are closest in time
   become one, at the later time. Of pairs that are equally close, the earliest is joined first.
-- A constant-bandwidth reservation that uses spare time keeps its later deadline afterward.
+- A constant-bandwidth reservation that uses spare time keeps its later deadline afterward, until
+  `next` says to wait or that there are no jobs.
 - A reservation that had to wait catches up first, since its deadline stayed where it was.
 - The capacity only limits what may be reserved. Constant-bandwidth work may use all the spare time.

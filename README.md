@@ -88,8 +88,15 @@ of each reservation's longest overrun, so two runaways that each overrun by 20 m
 to 40 ms late. Only overruns since `next` last had nothing to run count. A reservation that has been
 removed since then still counts, and one that was resized counts once more for each resize.
 
-Only constant-bandwidth work makes up for an overrun or such a wait. Other work catches up out of
-the budget that it has to spare, so if it has none, it stays behind.
+**Once `next` says to wait or that there are no jobs, no constant-bandwidth reservation owes
+anything.** Its next job gets the whole budget and a fresh deadline, so no earlier wait, overrun or
+use of spare time makes regular work late, if you queue it ahead. Deferrable and sporadic debts stay.
+
+If there's always something to run, nothing is forgiven. Constant-bandwidth work makes up for
+another's overrun, since it keeps its deadlines. But it still owes its own overruns, the spare time
+that it used, and the time that it took to catch up after such a wait or a late first `next`. Its
+deadlines stay that much later, and only the budget that it leaves unused pays that off. Other work
+catches up out of the budget that it has to spare, so if it has none, it stays behind.
 
 | Policy | Budget returns | An overrun | Suits |
 |-|-|-|-|
@@ -157,7 +164,9 @@ slice of 200 µs for every reservation, the benchmark's slices take about twice 
 You can resize or remove a reservation at any time, except during its own slice. It *settles* at the
 first microsecond when it would have both its whole budget and a fresh deadline. Its old share may
 already have been spent, so that's held until then, or until `next` says to wait or that there are
-no jobs. Whatever needs that room fails with `:over_capacity` meanwhile, so try it again later.
+no jobs. Whatever needs that room fails with `:over_capacity` meanwhile, so try it again later. Once
+`next` has said that, a constant-bandwidth reservation settles at once if it hasn't run since, though
+never before its last resize does.
 
 ```stet
 import realtime/budgets { Scheduler }
@@ -188,8 +197,8 @@ fn main() {
 A resized reservation keeps its id, policy, limit on refills, shortest slice, jobs and place in
 ties, and starts over as if it were made when it settles. Until then a deferrable or sporadic one
 has no budget. A constant-bandwidth one may go on at once, with a deadline one new period after it
-settles. Admission counts each at the largest of its present and held shares, so growth needs room
-only for the difference.
+settles, or a fresh one once `next` has had nothing to run. Admission counts each at the largest of
+its present and held shares, so growth needs room only for the difference.
 
 - **Resize regular work between its jobs,** and queue the new ones from the time that `resize`
   returns. A job that's under way loses its deadline, and may lose its budget until then.
@@ -224,6 +233,8 @@ These rules are proved. That they keep regular work on time is only tested.
   the budget and the deadline of one that arrives when you ask again. After a wait, you have to ask
   by its end. If you sleep after a report without asking `next`, the deadline counts from the job's
   arrival, and catching up can make other work late.
+- **Forgiving.** Once `next` has said to wait or that it's idle, each constant-bandwidth reservation
+  would have its whole budget and a fresh deadline at any later time, until it runs or is resized.
 - **Jobs submitted during a slice.** If a job for another reservation arrives by the slice's end, it
   gets the budget and the deadline of a job that arrives at that end. That's the end as granted or
   as reported, whichever is sooner.
@@ -239,8 +250,8 @@ These rules are proved. That they keep regular work on time is only tested.
   n whole budgets more, that reservation gets nothing until over n periods after the slice began.
 - **Bystanders.** `finish`, `pause`, `submit`, `reserve`, `resize` and `remove` change no other
   reservation, except that a report sets the slice's end for jobs submitted during it. `next` leaves
-  every budget and deadline as it was going to be. Time still passes, so an overrun delays the
-  others, and a deferrable one can lose a period's budget to it.
+  every budget and deadline as it was going to be, apart from that forgiving. Time still passes, so
+  an overrun delays the others, and a deferrable one can lose a period's budget to it.
 - **Sporadic budgets.** The remaining budget plus the pending refills always equals the full budget,
   even after an overrun. `status` lists the refills in order of time. Each comes when it says,
   unless an overrun, a join or a resize of that reservation puts it off.
@@ -287,6 +298,8 @@ Where the proofs stop:
 - With random shortest slices, regular work still meets its deadlines in both those kinds of run,
   and the limits on lateness and the hard limits still hold. A job that was queued before a
   lengthened slice keeps its deadline.
+- Once `next` has had nothing to run, queued ticks are on time in a flood, after a random past of
+  overruns, late asking, spare time and resizes.
 - After a million rounds of reserving, resizing and removing, time and memory are level.
 - Regular constant-bandwidth work is late by no more than one overrun for each reservation, plus its
   longest wait for a slice during which it turned up, if the caller follows the advice above.

@@ -80,6 +80,10 @@ pub type Scheduler<Job: Owned> {
   waiting: Agenda = Agenda.new(),
   running: TimeSlice? = none,
 
+  // The constant-bandwidth reservations that were charged or resized since `next` last had nothing
+  // to run. It saves looking at all the others then.
+  debtors: Set<ReservationId> = Set(),
+
   // The end of the last wait or slice that `next` gave. An early report brings it forward.
   decided_until: MonotonicTime = MonotonicTime.distant_future(),
 }
@@ -128,6 +132,17 @@ pub type Scheduler<Job: Owned> {
   }
 
   claim every pub method except [next, finish, pause] { @decided_until == old @decided_until }
+
+  // Only a debtor can owe anything, and a removed reservation isn't kept as one.
+  claim every id in @debtors {
+    @reservations.get(@index_of(id)) is some(debtor) and debtor.account is :constant_bandwidth
+  }
+
+  claim every index, each in @reservations {
+    each.account is not :constant_bandwidth
+      or each.pace.owes_nothing_at(@now)
+      or @debtors.has(ReservationId { number: @roster.numbers[index] })
+  }
 
   // Each reservation is listed where its state says, just once, and nowhere else.
   claim every entry: Entry {
@@ -245,6 +260,7 @@ pub fn Scheduler.resize(
   @waiting.remove(index)
   edit reservation = @reservations[index]
   reservation.restart(rate, settles_at, @now)
+  if reservation.account is :constant_bandwidth { @debtors.add(id) }
   add_to_agenda(index, reservation, edit @ready, edit @waiting)
   settles_at
 }
@@ -286,6 +302,7 @@ pub fn Scheduler.remove(edit self, id: ReservationId, now: MonotonicTime) -> Rem
   @ledger.remove(index, settles_at, @now)
   confirm(index < @roster.numbers.size)
   @roster.remove(index)
+  @debtors.swap_remove(id)
   @ready.remove_and_renumber(index)
   @waiting.remove_and_renumber(index)
   Removal { jobs: @reservations.remove(index).into_jobs(), settles_at }
@@ -372,7 +389,8 @@ pub fn Scheduler.submit(edit self, id: ReservationId, take job: Job, arrival: Mo
 
 // Says what to do at `now`. Of the reservations that can run, the one with the earliest deadline
 // hands over its first job. The slice ends with its budget, or when another reservation can start,
-// unless it's lengthened toward its reservation's shortest slice.
+// unless it's lengthened toward its reservation's shortest slice. If nothing can run, every
+// constant-bandwidth debt is forgiven.
 pub fn Scheduler.next(edit self, now: MonotonicTime) -> Decision<Job> fails Problem {
   claim terminates
   claim fails == (old @running is not none or now == MonotonicTime.distant_future())
@@ -473,19 +491,22 @@ pub fn Scheduler.next(edit self, now: MonotonicTime) -> Decision<Job> fails Prob
     }
   }
 
-  // Asking spends nothing, and moves no deadline.
+  // Asking spends nothing, and moves no deadline, except by forgiving those debts.
   claim @reservations.size == old @reservations.size
   claim every index, each in old @reservations {
     @reservations[index].has_future_of(each, @now, decision_end)
+      or (each.account is :constant_bandwidth and not (old self).has_work_at(@now))
   }
 
-  // Each reservation that has work now has its deadline, and the rest aren't touched, unless a
-  // short slice has them marked as expected.
+  // Each reservation that has work now has its deadline, and the rest aren't touched, unless
+  // they're forgiven, or a short slice has them marked as expected.
   claim if succeeds {
     every index, each in old @reservations {
       if each.has_work_at(@now) {
         @reservations[index].state is :ready | :running
           and @reservations[index].pace == each.pace_at(@now, decision_end)
+      } else if result is not :run(_, _) {
+        @reservations[index].is_only_forgiven_from(each, @now)
       } else if result is :run(slice, _) and @may_be_lengthened(slice) {
         @reservations[index].is_only_marked_from(each)
       } else {
@@ -545,8 +566,9 @@ pub fn Scheduler.next(edit self, now: MonotonicTime) -> Decision<Job> fails Prob
   }
 
   chosen = @ready.take_first() else {
-    // Nobody is still behind because of a share that was spent, so none needs to be held.
+    // Nobody is still behind because of a share that was spent, so none needs to be held or repaid.
     @ledger.release(MonotonicTime.distant_future())
+    @forgive_debts()
     @decided_until = wakeup else MonotonicTime.distant_future()
     return if wakeup is some(time) { :wait_until(time) } else { :idle }
   }
@@ -705,6 +727,7 @@ fn Scheduler.report(edit self, used: Duration, take unfinished: Job?) fails Prob
   confirm(index < @reservations.size and @reservations[index].state is :running)
   edit reservation = @reservations[index]
   reservation.stop(slice.start, used, unfinished)
+  if reservation.account is :constant_bandwidth { @debtors.add(slice.reservation) }
   add_to_agenda(index, reservation, edit @ready, edit @waiting)
 }
 
@@ -803,6 +826,8 @@ fn Scheduler.decision_end(self) -> MonotonicTime {
 
 // Wakes each reservation whose wait is over.
 fn Scheduler.wake_due(edit self) {
+  proved require @running is none
+
   claim @now == old @now and @running == old @running and @rates() == (old self).rates()
   claim @waiting.first() is not some(entry) or entry.time > @now
   claim @decided_until == old @decided_until and @has_only_woken(old self)
@@ -819,6 +844,35 @@ fn Scheduler.wake_due(edit self) {
     reservation.wake(decision_end)
     @ready.add(Entry { time: reservation.pace.deadline, index: entry.index })
   }
+}
+
+fn Scheduler.forgive_debts(edit self) {
+  proved require every each in @reservations { each.state is :idle | :waiting(_) }
+
+  claim identical(self, Scheduler { ..old self, reservations: @reservations, debtors: @debtors })
+  claim @debtors.size == 0 and @reservations.size == old @reservations.size
+  claim every index, each in old @reservations {
+    @reservations[index].is_only_forgiven_from(each, @now)
+  }
+
+  for id in @debtors {
+    invariant @reservations.size == old @reservations.size
+    invariant every index, each in old @reservations {
+      @reservations[index].is_only_forgiven_from(each, @now)
+    }
+
+    invariant every index, each in @reservations {
+      each.account is not :constant_bandwidth
+        or each.pace.owes_nothing_at(@now)
+        or _rest.has(ReservationId { number: @roster.numbers[index] })
+    }
+
+    index = @roster.find_or_end(id.number)
+    confirm(index < @reservations.size)
+    @reservations[index].forgive(@now)
+  }
+
+  @debtors.clear()
 }
 
 fn add_to_agenda<Job: Owned>(
@@ -860,8 +914,17 @@ spec fn Scheduler.has_changed_only(self, id: ReservationId, before: Scheduler<Jo
   }
 }
 
-// Whether a reservation has the same work, budget and deadline ahead of it in another scheduler,
-// if both are next asked at `now`.
+// Whether another scheduler's reservations differ only in when their waits were over, before `end`.
+internal spec fn Scheduler.waits_like(self, other: Scheduler<Job>, end: MonotonicTime) -> Bool {
+  @now == other.now
+    and @running == other.running
+    and identical(@roster, other.roster)
+    and @reservations.size == other.reservations.size
+    and every index, each in @reservations { each.waits_like(other.reservations[index], end) }
+}
+
+// Whether a reservation has the same budget and deadline ahead of it in another scheduler, if both
+// are next asked at `now`. Either both have something to run then, or neither has.
 internal spec fn Scheduler.treats_alike(
   self,
   other: Scheduler<Job>,
@@ -873,10 +936,9 @@ internal spec fn Scheduler.treats_alike(
   theirs = other.reservations.get(other.index_of(id)) else return false
   @now == other.now
     and @decided_until == other.decided_until
+    and @has_work_at(asked) == other.has_work_at(asked)
     and ours.has_future_of(theirs, asked, min(@decided_until, asked))
-    and every time: MonotonicTime {
-      if time >= asked { ours.has_work_at(time) == theirs.has_work_at(time) }
-    }
+    and ours.has_work_at(asked) == theirs.has_work_at(asked)
 }
 
 spec fn Scheduler.why_not_reserved(
@@ -985,6 +1047,10 @@ spec fn Scheduler.has_charged(self, before: Scheduler<Job>, used: Duration) -> B
         @reservations[index].pace.has_paid(each.pace, used)
           and @reservations[index].pace.has_moved_by_periods(each.pace, used)
           and @reservations[index].account.has_paid(each.account, used)
+          and identical(
+            @reservations[index].account,
+            each.account.after_slice(used, slice.start + used),
+          )
           and @reservations[index].is_held_back(each, slice.start, used)
       } else {
         identical(@reservations[index], each)
@@ -1006,6 +1072,7 @@ spec fn Scheduler.has_ended_slice(
     and @now == max(before.now, end)
     and @decided_until == slice.start + min(slice.length, used)
     and index < @reservations.size
+    and not @reservations[index].is_expected
     and @reservations[index].has_taken_back(before.reservations[index], unfinished, end)
     and (@reservations[index].state is :ready) == @reservations[index].has_work_at(end)
 }
@@ -1066,5 +1133,65 @@ proof fn Scheduler.firsts_are_earliest(self) {
 
   prove every index, each in @reservations {
     if each.state is :waiting(until) { @waiting.count(Entry { time: until, index }) == 1 }
+  }
+}
+
+// It makes no difference when a job arrived, if that was before the last wait or slice ended.
+internal proof fn Scheduler.arrival_is_ignored(
+  self,
+  other: Scheduler<Job>,
+  id: ReservationId,
+  end: MonotonicTime,
+  now: MonotonicTime,
+) {
+  require @waits_like(other, end), @running is none, @index_of(id) < @reservations.size
+  require end <= @decided_until == other.decided_until, end <= max(@now, now)
+
+  claim now == MonotonicTime.distant_future() or @treats_alike(other, id, now)
+
+  asked = max(@now, now)
+  if now < MonotonicTime.distant_future() {
+    prove every index, each in @reservations {
+      each.has_work_at(asked) == other.reservations[index].has_work_at(asked)
+    }
+
+    prove every index, each in other.reservations {
+      each.has_work_at(asked) == @reservations[index].has_work_at(asked)
+    }
+  }
+}
+
+// Two schedulers that differ only in that way still do after the same report.
+internal proof fn Scheduler.reports_alike(
+  self,
+  other: Scheduler<Job>,
+  before: Scheduler<Job>,
+  other_before: Scheduler<Job>,
+  used: Duration,
+  unfinished: Job?,
+  end: MonotonicTime,
+) {
+  require before.waits_like(other_before, end) and before.can_report(used)
+  require @has_charged(before, used) and @has_ended_slice(before, used, unfinished)
+  require other.has_charged(other_before, used)
+  require other.has_ended_slice(other_before, used, unfinished)
+  require identical(@roster, before.roster) and identical(other.roster, other_before.roster)
+  require @rates() == before.rates() and other.rates() == other_before.rates()
+
+  claim @waits_like(other, end) and @decided_until == other.decided_until
+
+  if before.running is some(slice) {
+    index = before.index_of(slice.reservation)
+    prove @index_of(slice.reservation) == index and other.index_of(slice.reservation) == index
+    prove before.reservations[index].waits_like(other_before.reservations[index], end)
+    prove before.reservations[index].state is :running
+    prove @rates()[index] == other.rates()[index]
+    spec ours = @reservations[index]
+    spec theirs = other.reservations[index]
+    prove ours.pace == theirs.pace
+    prove identical(ours.account, theirs.account)
+    prove identical(ours.queue.items(), theirs.queue.items())
+    prove ours.state == theirs.state
+    prove ours.is_expected == theirs.is_expected
   }
 }

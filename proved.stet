@@ -87,7 +87,7 @@ pub fn idle_time_is_owed_to_nobody(
   var fresh = copy scheduler
   fresh.submit(id, 0, later)
   scheduler.submit(id, 0, arrival)
-  prove scheduler.treats_alike(fresh, id, later)
+  proof scheduler.arrival_is_ignored(fresh, id, later, later)
   agree_after_asking(edit scheduler, edit fresh, id, later)
 }
 
@@ -110,10 +110,15 @@ pub fn a_slice_is_owed_to_nobody_else(
   // It gets the same budget and deadline as a job that arrives just as the slice ends.
   var fresh = copy scheduler
   fresh.submit(id, 0, end)
-  if is_finished { fresh.finish(used) } else { fresh.pause(used, job) }
   scheduler.submit(id, 0, arrival)
+  spec before = scheduler
+  spec fresh_before = fresh
+  spec unfinished = if is_finished { none } else { some(job) }
+  prove before.waits_like(fresh_before, end)
+  if is_finished { fresh.finish(used) } else { fresh.pause(used, job) }
   if is_finished { scheduler.finish(used) } else { scheduler.pause(used, job) }
-  prove scheduler.treats_alike(fresh, id, later)
+  proof scheduler.reports_alike(fresh, before, fresh_before, used, unfinished, end)
+  proof scheduler.arrival_is_ignored(fresh, id, end, later)
   agree_after_asking(edit scheduler, edit fresh, id, later)
 }
 
@@ -162,9 +167,11 @@ fn agree_after_asking(
   now: MonotonicTime,
 ) -> Bool fails Problem {
   claim if succeeds and (old scheduler).treats_alike(old other, id, now) { result }
+  claim if succeeds { now < MonotonicTime.distant_future() }
 
-  _ = scheduler.next(now)
-  _ = other.next(now)
+  is_busy = scheduler.next(now) is :run(_, _)
+  is_other_busy = other.next(now) is :run(_, _)
+  prove if (old scheduler).treats_alike(old other, id, now) { is_busy == is_other_busy }
   (ours, theirs) = (scheduler.status(id), other.status(id))
   ours.remaining == theirs.remaining and ours.deadline == theirs.deadline
 }

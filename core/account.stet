@@ -84,7 +84,7 @@ pub fn Account.advance(edit self, now: MonotonicTime) {
 }
 
 // Charges a slice that began at the time that the account was last advanced to.
-pub fn Account.charge(edit self, used: Duration) {
+fn Account.charge(edit self, used: Duration) {
   require used >= 0s
 
   match edit self {
@@ -94,8 +94,21 @@ pub fn Account.charge(edit self, used: Duration) {
   }
 }
 
-pub fn Account.limit_refills(edit self) {
+// Charges a slice, moves on to its end, and then joins any refills that are over the limit.
+pub fn Account.end_slice(edit self, used: Duration, end: MonotonicTime) {
+  require used >= 0s
+
+  @charge(used)
+  @advance(end)
   if edit self is :sporadic(budget) { budget.limit_refills() }
+}
+
+// This shows that accounts which are alike stay so. `has_paid` leaves open which refills are
+// joined.
+pub spec fn Account.after_slice(self, used: Duration, end: MonotonicTime) -> Account {
+  var account = copy self
+  if used >= 0s { account.end_slice(used, end) }
+  account
 }
 
 // The microseconds of budget that it will have at a time, if it spends none before then. A debt is

@@ -74,6 +74,11 @@ pub spec fn Pace.is_fresh_at(self, now: MonotonicTime) -> Bool {
   @credit.micros() * @rate.period.micros() >= (@deadline - now).micros() * @rate.budget.micros()
 }
 
+// Whether it has its whole credit, and its deadline is no further off than a fresh one.
+pub spec fn Pace.owes_nothing_at(self, now: MonotonicTime) -> Bool {
+  @credit == @rate.budget and @deadline <= now + @rate.period
+}
+
 pub spec fn Pace.woken_at(self, now: MonotonicTime) -> Pace {
   if @is_fresh_at(now) {
     Pace { rate: @rate, credit: @rate.budget, deadline: now + @rate.period }

@@ -127,8 +127,10 @@ pub fn Reservation.stop(edit self, start: MonotonicTime, used: Duration, take un
   require @state is :running, used >= 0s
   require start + used < MonotonicTime.distant_future()
 
+  claim not @is_expected
   claim @state is not :running and @pace.has_paid(old @pace, used)
   claim @pace.has_moved_by_periods(old @pace, used)
+  claim identical(@account, (old @account).after_slice(used, start + used))
   claim @has_taken_back(old self, unfinished, start + used)
   claim (@state is :ready) == @has_work_at(start + used)
   claim if old @state is :running and (old @account).is_at(start) {
@@ -141,9 +143,7 @@ pub fn Reservation.stop(edit self, start: MonotonicTime, used: Duration, take un
 
   end = start + used
   @pace.charge(used)
-  @account.charge(used)
-  @account.advance(end)
-  @account.limit_refills()
+  @account.end_slice(used, end)
 
   // The next step needs this, and is slow to find it alone.
   prove if old @state is :running and (old @account).is_at(start) {
@@ -197,6 +197,9 @@ pub fn Reservation.restart(edit self, rate: Rate, start: MonotonicTime, now: Mon
   @is_expected = false
   if @queue.first() is some(first) { @state = :waiting(@account.earliest_start(first.arrival)) }
 }
+
+// Forgets what it has spent in advance, so that it starts afresh when it's next woken.
+pub fn Reservation.forgive(edit self, now: MonotonicTime) { @pace = Pace.new(@pace.rate, now) }
 
 pub fn Reservation.into_jobs(take self) -> List<Job> {
   claim identical(result, (old @queue).items().map(queued => queued.job))
@@ -301,6 +304,30 @@ pub spec fn Reservation.is_woken_from(
 pub spec fn Reservation.is_only_marked_from(self, before: Reservation<Job>) -> Bool {
   identical(self, before)
     or (@is_expected and @shortest_slice == before.shortest_slice and @has_work_of(before))
+}
+
+// Whether nothing has changed, except that a constant-bandwidth one may have a new pace.
+pub spec fn Reservation.is_only_forgiven_from(
+  self,
+  before: Reservation<Job>,
+  now: MonotonicTime,
+) -> Bool {
+  identical(self, before)
+    or (before.account is :constant_bandwidth
+      and identical(self, Reservation { ..before, pace: Pace.new(before.pace.rate, now) }))
+}
+
+// Whether it has the same budget and deadline, and its wait differs only before `end`.
+pub spec fn Reservation.waits_like(self, other: Reservation<Job>, end: MonotonicTime) -> Bool {
+  @pace == other.pace
+    and identical(@account, other.account)
+    and @is_expected == other.is_expected
+    and (@state is not :running or identical(@queue.items(), other.queue.items()))
+    and (@state == other.state
+      or (@state is :waiting(ours)
+        and other.state is :waiting(theirs)
+        and max(ours, theirs) <= end
+        and not @is_expected))
 }
 
 // Whether it has the same state, budget, deadline and jobs.

@@ -18,6 +18,7 @@ type Class {
   jobs: List<(Int, Int)> = [],  // Each job and its arrival, including one that's running.
   ran: List<(Int, Int)> = [],   // The start and end of each slice that used any time.
   held: List<(Int, Int)> = [],  // Each share that it has given up, and when that settles.
+  resize_settles: Int = 0,
   shortest_slice: Int = 0,
   is_known: Bool = false,  // Whether `next` has been asked since its first job began to wait.
   is_active: Bool = false,
@@ -119,7 +120,8 @@ fn Class.settling_time(self, now: Int) -> Int {
   var future = copy self, time = now
   loop {
     is_whole = @policy is :constant_bandwidth or future.remaining(time) == @budget
-    if is_whole and @credit * @period >= (@deadline - time) * @budget { return time }
+    is_fresh = @credit * @period >= (@deadline - time) * @budget
+    if is_whole and is_fresh and time >= @resize_settles { return time }
     time += 1
     future.reach(time)
   }
@@ -179,6 +181,7 @@ fn Model.resize(edit self, index: Int, budget: Int, period: Int) -> Text {
     period_end: if is_settled { settles + period } else { settles },
     tokens: List.filled(budget, settles),
     ran: [],
+    resize_settles: settles,
   }
 
   if @room() < 0 { fail Problem.over_capacity }
@@ -247,7 +250,13 @@ fn Model.next(edit self) -> Text {
   @running = chosen
   @asleep_until = wakeup else Int.max_value()
   if chosen is none {
-    for edit class in @classes { class.held.clear() }
+    for edit class in @classes {
+      class.held.clear()
+      if class.policy is :constant_bandwidth {
+        class.credit = class.budget
+        class.deadline = @now
+      }
+    }
   }
 
   index = chosen else return if wakeup is some(time) { "wait until {time}" } else { "idle" }

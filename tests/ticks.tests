@@ -18,7 +18,8 @@ pub fn submit_tick(
   scheduler.submit(id, Job { left: 2ms, due: arrival + 10ms, repeats }, at(arrival))
 }
 
-// Keeps to each slice, with no time between them. Returns how long after it was due each tick ended.
+// Keeps to each slice, with no time between them. Returns how long after it was due each tick
+// ended.
 pub fn lateness_of_ticks(
   edit scheduler: Scheduler<Job>,
   start: Duration,
@@ -35,7 +36,9 @@ pub fn lateness_of_ticks(
         now += job.left
         if job.due is some(due) {
           lateness.push(now - due)
-          if job.repeats { submit_tick(edit scheduler, slice.reservation, due, repeats: true) }
+          if job.repeats {
+            submit_tick(edit scheduler, slice.reservation, due, repeats: true)
+          }
         }
 
         scheduler.finish(job.left)
