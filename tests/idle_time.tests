@@ -2,7 +2,7 @@
 
 import budgets { Policy, ReservationId, Scheduler }
 import random
-import ./helpers { ask, at, reserve_with }
+import ./helpers { admits, ask, at, reserve_with }
 import ./ticks { Job, endless, lateness_of_ticks, submit_tick }
 
 // Returns a scheduler whose other reservations are flooded from 60 s on, and control's id. The
@@ -185,4 +185,61 @@ test "once there's nothing to run, nothing that went before makes queued ticks l
 
 test "nothing before a wait makes queued ticks late, from a generated seed" (seed: u64) {
   check_that_a_wait_clears_the_past(seed)
+}
+
+// Requests has 4 ms in 10, and its only job is running from 0. Control has 2 ms in 10.
+fn running_the_last_job() -> (Scheduler<Job>, ReservationId, ReservationId) {
+  var scheduler = Scheduler<Job>.new()
+  requests = scheduler.reserve(4ms, 10ms, :constant_bandwidth, at(0s))
+  control = scheduler.reserve(2ms, 10ms, :constant_bandwidth, at(0s))
+  scheduler.submit(requests, Job { left: 1ms }, at(0s))
+  expect scheduler.next(at(0s)) is :run(_, _)
+  (scheduler, requests, control)
+}
+
+test "a flood is owed none of a sleep after the last report" {
+  var (scheduler, requests, control) = running_the_last_job()
+  scheduler.finish(1ms)
+  scheduler.submit(requests, endless, at(2ms))
+  for tick in 0..100 { submit_tick(edit scheduler, control, 1s + 10ms * tick) }
+
+  var flooded = copy scheduler
+  expect lateness_of_ticks(edit flooded, 1s, 2s).count(late => late <= 0s) == 100
+  expect scheduler.next(at(1s)) is :run(slice, _)
+    and slice.reservation == requests
+    and slice.length == 4ms
+  expect scheduler.status(requests).deadline == at(1010ms)
+}
+
+test "after such a report, a deadline counts from when a queued job could run, if that's sooner" {
+  var (scheduler, requests, control) = running_the_last_job()
+  submit_tick(edit scheduler, control, 500ms)
+  scheduler.finish(1ms)
+  scheduler.submit(requests, endless, at(2ms))
+  _ = scheduler.next(at(1s))
+  expect scheduler.status(each(requests, control)).deadline == at(510ms)
+}
+
+test "a sleep after a report that leaves a job able to run is still owed" {
+  var (scheduler, requests, control) = running_the_last_job()
+  submit_tick(edit scheduler, control, 1ms)
+  scheduler.finish(1ms)
+  scheduler.submit(requests, endless, at(5ms))
+  _ = scheduler.next(at(1s))
+  expect scheduler.status(requests).deadline == at(15ms)
+}
+
+test "a report that leaves nothing to run frees no held share, and forgives no debt" {
+  var scheduler = Scheduler<Text>.new()
+  removed = reserve_with(edit scheduler, 5ms, 10ms, ["removed"])
+  id = reserve_with(edit scheduler, 2ms, 10ms, ["job"])
+  expect ask(edit scheduler, 0s) == "run removed for 5ms"
+  scheduler.finish(50ms)
+  expect scheduler.remove(removed, at(50ms)).settles_at == at(100ms)
+  expect ask(edit scheduler, 50ms) == "run job for 2ms"
+  scheduler.finish(22ms)
+  expect not admits(edit scheduler, 4ms, 10ms, 72ms)
+  scheduler.submit(id, "job", at(72ms))
+  expect ask(edit scheduler, 80ms) == "run job for 2ms"
+  expect scheduler.status(id).deadline == at(120ms)
 }
