@@ -91,6 +91,34 @@ pub fn idle_time_is_owed_to_nobody(
   agree_after_asking(edit scheduler, edit fresh, id, later)
 }
 
+// That holds from a report that leaves nothing to run, even if the caller sleeps without asking.
+pub fn idle_time_after_a_report_is_owed_to_nobody(
+  edit scheduler: Scheduler<Int>,
+  id: ReservationId,
+  used: Duration,
+  unfinished: Int?,
+  arrival: MonotonicTime,
+  later: MonotonicTime,
+) -> Bool fails Problem {
+  claim if succeeds { result }
+
+  if unfinished is some(job) { scheduler.pause(used, job) } else { scheduler.finish(used) }
+  var asker = copy scheduler
+  is_idle_until_later = match asker.next(MonotonicTime.distant_past()) {
+    :run(_, _) => false
+    :wait_until(end) => later <= end
+    :idle => true
+  }
+
+  if not is_idle_until_later or arrival > later { return true }
+
+  var fresh = copy scheduler
+  fresh.submit(id, 0, later)
+  scheduler.submit(id, 0, arrival)
+  proof scheduler.arrival_is_ignored(fresh, id, later, later)
+  agree_after_asking(edit scheduler, edit fresh, id, later)
+}
+
 // Nor is a job owed any of another reservation's slice, if it's submitted during that slice.
 pub fn a_slice_is_owed_to_nobody_else(
   edit scheduler: Scheduler<Int>,

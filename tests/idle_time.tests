@@ -243,3 +243,28 @@ test "a report that leaves nothing to run frees no held share, and forgives no d
   expect ask(edit scheduler, 80ms) == "run job for 2ms"
   expect scheduler.status(id).deadline == at(120ms)
 }
+
+// The caller stops at the first report that leaves no job able to run, and may not ask again.
+fn check_that_a_sleep_is_not_owed(seed: u64, asks: Bool) {
+  var past = Past.new(seed)
+  for _ in 0..1 + past.rng.below(5) { past.disturb(first: 1) }
+  while past.sizes.any(((id, _, _)) => past.scheduler.status(id).deadline is not none) {
+    expect past.run_slice()
+  }
+
+  // It has to wake in time for the jobs that are already queued.
+  var asker = copy past.scheduler, sleep = past.rng.below(1_000_000) * 1us
+  if asker.next(at(past.now)) is :wait_until(time) { sleep = min(sleep, time - at(past.now)) }
+  if asks { past.scheduler = asker }
+  past.now += sleep
+  past.expect_ticks_on_time(past.now - sleep)
+}
+
+test "no flood makes up for a sleep, whether or not the caller asked what to run first" {
+  asks = each(false, true)
+  for seed in 0..500 { check_that_a_sleep_is_not_owed(u64(seed), asks) }
+}
+
+test "no flood makes up for a sleep, from a generated seed" (seed: u64, asks: Bool) {
+  check_that_a_sleep_is_not_owed(seed, asks)
+}
