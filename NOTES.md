@@ -4,6 +4,9 @@
 - After a wait, a constant-bandwidth reservation whose resize hasn't settled gets a deadline one
   period after its next job's start, as rule 12 needs. Only its settling time stays put off. Would
   you rather have its deadline count from when the resize settles?
+- Should removing or resizing a reservation begin a wait, as a report does? Today it doesn't. If it
+  takes away the last job that could run, or the one that a report's wait was to end for, a sleep
+  without asking `next` is still owed to a job with an old arrival.
 
 ## Rules that must always hold
 1. I'm never granted a slice that's longer than my reservation's remaining budget.
@@ -28,6 +31,8 @@
 11. A program that imports the package can be released.
 12. Once I've been told to wait or that there are no jobs, no earlier wait, overrun or use of spare
     time makes regular constant-bandwidth work late, if I queue it ahead.
+13. When a report leaves no job able to run, the idle time that follows is owed to nobody, whether
+    or not I ask what to run before I sleep.
 
 ## Other rules that a user would notice
 - Sporadic budget counts as spent when its slice began, so waiting for a turn also delays the
@@ -47,7 +52,8 @@
 - Time never goes back. A `now` or an arrival that's earlier than the latest time seen counts as
   that time, and reporting a slice moves the time on to its end.
 - A job that turns up during a wait, while the scheduler is idle, or before the first `next` has its
-  deadline counted from the following `next`, or from the end of the wait if that's sooner.
+  deadline counted from the following `next`, or from the end of the wait if that's sooner. That
+  includes regular work that's only queued after a report that left nothing to run.
 - Until a slice is reported, `status` takes it to end as it was granted. So an early report can
   bring forward the deadline that was shown for a job submitted during it.
 - A call that's given the distant future fails. A refill or a deadline that would be beyond the

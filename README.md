@@ -82,6 +82,10 @@ reservation's slice bears its own wait, since its deadline counts from the slice
 or as reported, whichever is sooner. So regular constant-bandwidth work that isn't queued ahead may
 be late by its longest such wait, on top of any overruns.
 
+You can sleep without asking `next` after a report that leaves no job able to run. A job that turns
+up then has its deadline counted from your next asking, or from when a job that was queued by the
+report could first run, if that's sooner. Only asking frees held shares and forgives debts.
+
 The scheduler can't interrupt a job, so an overrun delays everyone before it's charged. **The
 overruns of different reservations add up.** Regular constant-bandwidth work may be late by the sum
 of each reservation's longest overrun, so two runaways that each overrun by 20 ms can make a tick up
@@ -229,10 +233,10 @@ These rules are proved. That they keep regular work on time is only tested.
 - **Resuming.** A wait ends at the very first time when a job can run, and `next` is idle only if
   there are no jobs. An exhausted reservation has budget again exactly at its `resumes_at`, unless
   you resize or remove it.
-- **Idle time.** If `next` has said to wait or that it's idle, a job that turns up meanwhile gets
-  the budget and the deadline of one that arrives when you ask again. After a wait, you have to ask
-  by its end. If you sleep after a report without asking `next`, the deadline counts from the job's
-  arrival, and catching up can make other work late.
+- **Idle time.** If `next` has said to wait or that it's idle, or a report has left no job able to
+  run, a job that turns up meanwhile gets the budget and the deadline of one that arrives when you
+  ask again. You have to ask by the time that a job which was already queued can run. A report frees
+  no held share and forgives no debt.
 - **Forgiving.** Once `next` has said to wait or that it's idle, each constant-bandwidth reservation
   would have its whole budget and a fresh deadline at any later time, until it runs or is resized.
 - **Jobs submitted during a slice.** If a job for another reservation arrives by the slice's end, it
@@ -249,7 +253,7 @@ These rules are proved. That they keep regular work on time is only tested.
 - **Runaways.** If a slice uses all of a deferrable or sporadic reservation's remaining budget, and
   n whole budgets more, that reservation gets nothing until over n periods after the slice began.
 - **Bystanders.** `finish`, `pause`, `submit`, `reserve`, `resize` and `remove` change no other
-  reservation, except that a report sets the slice's end for jobs submitted during it. `next` leaves
+  reservation, except that a report sets the time that new jobs count from, as above. `next` leaves
   every budget and deadline as it was going to be, apart from that forgiving. Time still passes, so
   an overrun delays the others, and a deferrable one can lose a period's budget to it.
 - **Sporadic budgets.** The remaining budget plus the pending refills always equals the full budget,
@@ -299,7 +303,7 @@ Where the proofs stop:
   and the limits on lateness and the hard limits still hold. A job that was queued before a
   lengthened slice keeps its deadline.
 - Once `next` has had nothing to run, queued ticks are on time in a flood, after a random past of
-  overruns, late asking, spare time and resizes.
+  overruns, late asking, spare time and resizes. So they are after a sleep that follows a report.
 - After a million rounds of reserving, resizing and removing, time and memory are level.
 - Regular constant-bandwidth work is late by no more than one overrun for each reservation, plus its
   longest wait for a slice during which it turned up, if the caller follows the advice above.

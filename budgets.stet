@@ -84,7 +84,8 @@ pub type Scheduler<Job: Owned> {
   // to run. It saves looking at all the others then.
   debtors: Set<ReservationId> = Set(),
 
-  // The end of the last wait or slice that `next` gave. An early report brings it forward.
+  // The end of the last wait or slice that `next` gave. An early report brings it forward, and one
+  // that leaves nothing to run begins a wait.
   decided_until: MonotonicTime = MonotonicTime.distant_future(),
 }
   claim @now < MonotonicTime.distant_future()
@@ -338,7 +339,8 @@ pub fn Scheduler.set_shortest_slice(edit self, id: ReservationId, length: Durati
 
 // Queues a job behind the reservation's others, to run no earlier than `arrival`. If that's in the
 // future, as a control loop's next tick is, slices are cut short so that it can start on time.
-// If it's during a wait or another reservation's slice, the deadline counts from when that ends.
+// If it's during a wait or another reservation's slice, the deadline counts from when that ends. A
+// report that leaves nothing to run begins a wait.
 pub fn Scheduler.submit(edit self, id: ReservationId, take job: Job, arrival: MonotonicTime)
     fails Problem {
   claim fails
@@ -723,12 +725,17 @@ fn Scheduler.report(edit self, used: Duration, take unfinished: Job?) fails Prob
   index = @index_of(slice.reservation)
   @now = max(@now, end)
   @running = none
-  @decided_until = min(@decided_until, end)
   confirm(index < @reservations.size and @reservations[index].state is :running)
   edit reservation = @reservations[index]
   reservation.stop(slice.start, used, unfinished)
   if reservation.account is :constant_bandwidth { @debtors.add(slice.reservation) }
   add_to_agenda(index, reservation, edit @ready, edit @waiting)
+
+  // With nothing to run, the caller may sleep without being told to wait.
+  proof @firsts_are_earliest()
+  wakeup = @waiting.first()?.time else MonotonicTime.distant_future()
+  is_idle = @ready.first() is none and wakeup > @now
+  @decided_until = if is_idle { wakeup } else { min(@decided_until, end) }
 }
 
 // Lengthens the slice that has just been granted toward its reservation's shortest slice.
@@ -1059,7 +1066,8 @@ spec fn Scheduler.has_charged(self, before: Scheduler<Job>, used: Duration) -> B
 }
 
 // The time has moved on to the end of the slice, and an unfinished job is first in its queue again.
-// The reservation goes on under its deadline exactly if it has a job that can run straight away.
+// The reservation goes on under its deadline exactly if it has a job that can run straight away. If
+// none has, a wait has begun.
 spec fn Scheduler.has_ended_slice(
   self,
   before: Scheduler<Job>,
@@ -1070,11 +1078,22 @@ spec fn Scheduler.has_ended_slice(
   (index, end) = (@index_of(slice.reservation), slice.start + used)
   @running is none
     and @now == max(before.now, end)
-    and @decided_until == slice.start + min(slice.length, used)
+    and if any each in @reservations { each.can_run(@now) } {
+      @decided_until == slice.start + min(slice.length, used)
+    } else {
+      @is_first_wakeup(@decided_until)
+    }
     and index < @reservations.size
     and not @reservations[index].is_expected
     and @reservations[index].has_taken_back(before.reservations[index], unfinished, end)
     and (@reservations[index].state is :ready) == @reservations[index].has_work_at(end)
+}
+
+// Whether it's the first time at which a queued job can run, or the distant future if there's none.
+spec fn Scheduler.is_first_wakeup(self, time: MonotonicTime) -> Bool {
+  (time == MonotonicTime.distant_future()
+      or any each in @reservations { each.state == :waiting(time) })
+    and every each in @reservations { each.state is not :waiting(until) or time <= until }
 }
 
 spec fn Scheduler.has_only_woken(self, before: Scheduler<Job>) -> Bool {
@@ -1171,7 +1190,7 @@ internal proof fn Scheduler.reports_alike(
   unfinished: Job?,
   end: MonotonicTime,
 ) {
-  require before.waits_like(other_before, end) and before.can_report(used)
+  require before.waits_like(other_before, end) and before.can_report(used) and end <= @now
   require @has_charged(before, used) and @has_ended_slice(before, used, unfinished)
   require other.has_charged(other_before, used)
   require other.has_ended_slice(other_before, used, unfinished)
@@ -1193,5 +1212,16 @@ internal proof fn Scheduler.reports_alike(
     prove identical(ours.queue.items(), theirs.queue.items())
     prove ours.state == theirs.state
     prove ours.is_expected == theirs.is_expected
+  }
+
+  prove @waits_like(other, end)
+  prove every index, each in @reservations {
+    each.can_run(@now) == other.reservations[index].can_run(@now)
+      and (each.can_run(@now) or each.state == other.reservations[index].state)
+  }
+
+  prove every index, each in other.reservations {
+    each.can_run(@now) == @reservations[index].can_run(@now)
+      and (each.can_run(@now) or each.state == @reservations[index].state)
   }
 }

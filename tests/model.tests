@@ -229,17 +229,21 @@ fn Model.lengthened(self, index: Int, wanted: Int) -> Int {
   if is_safe { wanted } else { turn.now - @now }
 }
 
+// The first time at which a class that isn't active can run one of the jobs that it has now.
+fn Model.wakeup(self) -> Int? {
+  @classes
+    .filter(class => not class.is_active)
+    .filter_map(class => class.first_time_with_budget(@now, (try class.jobs.first()).1))
+    .min()
+}
+
 fn Model.next(edit self) -> Text {
   @look_for_work()
   for edit class in @classes {
     class.is_known = not class.is_active and not class.jobs.is_empty()
   }
 
-  wakeup = @classes
-    .filter(class => not class.is_active)
-    .filter_map(class => class.first_time_with_budget(@now, (try class.jobs.first()).1))
-    .min()
-
+  wakeup = @wakeup()
   var chosen: Int? = none
   for index, class in @classes {
     if class.is_active and (chosen is not some(best) or class.deadline < @classes[best].deadline) {
@@ -285,7 +289,8 @@ fn Model.report(edit self, index: Int, used: Int, is_finished: Bool) {
   if is_finished { _ = class.jobs.remove(0) }
   class.is_active = class.can_run(@now)
   @running = none
-  @asleep_until = @now
+  is_idle = not @classes.any(other => other.can_run(@now))
+  @asleep_until = if is_idle { @wakeup() else Int.max_value() } else { @now }
 }
 
 type Small = Int where 0 <= it <= 9
