@@ -1,5 +1,6 @@
 import budgets { Percent, Policy, Refill, ReservationId, Scheduler }
 import ./helpers { admits, ask, at, four_in_ten, reserve_with }
+import ./ticks { Job, endless, lateness_of_ticks, submit_tick }
 
 // Returns a scheduler whose one reservation has 4 ms in every 10, a shortest slice and a job for 0.
 fn with_shortest(
@@ -217,4 +218,39 @@ test "a slice goes on when its deadline moves, if ready work can wait" {
   var scheduler = with_deadline_about_to_move()
   add_other(edit scheduler, 6ms, 10ms, 10ms)
   expect ask(edit scheduler, 10ms) == "run job for 4ms"
+}
+
+// Like `with_room_to_spare`, with an endless job and a tick in each of 100 periods.
+fn beside_ticks(policy: Policy) -> Scheduler<Job> {
+  var scheduler = Scheduler<Job>.new(90)
+  id = scheduler.reserve(10ms, 100ms, :constant_bandwidth, at(0s))
+  scheduler.set_shortest_slice(id, 5ms)
+  scheduler.submit(id, endless, at(0s))
+  control = scheduler.reserve(2ms, 10ms, policy, at(0s))
+  for tick in 0..100 { submit_tick(edit scheduler, control, 1ms + 10ms * tick) }
+  scheduler
+}
+
+test "a slice isn't lengthened past a sporadic tick that would go first" {
+  (policy, granted) = each((Policy.sporadic, 1ms), (Policy.constant_bandwidth, 5ms))
+  var scheduler = beside_ticks(policy)
+  expect scheduler.next(at(0s)) is :run(slice, _) and slice.length == granted
+}
+
+test "sporadic ticks don't fall behind beside a shortest slice" {
+  var scheduler = beside_ticks(:sporadic)
+  expect lateness_of_ticks(edit scheduler, 0s, 2s) == List.filled(100, -8ms)
+}
+
+test "a slice is lengthened past a sporadic job with a later or equal deadline" {
+  (period, granted) = each((9001us, 3ms), (9ms, 3ms), (8999us, 1ms))
+  var (scheduler, _) = with_shortest(3ms)
+  add_other(edit scheduler, 100us, period, 1ms, :sporadic)
+  expect ask(edit scheduler, 0s) == "run job for {granted}"
+}
+
+test "a slice ends when its deadline moves, if a sporadic job is ready to go first" {
+  var scheduler = with_deadline_about_to_move()
+  add_other(edit scheduler, 6ms, 10ms, 10ms, :sporadic)
+  expect ask(edit scheduler, 10ms) == "run job for 2ms"
 }
