@@ -482,6 +482,9 @@ pub fn Scheduler.next(edit self, now: MonotonicTime) -> Decision<Job> fails Prob
       or @must_give_way(slice)
   }
 
+  // No slice goes on past the moment when a sporadic reservation's job would go first.
+  claim if succeeds and result is :run(slice, _) { @holds_up_no_sporadic_job(slice) }
+
   // The job is the first in its reservation's queue, and every other job stays where it was.
   claim if succeeds {
     @reservations.size == old @reservations.size and every index, each in old @reservations {
@@ -1130,6 +1133,19 @@ spec fn Scheduler.must_give_way(self, slice: TimeSlice) -> Bool {
   any other in @reservations {
     other.can_run(end)
       and other.pace_at(end, slice.start).deadline < chosen.pace.deadline_after(slice.length)
+  }
+}
+
+// Whether, all through a slice, no sporadic reservation can run and has the earlier deadline.
+spec fn Scheduler.holds_up_no_sporadic_job(self, slice: TimeSlice) -> Bool {
+  chosen = @reservations.get(@index_of(slice.reservation)) else return false
+  every other in @reservations {
+    every used: Duration {
+      time = slice.start + used
+      if other.account is :sporadic(_) and 0s <= used < slice.length and other.can_run(time) {
+        other.pace_at(time, slice.start).deadline >= chosen.pace.deadline_after(used)
+      }
+    }
   }
 }
 

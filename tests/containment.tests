@@ -321,6 +321,36 @@ test "shortest slices add nothing to the lateness that an overrun or a wait caus
   }
 }
 
+// A flood of another policy has the whole of its share, and sporadic jobs are queued ahead beside
+// it. The flood is made first, so it would win a tie anyway.
+fn Run.beside_sporadic_work(seed: u64) -> Run {
+  var run = Run { rng: random.new(seed), max_scale: 20 }
+  policy: Policy = if seed % 2 == 0 { :deferrable } else { :constant_bandwidth }
+  _ = run.add_class(4, 10, policy, 0)
+  run.add_job(Job { left: horizon, due: none }, 0, 0)
+  run.max_scale = 4
+  for _ in 0..1 + run.rng.below(3) {
+    class = run.add_class(2, 10, :sporadic, 0)
+    for tick in 0..horizon / class.period {
+      job = Job { left: 1 + run.rng.below(class.budget), due: none }
+      run.add_job(job, tick * class.period + run.rng.below(class.period), 2 * horizon)
+    }
+  }
+
+  run
+}
+
+test "sporadic work runs at the very same times, whatever another's shortest slice is" {
+  for seed in 0..300 {
+    var run = Run.beside_sporadic_work(u64(seed))
+    usual = run.run_all(Caller {})
+    run.classes[0].shortest_slice = 1 + run.rng.below(run.classes[0].budget)
+    for index, class in run.run_all(Caller {}) {
+      if class.policy is :sporadic { expect class.ran == usual[index].ran }
+    }
+  }
+}
+
 // This shows that the runs are tight enough for a mistake to make something late.
 test "regular work that isn't queued ahead is often late if the caller doesn't pause for it" {
   var late_runs = 0
