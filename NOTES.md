@@ -63,7 +63,7 @@
   one that won't go first, and when its own deadline is about to move, unless it's lengthened.
 - A shortest slice gives way to rules 1 and 5.
 - Whether an earlier deadline can wait for a lengthened slice is judged with caution. Its work is
-  taken to need its whole budget, even if it's sporadic or isn't regular, and what a third
+  taken to need its whole budget, even if it isn't regular, and what a third
   reservation has spent in advance isn't counted as time to catch up. An equal deadline waits.
 - If a reservation is resized during another's lengthened slice, its first job counts as submitted
   during that slice, however long it has been queued.

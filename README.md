@@ -142,14 +142,23 @@ with a limit of 1,000.
 A slice usually ends as soon as another reservation can start, even one that won't go first, so it
 can be too short to be worth the switch. After `set_shortest_slice(id, length)`, a slice of that
 reservation's that would be shorter is lengthened to exactly `length`. The same job runs, from the
-same start. **You can still get a shorter slice,** for two reasons:
+same start. **You can still get a shorter slice,** for these reasons:
 
 - **It never goes beyond the remaining budget.**
-- **It never puts another reservation's deadline at risk.** It holds up work with an earlier
+- **It never goes past the moment when a sporadic reservation's job would go first.** It does go
+  past one with a later or equal deadline.
+- **It never puts another reservation's deadline at risk.** It holds up other work with an earlier
   deadline only if that's sure to catch up in time, whatever you submit, resize or reserve
-  afterward. Otherwise it ends when the first such work can run. The time for catching up has to be
-  beyond the capacity, or be part of this reservation's share that it has spent in advance. Capacity
-  that's merely unreserved doesn't count, so a capacity under 100% lets more slices be lengthened.
+  afterward. The time for catching up has to be beyond the capacity, or be part of this
+  reservation's share that it has spent in advance. Capacity that's merely unreserved doesn't count,
+  so a capacity under 100% lets more slices be lengthened.
+
+If any work can't be held up, the slice ends when the first work with an earlier deadline can run.
+
+That promise has two limits. **Regular sporadic work has no guarantee,** with or without a shortest
+slice: any wait for its turn, as while other work catches up, puts off its refills too. And
+**lengthening may use up time beyond the capacity that you'd left for switching,** so time between
+slices can make work late that would otherwise have been on time.
 
 The lengthened slice is the slice as granted. Using all of it is no overrun, and only the time that
 you report is charged. A job that you submit for another reservation during it counts from its end,
@@ -225,9 +234,9 @@ These rules are proved. That they keep regular work on time is only tested.
   whichever is first.
 - **Shortest slices.** The same job runs from the same start with one as without. Its slice is never
   shorter for it, nor lengthened beyond it. A slice falls short of it only if the remaining budget
-  does, or if other work can run by the slice's end and has the earlier deadline then. Judging
-  whether that work can wait is only tested. Setting a shortest slice changes nothing else, and no
-  other call changes it.
+  does, or if other work can run by the slice's end and has the earlier deadline then. No slice goes
+  on once a queued sporadic job can run and has the earlier deadline. Judging whether other work can
+  wait is only tested. Setting a shortest slice changes nothing else, and no other call changes it.
 - **What runs.** A job runs whenever one has arrived, is first in its queue and has budget. It's
   from the reservation with the earliest deadline, or the oldest of those that tie.
 - **Resuming.** A wait ends at the very first time when a job can run, and `next` is idle only if
@@ -301,7 +310,8 @@ Where the proofs stop:
   overruns, constant-bandwidth work keeps to the limit on lateness above.
 - With random shortest slices, regular work still meets its deadlines in both those kinds of run,
   and the limits on lateness and the hard limits still hold. A job that was queued before a
-  lengthened slice keeps its deadline.
+  lengthened slice keeps its deadline. Sporadic work beside one flood runs at the very same times,
+  whatever that flood's shortest slice is.
 - Once `next` has had nothing to run, queued ticks are on time in a flood, after a random past of
   overruns, late asking, spare time and resizes. So they are after a sleep that follows a report.
 - After a million rounds of reserving, resizing and removing, time and memory are level.

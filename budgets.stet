@@ -310,7 +310,8 @@ pub fn Scheduler.remove(edit self, id: ReservationId, now: MonotonicTime) -> Rem
 }
 
 // From now on, a slice of this reservation's that would be shorter than `length` is lengthened to
-// it. That never goes beyond the remaining budget, or puts another reservation's deadline at risk.
+// it. That never goes beyond the remaining budget, holds up a sporadic job that would go first, or
+// puts the deadline of other regular work at risk.
 pub fn Scheduler.set_shortest_slice(edit self, id: ReservationId, length: Duration) fails Problem {
   spec is_known = (old @roster).numbers.has(id.number)
 
@@ -762,6 +763,7 @@ fn Scheduler.lengthen(edit self, slice: TimeSlice) -> TimeSlice {
   claim slice.length <= result.length <= max(slice.length, longest)
   claim result.length <= chosen.pace.rate.budget
   claim result.length >= longest or @must_give_way(result)
+  claim @holds_up_no_sporadic_job(result)
   claim every other in @reservations {
     if other.state is :waiting(until) and until < @now + result.length { other.is_expected }
   }
@@ -791,10 +793,22 @@ fn Scheduler.ready_before(edit self, deadline: MonotonicTime) -> List<Rival> {
   claim @has_only_marked(old self) and identical(@reservations, old @reservations)
   claim @running == old @running
   claim every rival in result { @is_rival(rival) }
+  claim every other in @reservations {
+    if other.state is :ready and other.pace.deadline < deadline {
+      result.has(as_rival(other, @now))
+    }
+  }
 
-  @ready.entries_before(deadline).map(entry => {
+  entries = @ready.entries_before(deadline)
+  prove every index, other in @reservations {
+    if other.state is :ready and other.pace.deadline < deadline {
+      entries.has(Entry { time: other.pace.deadline, index })
+    }
+  }
+
+  entries.map(entry => {
     confirm(entry.index < @reservations.size)
-    Rival { start: @now, pace: @reservations[entry.index].pace }
+    as_rival(@reservations[entry.index], @now)
   })
 }
 
@@ -803,21 +817,23 @@ fn Scheduler.expect_before(edit self, end: MonotonicTime) -> List<Rival> {
   claim @has_only_marked(old self) and @running == old @running
   claim every rival in result { @is_rival(rival) }
   claim every other in @reservations {
-    if other.state is :waiting(until) and until < end { other.is_expected }
+    if other.state is :waiting(until) and until < end {
+      other.is_expected and result.has(as_rival(other, @now))
+    }
   }
 
   var rivals = List<Rival>()
   entries = @waiting.entries_before(end)
   for done, entry in entries {
     invariant every marked in entries[..done] {
-      @reservations.get(marked.index) is some(other) and other.is_expected
+      @reservations.get(marked.index) is some(other)
+        and other.is_expected
+        and rivals.has(as_rival(other, @now))
     }
 
     confirm(entry.index < @reservations.size and @reservations[entry.index].state is :waiting(_))
     @reservations[entry.index].mark_expected()
-    var pace = copy @reservations[entry.index].pace
-    pace.wake(entry.time)
-    rivals.push(Rival { start: entry.time, pace })
+    rivals.push(as_rival(@reservations[entry.index], @now))
   }
 
   prove every index, other in @reservations {
@@ -883,6 +899,18 @@ fn Scheduler.forgive_debts(edit self) {
   }
 
   @debtors.clear()
+}
+
+// When a reservation that's ready or waiting can start, and the pace that it will have then.
+fn as_rival<Job: Owned>(reservation: Reservation<Job>, now: MonotonicTime) -> Rival {
+  is_sporadic = reservation.account is :sporadic(_)
+  var rival = Rival { start: now, pace: reservation.pace, is_sporadic }
+  if reservation.state is :waiting(until) {
+    rival.start = until
+    rival.pace.wake(until)
+  }
+
+  rival
 }
 
 fn add_to_agenda<Job: Owned>(
@@ -1121,8 +1149,7 @@ spec fn Scheduler.may_be_lengthened(self, slice: TimeSlice) -> Bool {
 
 spec fn Scheduler.is_rival(self, rival: Rival) -> Bool {
   any other in @reservations {
-    (other.state is :ready and rival == Rival { start: @now, pace: other.pace })
-      or (other.state == :waiting(rival.start) and rival.pace == other.pace.woken_at(rival.start))
+    other.state is :ready | :waiting(_) and rival == as_rival(other, @now)
   }
 }
 

@@ -2,13 +2,14 @@
 //
 // It does no harm while its own deadline is the earliest. After that it holds up work that should
 // go first, which is safe only if that can be made up in time that nobody can claim. Capacity
-// that's free doesn't count, since it may be reserved as soon as the slice ends.
+// that's free doesn't count, since it may be reserved as soon as the slice ends. Sporadic work
+// can't make it up at all, since a delay puts off its refills too.
 
 import ./capacity { Percent }
 import ./pace { Pace }
 
 // Another reservation, which can run from `start` on, with that pace.
-pub data Rival { start: MonotonicTime, pace: Pace }
+pub data Rival { start: MonotonicTime, pace: Pace, is_sporadic: Bool }
 
 // A slice that begins at `start`, for a reservation with that pace.
 pub data Lengthening { start: MonotonicTime, pace: Pace, capacity: Percent }
@@ -23,9 +24,14 @@ pub fn Lengthening.length(self, wanted: Duration, rivals: [Rival]) -> Duration {
     rival.start - @start <= result and rival.pace.deadline < @pace.deadline_after(result)
   }
 
+  claim every rival in rivals {
+    if rival.is_sporadic { not @holds_up(rival, result) }
+  }
+
   var harmless = wanted
   for rival in rivals { harmless = min(harmless, @time_until_turn(rival)) }
   if harmless == wanted { return wanted }
+  if rivals.any(rival => rival.is_sporadic and @time_until_turn(rival) < wanted) { return harmless }
 
   var held_up = rivals.filter(rival => @time_until_turn(rival) < wanted)
   held_up.sort_by(rival => rival.pace.deadline)
@@ -69,3 +75,8 @@ fn Lengthening.can_wait(self, rivals: [Rival], used: Duration, is_ahead: Bool) -
 }
 
 fn Lengthening.lead_after(self, used: Duration) -> Duration { @pace.lead_at(@start + used) + used }
+
+// Whether a rival can run and has the earlier deadline in the last microsecond of a slice.
+pub spec fn Lengthening.holds_up(self, rival: Rival, length: Duration) -> Bool {
+  rival.start - @start < length and rival.pace.deadline < @pace.deadline_after(length - 1us)
+}

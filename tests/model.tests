@@ -224,6 +224,8 @@ fn Model.lengthened(self, index: Int, wanted: Int) -> Int {
   }
 
   turn = first_turn else return wanted
+  if held_up.any(class => class.policy is :sporadic) { return turn.now - @now }
+
   is_ahead = turn.classes[index].lead(turn.now) >= 0
   is_safe = [turn, trial].all(end => end.classes[index].makes_up_for(held_up, end.now, is_ahead))
   if is_safe { wanted } else { turn.now - @now }
