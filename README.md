@@ -152,6 +152,9 @@ same start. **You can still get a shorter slice,** for these reasons:
   afterward. The time for catching up has to be beyond the capacity, or be part of this
   reservation's share that it has spent in advance. Capacity that's merely unreserved doesn't count,
   so a capacity under 100% lets more slices be lengthened.
+- **It holds up no earlier deadline in a crowd,** which is more than 8 other reservations that can
+  start during the lengthened slice, or that are ready and would go first once its deadline moves.
+  It still goes past any number of later deadlines.
 
 If any work can't be held up, the slice ends when the first work with an earlier deadline can run.
 
@@ -169,8 +172,11 @@ from zero up, under any policy and at any time, though a slice that's running st
 Setting it moves no time on and takes no capacity, and resizing keeps it. It fails with
 `:unknown_reservation`, or else with `:negative_time`.
 
-Lengthening a slice allocates, and looks at each reservation that it might hold up. With a shortest
-slice of 200 µs for every reservation, the benchmark's slices take about twice as long.
+Lengthening a slice allocates, and looks at each reservation whose start it passes, and at up to 9
+others. With a shortest slice of 200 µs for every reservation, the benchmark's slices take about
+twice as long. Beside 1,000 small streams that leave no slice long enough, scheduling takes about
+five times as long as with none. Keep a shortest slice near the length of its jobs, since a slice
+that ends early has the same starts looked at again for the next.
 
 ## Changing modes
 
@@ -314,6 +320,8 @@ Where the proofs stop:
   whatever that flood's shortest slice is.
 - Once `next` has had nothing to run, queued ticks are on time in a flood, after a random past of
   overruns, late asking, spare time and resizes. So they are after a sleep that follows a report.
+- If slices are used in full, a shortest slice makes scheduling at most ten times as slow, beside
+  crowds of up to 10,000 reservations.
 - After a million rounds of reserving, resizing and removing, time and memory are level.
 - Regular constant-bandwidth work is late by no more than one overrun for each reservation, plus its
   longest wait for a slice during which it turned up, if the caller follows the advice above.

@@ -311,7 +311,7 @@ pub fn Scheduler.remove(edit self, id: ReservationId, now: MonotonicTime) -> Rem
 
 // From now on, a slice of this reservation's that would be shorter than `length` is lengthened to
 // it. That never goes beyond the remaining budget, holds up a sporadic job that would go first, or
-// puts the deadline of other regular work at risk.
+// puts the deadline of other regular work at risk. In a crowd, it holds up no earlier deadline.
 pub fn Scheduler.set_shortest_slice(edit self, id: ReservationId, length: Duration) fails Problem {
   spec is_known = (old @roster).numbers.has(id.number)
 
@@ -746,7 +746,7 @@ fn Scheduler.report(edit self, used: Duration, take unfinished: Job?) fails Prob
 fn Scheduler.lengthen(edit self, slice: TimeSlice) -> TimeSlice {
   proved require @running == slice and slice.start == @now
   proved require @reservations.get(@index_of(slice.reservation)) is some(own)
-    and slice.length <= own.pace.credit
+    and 0s < slice.length <= own.pace.credit
   proved require every other in @reservations {
     match other.state {
       :waiting(until) => slice.length <= until - @now
@@ -774,73 +774,149 @@ fn Scheduler.lengthen(edit self, slice: TimeSlice) -> TimeSlice {
   wanted = min(@reservations[index].shortest_slice, @reservations[index].account.remaining(pace))
   if wanted <= slice.length { return slice }
 
-  var rivals = @expect_before(@now + wanted)
-  if wanted > pace.credit {
-    // The deadline will move during the slice, so one that's ready now may come to go first.
-    rivals += @ready_before(pace.deadline + pace.rate.period)
+  confirm(wanted <= pace.rate.budget)
+  var lengthening = Lengthening.new(@now, pace, wanted, @ledger.capacity.limit)
+  @add_ready_rivals(edit lengthening)
+  spec ready = lengthening.rivals
+  spec unmarked = @reservations
+  @add_waiting_rivals(edit lengthening)
+  prove every place, each in unmarked {
+    as_rival(@reservations[place], @now) == as_rival(each, @now)
   }
 
-  lengthening = Lengthening { start: @now, pace, capacity: @ledger.capacity.limit }
-  confirm(wanted <= pace.rate.budget)
-  lengthened = TimeSlice { ..slice, length: lengthening.length(wanted, rivals) }
+  prove every rival in ready { @is_rival(rival) }
+  prove every rival in lengthening.rivals { @is_rival(rival) }
+  prove every other in @reservations {
+    if other.state is :ready { lengthening.allows_for(as_rival(other, @now)) }
+  }
+
+  prove every other in @reservations {
+    if other.state is :waiting(_) { lengthening.allows_for(as_rival(other, @now)) }
+  }
+
+  lengthened = TimeSlice { ..slice, length: lengthening.length() }
+  prove every other in @reservations {
+    if other.account is :sporadic(_) and other.state is :ready | :waiting(_) {
+      lengthened.length <= lengthening.time_until_turn(as_rival(other, @now))
+    }
+  }
+
+  spec end = @now + lengthened.length
+  prove every other in @reservations {
+    spec rival = as_rival(other, @now)
+    if other.state is :ready | :waiting(_) and rival.start - @now <= lengthened.length {
+      other.can_run(end) and other.pace_at(end, @now) == rival.pace
+    }
+  }
+
+  prove lengthened.length == wanted or any other in @reservations {
+    other.can_run(end)
+      and other.pace_at(end, @now).deadline < pace.deadline_after(lengthened.length)
+  }
+
+  prove @reservations[index].pace == pace
   @running = lengthened
   @decided_until = @now + lengthened.length
   lengthened
 }
 
-// Returns the reservations that are ready, with a deadline before this one.
-fn Scheduler.ready_before(edit self, deadline: MonotonicTime) -> List<Rival> {
+// Adds the reservations that are ready, and would go first once the slice's own deadline moves.
+fn Scheduler.add_ready_rivals(edit self, edit lengthening: Lengthening) {
+  proved require lengthening.start == @now
+
   claim @has_only_marked(old self) and identical(@reservations, old @reservations)
-  claim @running == old @running
-  claim every rival in result { @is_rival(rival) }
+  claim @running == old @running and lengthening.is_grown_from(old lengthening)
+  claim every rival in lengthening.rivals {
+    (old lengthening).rivals.has(rival) or @is_rival(rival)
+  }
+
   claim every other in @reservations {
-    if other.state is :ready and other.pace.deadline < deadline {
-      result.has(as_rival(other, @now))
-    }
+    if other.state is :ready { lengthening.allows_for(as_rival(other, @now)) }
   }
 
-  entries = @ready.entries_before(deadline)
-  prove every index, other in @reservations {
-    if other.state is :ready and other.pace.deadline < deadline {
-      entries.has(Entry { time: other.pace.deadline, index })
+  var taken = List<Entry>()
+  while @ready.first() is some(entry) {
+    decreases @ready.size()
+    invariant lengthening.is_grown_from(old lengthening)
+    invariant every each: Entry {
+      @ready.count(each) + taken.count(other => other == each) == (old @ready).count(each)
     }
-  }
 
-  entries.map(entry => {
+    invariant every each in taken {
+      @reservations.get(each.index) is some(other) and lengthening.rivals.has(as_rival(other, @now))
+    }
+
     confirm(entry.index < @reservations.size)
-    as_rival(@reservations[entry.index], @now)
-  })
+    rival = as_rival(@reservations[entry.index], @now)
+    if lengthening.time_until_turn(rival) >= lengthening.longest() { break }
+
+    lengthening.add(rival)
+    _ = @ready.take_first()
+    taken.push(entry)
+  }
+
+  prove every index, other in @reservations {
+    if other.state is :ready {
+      spec own = Entry { time: other.pace.deadline, index }
+      taken.has(own) or @ready.count(own) > 0
+    }
+  }
+
+  prove if @ready.first() is some(first) {
+    @reservations.get(first.index) is some(other) and other.is_ready_by(first.time)
+  }
+
+  @ready.put_back(taken)
 }
 
-// Returns the reservations whose wait is over before `end`, and has them keep their deadlines.
-fn Scheduler.expect_before(edit self, end: MonotonicTime) -> List<Rival> {
-  claim @has_only_marked(old self) and @running == old @running
-  claim every rival in result { @is_rival(rival) }
+// Adds the reservations whose wait is over during the slice, and has them keep their deadlines.
+fn Scheduler.add_waiting_rivals(edit self, edit lengthening: Lengthening) {
+  claim @has_only_marked(old self)
+  claim @running == old @running and lengthening.is_grown_from(old lengthening)
+  claim every rival in lengthening.rivals {
+    (old lengthening).rivals.has(rival) or @is_rival(rival)
+  }
+
   claim every other in @reservations {
-    if other.state is :waiting(until) and until < end {
-      other.is_expected and result.has(as_rival(other, @now))
+    if other.state is :waiting(until) and until - @now < lengthening.longest() {
+      other.is_expected and lengthening.rivals.has(as_rival(other, @now))
     }
   }
 
-  var rivals = List<Rival>()
-  entries = @waiting.entries_before(end)
-  for done, entry in entries {
-    invariant every marked in entries[..done] {
-      @reservations.get(marked.index) is some(other)
+  var taken = List<Entry>()
+  while @waiting.first() is some(entry) and entry.time - @now < lengthening.longest() {
+    decreases @waiting.size()
+    invariant lengthening.is_grown_from(old lengthening)
+    invariant @reservations.size == old @reservations.size
+    invariant every index, each in old @reservations {
+      @reservations[index].is_only_marked_from(each)
+    }
+
+    invariant every each: Entry {
+      @waiting.count(each) + taken.count(other => other == each) == (old @waiting).count(each)
+    }
+
+    invariant every each in taken {
+      @reservations.get(each.index) is some(other)
         and other.is_expected
-        and rivals.has(as_rival(other, @now))
+        and lengthening.rivals.has(as_rival(other, @now))
     }
 
     confirm(entry.index < @reservations.size and @reservations[entry.index].state is :waiting(_))
     @reservations[entry.index].mark_expected()
-    rivals.push(as_rival(@reservations[entry.index], @now))
+    lengthening.add(as_rival(@reservations[entry.index], @now))
+    _ = @waiting.take_first()
+    taken.push(entry)
   }
 
   prove every index, other in @reservations {
-    if other.state is :waiting(until) and until < end { entries.has(Entry { time: until, index }) }
+    if other.state is :waiting(until) {
+      spec own = Entry { time: until, index }
+      taken.has(own) or @waiting.count(own) > 0
+    }
   }
 
-  rivals
+  @waiting.put_back(taken)
 }
 
 // No new job can start until the last wait or slice is over, so no deadline may count from before

@@ -45,37 +45,19 @@ pub fn Agenda.take_first(edit self) -> Entry? {
   @entries.pop(is_before)
 }
 
-// Returns the entries before a time, and keeps them. Taking them out and putting them back saves
-// looking at all the others.
-pub fn Agenda.entries_before(edit self, time: MonotonicTime) -> List<Entry> {
-  claim every entry: Entry { @count(entry) == (old self).count(entry) }
+// Taking out the first few entries and putting them back saves looking at all the others.
+pub fn Agenda.put_back(edit self, taken: [Entry]) {
   claim every entry: Entry {
-    result.has(entry) == (@count(entry) > 0 and entry.time < time)
+    @count(entry) == (old self).count(entry) + taken.count(each => each == entry)
   }
 
-  var found = List<Entry>()
-  while @first() is some(first) and first.time < time {
-    decreases @size()
-    invariant every entry in found { entry.time < time }
-
-    // Each entry is either still there, or has been found.
+  for done, added in taken {
     invariant every entry: Entry {
-      @count(entry) + found.count(each => each == entry) == (old self).count(entry)
+      @count(entry) == (old self).count(entry) + taken[..done].count(each => each == entry)
     }
 
-    _ = @take_first()
-    found.push(first)
+    @add(added)
   }
-
-  for done, taken in found {
-    invariant every entry: Entry {
-      @count(entry) + found[done..].count(each => each == entry) == (old self).count(entry)
-    }
-
-    @add(taken)
-  }
-
-  found
 }
 
 // Takes out a reservation's entry, if it has one.

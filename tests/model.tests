@@ -213,18 +213,22 @@ fn Class.makes_up_for(self, others: [Class], now: Int, is_ahead: Bool) -> Bool {
 
 // Tries out a slice of the `wanted` length, and sees whom it holds up.
 fn Model.lengthened(self, index: Int, wanted: Int) -> Int {
-  var trial = copy self, first_turn: Model? = none, held_up = List<Class>()
+  var trial = copy self, first_turn: Model? = none, held_up = List<Class>(), overtaking = 0
+  others = @classes[..index] + @classes[index + 1..]
   for _ in 0..wanted {
     trial.look_for_work()
     deadline = trial.classes[index].deadline
     held_up = trial.classes.filter(class => class.is_active and class.deadline < deadline)
+    overtaking = others.count(class => class.is_active and class.deadline < deadline)
     if first_turn is none and not held_up.is_empty() { first_turn = trial }
     trial.classes[index].spend_one(@now, @now)
     trial.pass(1)
   }
 
   turn = first_turn else return wanted
-  if held_up.any(class => class.policy is :sporadic) { return turn.now - @now }
+  started = trial.classes.count(class => class.is_active) - @classes.count(class => class.is_active)
+  is_crowded = started + overtaking > 8
+  if is_crowded or held_up.any(class => class.policy is :sporadic) { return turn.now - @now }
 
   is_ahead = turn.classes[index].lead(turn.now) >= 0
   is_safe = [turn, trial].all(end => end.classes[index].makes_up_for(held_up, end.now, is_ahead))
@@ -545,6 +549,28 @@ test "the scheduler agrees with the model while slices are lengthened" {
         6..=25 => pair.apply(:set_shortest_slice(a, b))
         else => {}
       }
+    }
+  }
+}
+
+test "the scheduler agrees with the model while slices are lengthened in a crowd" {
+  for seed in 0..60 {
+    var pair = Pair {}, rng = random.new(u64(seed))
+    pair.reserve(Policy.all[seed % 3], 30, 60, none)
+    pair.set_shortest_slice(0, 5 + rng.below(26))
+    for _ in 0..14 {
+      policy: Policy = if rng.below(12) == 0 { :sporadic } else { :constant_bandwidth }
+      pair.reserve(policy, 1, [30, 45, 63, 120][rng.below(4)], none)
+    }
+
+    for _ in 0..150 {
+      for index, class in copy pair.model.classes {
+        if class.jobs.is_empty() { pair.submit(index, pair.model.now + rng.below(50)) }
+      }
+
+      pair.apply(:next(0))
+      if pair.model.running is none { pair.next(1) }
+      pair.apply(:report(:whole_slice, pair.model.running != 0))
     }
   }
 }

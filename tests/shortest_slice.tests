@@ -254,3 +254,34 @@ test "a slice ends when its deadline moves, if a sporadic job is ready to go fir
   add_other(edit scheduler, 6ms, 10ms, 10ms, :sporadic)
   expect ask(edit scheduler, 10ms) == "run job for 2ms"
 }
+
+test "a slice holds up an earlier deadline only if at most 8 reservations start during it" {
+  (others, granted) = each((7, 5ms), (8, 1ms))
+  period = each(20ms, 1s)
+  var scheduler = with_room_to_spare(90)
+  for _ in 0..others { add_other(edit scheduler, 1us, period, 4999us) }
+
+  // These only start as it ends.
+  for _ in 0..20 { add_other(edit scheduler, 1us, period, 5ms) }
+  expect ask(edit scheduler, 0s) == "run job for {granted}"
+}
+
+test "ready work that would come to go first counts toward those 8" {
+  (others, granted) = each((8, 4ms), (9, 2ms))
+  var scheduler = with_deadline_about_to_move()
+  for _ in 0..others { add_other(edit scheduler, 1us, 10ms, 10ms) }
+  for _ in 0..20 { add_other(edit scheduler, 1us, 18ms, 10ms) }
+  expect ask(edit scheduler, 10ms) == "run job for {granted}"
+}
+
+test "a slice is lengthened past any number of later deadlines, as far as an earlier one" {
+  (period, granted) = each((1s, 3ms), (5ms, 2500us))
+  var (scheduler, _) = with_shortest(3ms)
+  ids = List.filled_by(200, index => add_other(edit scheduler, 1us, 1s, 10us * (index + 1)))
+  add_other(edit scheduler, 1us, period, 2500us)
+  expect ask(edit scheduler, 0s) == "run job for {granted}"
+  scheduler.finish(granted)
+  for index, id in ids {
+    expect scheduler.status(id).deadline == at(1s + 10us * (index + 1))
+  }
+}
