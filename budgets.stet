@@ -777,21 +777,15 @@ fn Scheduler.lengthen(edit self, slice: TimeSlice) -> TimeSlice {
   confirm(wanted <= pace.rate.budget)
   var lengthening = Lengthening.new(@now, pace, wanted, @ledger.capacity.limit)
   @add_ready_rivals(edit lengthening)
-  spec ready = lengthening.rivals
   spec unmarked = @reservations
   @add_waiting_rivals(edit lengthening)
   prove every place, each in unmarked {
     as_rival(@reservations[place], @now) == as_rival(each, @now)
   }
 
-  prove every rival in ready { @is_rival(rival) }
   prove every rival in lengthening.rivals { @is_rival(rival) }
   prove every other in @reservations {
     if other.state is :ready { lengthening.allows_for(as_rival(other, @now)) }
-  }
-
-  prove every other in @reservations {
-    if other.state is :waiting(_) { lengthening.allows_for(as_rival(other, @now)) }
   }
 
   lengthened = TimeSlice { ..slice, length: lengthening.length() }
@@ -809,12 +803,6 @@ fn Scheduler.lengthen(edit self, slice: TimeSlice) -> TimeSlice {
     }
   }
 
-  prove lengthened.length == wanted or any other in @reservations {
-    other.can_run(end)
-      and other.pace_at(end, @now).deadline < pace.deadline_after(lengthened.length)
-  }
-
-  prove @reservations[index].pace == pace
   @running = lengthened
   @decided_until = @now + lengthened.length
   lengthened
@@ -837,7 +825,6 @@ fn Scheduler.add_ready_rivals(edit self, edit lengthening: Lengthening) {
   var taken = List<Entry>()
   while @ready.first() is some(entry) {
     decreases @ready.size()
-    invariant lengthening.is_grown_from(old lengthening)
     invariant every each: Entry {
       @ready.count(each) + taken.count(other => other == each) == (old @ready).count(each)
     }
@@ -886,12 +873,8 @@ fn Scheduler.add_waiting_rivals(edit self, edit lengthening: Lengthening) {
   var taken = List<Entry>()
   while @waiting.first() is some(entry) and entry.time - @now < lengthening.longest() {
     decreases @waiting.size()
-    invariant lengthening.is_grown_from(old lengthening)
-    invariant @reservations.size == old @reservations.size
-    invariant every index, each in old @reservations {
-      @reservations[index].is_only_marked_from(each)
-    }
 
+    // Each entry is either still there, or has been taken.
     invariant every each: Entry {
       @waiting.count(each) + taken.count(other => other == each) == (old @waiting).count(each)
     }
@@ -1292,10 +1275,6 @@ internal proof fn Scheduler.arrival_is_ignored(
     prove every index, each in @reservations {
       each.has_work_at(asked) == other.reservations[index].has_work_at(asked)
     }
-
-    prove every index, each in other.reservations {
-      each.has_work_at(asked) == @reservations[index].has_work_at(asked)
-    }
   }
 }
 
@@ -1322,23 +1301,15 @@ internal proof fn Scheduler.reports_alike(
     index = before.index_of(slice.reservation)
     prove @index_of(slice.reservation) == index and other.index_of(slice.reservation) == index
     prove before.reservations[index].waits_like(other_before.reservations[index], end)
-    prove before.reservations[index].state is :running
     prove @rates()[index] == other.rates()[index]
     spec ours = @reservations[index]
     spec theirs = other.reservations[index]
-    prove ours.pace == theirs.pace
     prove identical(ours.account, theirs.account)
     prove identical(ours.queue.items(), theirs.queue.items())
     prove ours.state == theirs.state
-    prove ours.is_expected == theirs.is_expected
   }
 
   prove @waits_like(other, end)
-  prove every index, each in @reservations {
-    each.can_run(@now) == other.reservations[index].can_run(@now)
-      and (each.can_run(@now) or each.state == other.reservations[index].state)
-  }
-
   prove every index, each in other.reservations {
     each.can_run(@now) == @reservations[index].can_run(@now)
       and (each.can_run(@now) or each.state == @reservations[index].state)

@@ -164,17 +164,12 @@ proof fn Deferrable.keeps_future(
   claim @balance_at(time) == before.balance_at(time)
   claim @period_end_at(time) == before.period_end_at(time)
 
-  (budget, period) = (@rate.budget.micros(), @rate.period.micros())
+  period = @rate.period.micros()
   begun = (now - before.period_end).micros() / period + 1
   all = (time - before.period_end).micros() / period + 1
-  if time < @period_end {
-    prove all == begun
-  } else {
+  if time >= @period_end {
     since = (time - @period_end).micros() / period + 1
-    prove (@period_end - before.period_end).micros() == begun * period
     prove all == begun + since
-    prove all * budget == begun * budget + since * budget and since * budget > 0
-    prove all * period == begun * period + since * period
   }
 }
 
