@@ -2,7 +2,7 @@
 
 ## Open questions
 - After a wait, a constant-bandwidth reservation whose resize hasn't settled gets a deadline one
-  period after its next job's start, as rule 12 needs. Only its settling time stays put off. Would
+  period after its next job can run, as rule 12 needs. Only its settling time stays put off. Would
   you rather have its deadline count from when the resize settles?
 - Should removing or resizing a reservation begin a wait, as a report does? Today it doesn't. If it
   takes away the last job that could run, or the one that a report's wait was to end for, a sleep
@@ -63,8 +63,8 @@
   one that won't go first, and when its own deadline is about to move, unless it's lengthened.
 - A shortest slice gives way to rules 1 and 5.
 - Whether an earlier deadline can wait for a lengthened slice is judged with caution. Its work is
-  taken to need its whole budget, even if it isn't regular, and what a third
-  reservation has spent in advance isn't counted as time to catch up. An equal deadline waits.
+  taken to need its whole budget, even if it isn't regular, and what a third reservation has spent
+  in advance isn't counted as time to catch up. An equal deadline waits.
 - If a reservation is resized during another's lengthened slice, its first job counts as submitted
   during that slice, however long it has been queued.
 - A job that hasn't arrived yet holds up those that were submitted after it to that reservation.

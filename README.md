@@ -94,13 +94,14 @@ removed since then still counts, and one that was resized counts once more for e
 
 **Once `next` says to wait or that there are no jobs, no constant-bandwidth reservation owes
 anything.** Its next job gets the whole budget and a fresh deadline, so no earlier wait, overrun or
-use of spare time makes regular work late, if you queue it ahead. Deferrable and sporadic debts stay.
+use of spare time makes regular work late, if you queue it ahead. Deferrable and sporadic debts
+stay.
 
 If there's always something to run, nothing is forgiven. Constant-bandwidth work makes up for
 another's overrun, since it keeps its deadlines. But it still owes its own overruns, the spare time
-that it used, and the time that it took to catch up after such a wait or a late first `next`. Its
-deadlines stay that much later, and only the budget that it leaves unused pays that off. Other work
-catches up out of the budget that it has to spare, so if it has none, it stays behind.
+that it used, and any wait that its deadline was counted from the end of, as after a late first
+`next`. Its deadlines stay that much later, and only budget that it leaves unused pays that off.
+Other work catches up out of the budget that it has to spare, so if it has none, it stays behind.
 
 | Policy | Budget returns | An overrun | Suits |
 |-|-|-|-|
@@ -158,10 +159,10 @@ same start. **You can still get a shorter slice,** for these reasons:
 
 If any work can't be held up, the slice ends when the first work with an earlier deadline can run.
 
-That promise has two limits. **Regular sporadic work has no guarantee,** with or without a shortest
-slice: any wait for its turn, as while other work catches up, puts off its refills too. And
-**lengthening may use up time beyond the capacity that you'd left for switching,** so time between
-slices can make work late that would otherwise have been on time.
+The promise about deadlines has two limits. **Regular sporadic work has no guarantee,** with or
+without a shortest slice: any wait for its turn, as while other work catches up, puts off its
+refills too. And **lengthening may use up time beyond the capacity that you'd left for switching,**
+so time between slices can make work late that would otherwise have been on time.
 
 The lengthened slice is the slice as granted. Using all of it is no overrun, and only the time that
 you report is charged. A job that you submit for another reservation during it counts from its end,
@@ -184,8 +185,8 @@ You can resize or remove a reservation at any time, except during its own slice.
 first microsecond when it would have both its whole budget and a fresh deadline. Its old share may
 already have been spent, so that's held until then, or until `next` says to wait or that there are
 no jobs. Whatever needs that room fails with `:over_capacity` meanwhile, so try it again later. Once
-`next` has said that, a constant-bandwidth reservation settles at once if it hasn't run since, though
-never before its last resize does.
+`next` has said that, a constant-bandwidth reservation settles at once if it hasn't run since,
+though never before its last resize does.
 
 ```stet
 import realtime/budgets { Scheduler }
@@ -320,8 +321,8 @@ Where the proofs stop:
   whatever that flood's shortest slice is.
 - Once `next` has had nothing to run, queued ticks are on time in a flood, after a random past of
   overruns, late asking, spare time and resizes. So they are after a sleep that follows a report.
-- If slices are used in full, a shortest slice makes scheduling at most ten times as slow, beside
-  crowds of up to 10,000 reservations.
+- Beside the crowds in test/many_streams.stet, where slices are used in full, a shortest slice makes
+  scheduling at most ten times as slow.
 - After a million rounds of reserving, resizing and removing, time and memory are level.
 - Regular constant-bandwidth work is late by no more than one overrun for each reservation, plus its
   longest wait for a slice during which it turned up, if the caller follows the advice above.
