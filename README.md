@@ -333,8 +333,8 @@ Where the proofs stop:
 - With a limit of 8 and 1 or 20 µs between slices, a flooded budget of 4 ms in 10 gets over 380 ms
   in its fifth second, in under 1,500 slices, and a control loop of 2 ms in 10 stays on time.
 - Over long runs of calls, every answer agrees with a model that steps through each microsecond.
-- A new project can release both examples above, and a program that makes every call.
-  slow/release_with_a_claim.sh does so for one whose own claim relies on the package's.
+- A new project can release both examples above, a program that makes every call, and one whose own
+  claim relies on the package's. slow/release.sh checks that, and has to be run by hand.
 
 ## What's checked at run time
 

@@ -1,6 +1,7 @@
 #!/bin/sh
 # Releases programs that import the package, from a new project, as a user would. That checks the
 # package again for the user's type of job, so it can fail while the package's own release passes.
+# It takes minutes, so the gate doesn't run it. Run it after changing the package's code or claims.
 
 set -eu
 
@@ -55,3 +56,28 @@ PROGRAM
 every_call Int 0 | release
 every_call Job ':frame("first", [1, 2])' 'type Job = tick | frame(Text, List<Int>)' | release
 every_call Job 'Job { samples: [0.5] }' 'unique type Job { samples: List<F32> }' | release
+
+# This program's claim relies on the package's. Those are then proved again, without proofs/found/,
+# which `stet add` doesn't copy.
+release <<'PROGRAM'
+import realtime/budgets { Scheduler }
+
+data Job { name: Text }
+
+fn run_slice(edit scheduler: Scheduler<Job>, now: MonotonicTime) -> Duration? {
+  claim if succeeds and result is some(length) { length > 0s }
+
+  :run(slice, job) = scheduler.next(now) else return none
+  scheduler.pause(slice.length, job)
+  slice.length
+}
+
+fn main() {
+  var scheduler = Scheduler<Job>.new(), now = Clock.monotonic()
+  id = scheduler.reserve(2ms, 10ms, :deferrable, now)
+  scheduler.submit(id, Job { name: "job" }, now)
+  if run_slice(edit scheduler, now) is some(length) { Console.print("it ran for {length}") }
+  _ = scheduler.resize(id, 1ms, 10ms, now)
+  _ = scheduler.remove(id, now)
+}
+PROGRAM
