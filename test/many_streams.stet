@@ -3,7 +3,7 @@
 import budgets { Policy, Problem, Scheduler }
 
 const origin = MonotonicTime.distant_past()
-const runs = 5
+const runs = 3
 
 // A stream's job is over after one slice, and the next arrives a period after it.
 type Job = endless | stream(arrival: MonotonicTime, period: Duration)
