@@ -1,4 +1,4 @@
-fn at(offset: Duration) -> MonotonicTime { MonotonicTime.distant_past() + offset }
+import /tests/helpers { at }
 
 fn tenths(count: Int) -> Rate { Rate { budget: count * 1ms, period: 10ms } }
 

@@ -1,4 +1,4 @@
-fn at(offset: Duration) -> MonotonicTime { MonotonicTime.distant_past() + offset }
+import /tests/helpers { at }
 
 fn two_in_ten() -> Pace { Pace.new(Rate { budget: 2ms, period: 10ms }, at(0s)) }
 

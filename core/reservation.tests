@@ -1,4 +1,4 @@
-fn at(offset: Duration) -> MonotonicTime { MonotonicTime.distant_past() + offset }
+import /tests/helpers { at }
 
 fn running(job: Str) -> Reservation<Text> {
   rate = Rate { budget: 2ms, period: 10ms }

@@ -1,4 +1,4 @@
-import budgets { Policy, RefillLimit, ReservationId, Scheduler }
+import budgets { Policy, Refill, RefillLimit, ReservationId, Scheduler }
 
 // Tests state their times as offsets from one origin.
 pub fn at(offset: Duration) -> MonotonicTime { MonotonicTime.distant_past() + offset }
@@ -12,6 +12,10 @@ pub fn ask(edit scheduler: Scheduler<Text>, now: Duration) -> Text {
     :wait_until(time) => "wait until {offset_of(time)}"
     :idle => "idle"
   }
+}
+
+pub fn describe_refills(refills: [Refill]) -> Text {
+  refills.map(each => "{each.amount} at {offset_of(each.at)}").join(", ")
 }
 
 // Returns a scheduler whose one reservation has 4 ms in every 10, and a job that arrives then.
@@ -38,15 +42,17 @@ pub fn reserve_micros<Job: Owned>(
   }
 }
 
-// Makes a constant-bandwidth reservation at 0, with jobs that arrive then.
+// Makes a reservation at 0, and queues its jobs.
 pub fn reserve_with(
   edit scheduler: Scheduler<Text>,
   budget: Duration,
   period: Duration,
   jobs: [Str],
-) -> ReservationId {
-  id = scheduler.reserve(budget, period, :constant_bandwidth, at(0s))
-  for job in jobs { scheduler.submit(id, job, at(0s)) }
+  arrival: Duration = 0s,
+  policy: Policy = :constant_bandwidth,
+) -> ignorable ReservationId {
+  id = scheduler.reserve(budget, period, policy, at(0s))
+  for job in jobs { scheduler.submit(id, job, at(arrival)) }
   id
 }
 

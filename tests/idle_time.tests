@@ -66,7 +66,7 @@ test "an overrun is still owed if there's always something to run" {
   var scheduler = Scheduler<Text>.new()
   id = reserve_with(edit scheduler, 2ms, 10ms, ["first"])
   scheduler.submit(id, "second", at(30ms))
-  _ = reserve_with(edit scheduler, 8ms, 200ms, ["other"])
+  reserve_with(edit scheduler, 8ms, 200ms, ["other"])
   expect ask(edit scheduler, 0s) == "run first for 2ms"
   scheduler.finish(22ms)
   expect ask(edit scheduler, 22ms) == "run other for 8ms"

@@ -1,6 +1,6 @@
 import budgets { RefillLimit, ReservationId, Scheduler, Status }
 import random
-import ./helpers { ask, at, offset_of, reserve_micros }
+import ./helpers { ask, at, describe_refills, reserve_micros }
 
 // Reserves 4 ms in every 10, and runs a job over each span of milliseconds.
 fn after_jobs(max_refills: RefillLimit?, spans: [(Int, Int)]) -> (Scheduler<Text>, ReservationId) {
@@ -17,12 +17,11 @@ fn after_jobs(max_refills: RefillLimit?, spans: [(Int, Int)]) -> (Scheduler<Text
 
 fn budget_after(max_refills: RefillLimit?, spans: [(Int, Int)]) -> Text {
   (scheduler, id) = after_jobs(max_refills, spans)
-  describe(scheduler.status(id))
+  describe_budget(scheduler.status(id))
 }
 
-fn describe(status: Status) -> Text {
-  refills = status.refills.map(each => "{each.amount} at {offset_of(each.at)}")
-  "{status.remaining} now, {refills.join(", ")}"
+fn describe_budget(status: Status) -> Text {
+  "{status.remaining} now, {describe_refills(status.refills)}"
 }
 
 test "the two closest refills become one, at the later time" {
@@ -41,7 +40,7 @@ test "nothing is joined within the limit, or without one" {
 
 test "the status and a wait give the joined time" {
   var (scheduler, id) = after_jobs(1, [(0, 1), (5, 8)])
-  expect describe(scheduler.status(id)) == "0s now, 4ms at 15ms"
+  expect describe_budget(scheduler.status(id)) == "0s now, 4ms at 15ms"
   expect scheduler.status(id).resumes_at == at(15ms)
   scheduler.submit(id, "job", at(8ms))
   expect ask(edit scheduler, 8ms) == "wait until 15ms"
@@ -57,7 +56,7 @@ test "an overrun is charged before refills are joined" {
   scheduler.submit(id, "job", at(6ms))
   expect ask(edit scheduler, 6ms) == "run job for 2ms"
   scheduler.finish(3ms)
-  expect describe(scheduler.status(id)) == "0s now, 1ms at 10ms, 3ms at 20ms"
+  expect describe_budget(scheduler.status(id)) == "0s now, 1ms at 10ms, 3ms at 20ms"
   expect scheduler.status(id).resumes_at == at(10ms)
 }
 

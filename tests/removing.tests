@@ -5,7 +5,7 @@ test "removing hands back the jobs, and holds the share until it settles" {
   var scheduler = Scheduler<Text>.new()
   removed = reserve_with(edit scheduler, 5ms, 10ms, ["x", "y"])
   scheduler.submit(removed, "z", at(30ms))
-  _ = reserve_with(edit scheduler, 5ms, 10ms, ["other"])
+  reserve_with(edit scheduler, 5ms, 10ms, ["other"])
   expect ask(edit scheduler, 0s) == "run x for 5ms"
   scheduler.pause(4ms, "x")
   expect scheduler.remove(removed, at(4ms))
@@ -42,7 +42,7 @@ test "removing during another's slice leaves that slice, and the order of ties, 
   var scheduler = Scheduler<Text>.new()
   removed = reserve_with(edit scheduler, 1ms, 20ms, ["removed"])
   running = reserve_with(edit scheduler, 4ms, 10ms, ["running"])
-  for job in ["older", "newer"] { _ = reserve_with(edit scheduler, 1ms, 20ms, [job]) }
+  for job in ["older", "newer"] { reserve_with(edit scheduler, 1ms, 20ms, [job]) }
   expect ask(edit scheduler, 0s) == "run running for 4ms"
   expect scheduler.remove(removed, at(1ms)) == Removal { jobs: ["removed"], settles_at: at(1ms) }
   scheduler.finish(3ms)

@@ -12,26 +12,13 @@ fn with_shortest(
   (scheduler, id)
 }
 
-// Makes another reservation at 0, and queues a job for it.
-fn add_other(
-  edit scheduler: Scheduler<Text>,
-  budget: Duration,
-  period: Duration,
-  arrival: Duration,
-  policy: Policy = :constant_bandwidth,
-) -> ignorable ReservationId {
-  id = scheduler.reserve(budget, period, policy, at(0s))
-  scheduler.submit(id, "other", at(arrival))
-  id
-}
-
 test "a tick with a shortest slice isn't cut in two by a refill" {
   (shortest, granted) = each((0s, 800us), (1ms, 1ms))
   var scheduler = Scheduler<Text>.new()
   control = reserve_with(edit scheduler, 2ms, 10ms, ["tick"])
   scheduler.submit(control, "tick", at(10ms))
   scheduler.set_shortest_slice(control, shortest)
-  add_other(edit scheduler, 4ms, 10ms, 0s, :sporadic)
+  reserve_with(edit scheduler, 4ms, 10ms, ["other"], 0s, :sporadic)
 
   expect ask(edit scheduler, 0s) == "run tick for 2ms"
   scheduler.finish(800us)
@@ -45,8 +32,8 @@ test "a tick with a shortest slice isn't cut in two by a refill" {
 
 test "a slice is lengthened past several arrivals, and using all of it is no overrun" {
   var (scheduler, id) = with_shortest(1ms, each(Policy.all))
-  add_other(edit scheduler, 10ms, 100ms, 300us)
-  add_other(edit scheduler, 5ms, 50ms, 600us, :deferrable)
+  reserve_with(edit scheduler, 10ms, 100ms, ["other"], 300us)
+  reserve_with(edit scheduler, 5ms, 50ms, ["other"], 600us, :deferrable)
   expect ask(edit scheduler, 0s) == "run job for 1ms"
   scheduler.pause(1ms, "job")
   expect scheduler.status(id).remaining == 3ms and scheduler.status(id).deadline == at(10ms)
@@ -56,26 +43,26 @@ test "a slice is lengthened past several arrivals, and using all of it is no ove
 test "a slice that's already as long stays as it is" {
   (arrival, granted) = each((999us, 1ms), (1ms, 1ms), (1001us, 1001us))
   var (scheduler, _) = with_shortest(1ms)
-  add_other(edit scheduler, 10ms, 100ms, arrival)
+  reserve_with(edit scheduler, 10ms, 100ms, ["other"], arrival)
   expect ask(edit scheduler, 0s) == "run job for {granted}"
 }
 
 test "a slice that nothing cuts short has the whole budget" {
   var (scheduler, _) = with_shortest(1ms)
-  _ = reserve_with(edit scheduler, 10ms, 100ms, [])
+  reserve_with(edit scheduler, 10ms, 100ms, [])
   expect ask(edit scheduler, 0s) == "run job for 4ms"
 }
 
 test "a shortest slice lengthens no other reservation's slices" {
   var (scheduler, _) = four_in_ten(:constant_bandwidth, 0s)
-  other = add_other(edit scheduler, 10ms, 100ms, 300us)
+  other = reserve_with(edit scheduler, 10ms, 100ms, ["other"], 300us)
   scheduler.set_shortest_slice(other, 1ms)
   expect ask(edit scheduler, 0s) == "run job for 0.3ms"
 }
 
 test "only the time that's reported is charged" {
   var (scheduler, id) = with_shortest(2ms, :sporadic)
-  other = add_other(edit scheduler, 10ms, 100ms, 500us)
+  other = reserve_with(edit scheduler, 10ms, 100ms, ["other"], 500us)
   expect ask(edit scheduler, 0s) == "run job for 2ms"
   scheduler.finish(200us)
   expect scheduler.status(id).remaining == 3800us
@@ -87,7 +74,7 @@ test "only the time that's reported is charged" {
 
 test "a job submitted during a lengthened slice counts from its end, and one queued ahead doesn't" {
   var (scheduler, _) = with_shortest(2ms)
-  queued_ahead = add_other(edit scheduler, 10ms, 100ms, 500us)
+  queued_ahead = reserve_with(edit scheduler, 10ms, 100ms, ["other"], 500us)
   surprised = reserve_with(edit scheduler, 5ms, 50ms, [])
   expect ask(edit scheduler, 0s) == "run job for 2ms"
   scheduler.submit(surprised, "surprise", at(1ms))
@@ -100,7 +87,7 @@ test "a job submitted during a lengthened slice counts from its end, and one que
 
 test "a job whose reservation is resized during a lengthened slice counts from its end" {
   var (scheduler, _) = with_shortest(2ms)
-  other = add_other(edit scheduler, 10ms, 100ms, 500us)
+  other = reserve_with(edit scheduler, 10ms, 100ms, ["other"], 500us)
   expect ask(edit scheduler, 0s) == "run job for 2ms"
   _ = scheduler.resize(other, 1ms, 2ms, at(0s))
   scheduler.finish(2ms)
@@ -109,8 +96,8 @@ test "a job whose reservation is resized during a lengthened slice counts from i
 
 test "setting it during its own slice leaves that as granted" {
   var (scheduler, id) = with_shortest(1ms)
-  add_other(edit scheduler, 10ms, 100ms, 300us)
-  add_other(edit scheduler, 5ms, 50ms, 1200us)
+  reserve_with(edit scheduler, 10ms, 100ms, ["other"], 300us)
+  reserve_with(edit scheduler, 5ms, 50ms, ["other"], 1200us)
   expect ask(edit scheduler, 0s) == "run job for 1ms"
   before = scheduler.status(id)
   scheduler.set_shortest_slice(id, 0s)
@@ -121,7 +108,7 @@ test "setting it during its own slice leaves that as granted" {
 
 test "a failure to set it changes nothing, and resizing keeps it" {
   var (scheduler, id) = with_shortest(1ms)
-  add_other(edit scheduler, 10ms, 100ms, 300us)
+  reserve_with(edit scheduler, 10ms, 100ms, ["other"], 300us)
   removed = reserve_with(edit scheduler, 5ms, 50ms, [])
   _ = scheduler.remove(removed, at(0s))
   expect scheduler.set_shortest_slice(removed, -1us) fails :unknown_reservation
@@ -139,7 +126,7 @@ test "it takes no capacity" {
 test "a slice is lengthened no further than the remaining budget" {
   forever = Duration.from_seconds(Int.max_value())
   var (scheduler, _) = with_shortest(each(4001us, forever), each(Policy.all))
-  add_other(edit scheduler, 10ms, 100ms, 3700us)
+  reserve_with(edit scheduler, 10ms, 100ms, ["other"], 3700us)
   expect ask(edit scheduler, 0s) == "run job for 4ms"
   scheduler.pause(3500us, "job")
   expect ask(edit scheduler, 3500us) == "run job for 0.5ms"
@@ -147,8 +134,8 @@ test "a slice is lengthened no further than the remaining budget" {
 
 test "a slice is lengthened only as far as a tick that it would make late" {
   var (scheduler, _) = with_shortest(3ms, each(Policy.all))
-  add_other(edit scheduler, 10ms, 100ms, 300us)
-  add_other(edit scheduler, 1ms, 2ms, 500us)
+  reserve_with(edit scheduler, 10ms, 100ms, ["other"], 300us)
+  reserve_with(edit scheduler, 1ms, 2ms, ["other"], 500us)
   expect ask(edit scheduler, 0s) == "run job for 0.5ms"
 }
 
@@ -157,7 +144,7 @@ test "a slice holds up an earlier deadline, if that's sure to be met" {
   var scheduler = Scheduler<Text>.new()
   id = reserve_with(edit scheduler, 5ms, 10ms, ["job"])
   scheduler.set_shortest_slice(id, shortest)
-  control = add_other(edit scheduler, 2500us, 5ms, 1ms)
+  control = reserve_with(edit scheduler, 2500us, 5ms, ["other"], 1ms)
   expect ask(edit scheduler, 0s) == "run job for {granted}"
   scheduler.pause(granted, "job")
   expect ask(edit scheduler, granted) == "run other for 2.5ms"
@@ -169,7 +156,7 @@ fn with_room_to_spare(capacity: Percent) -> Scheduler<Text> {
   var scheduler = Scheduler<Text>.new(capacity)
   id = reserve_with(edit scheduler, 10ms, 100ms, ["job"])
   scheduler.set_shortest_slice(id, 5ms)
-  add_other(edit scheduler, 2ms, 10ms, 1ms)
+  reserve_with(edit scheduler, 2ms, 10ms, ["other"], 1ms)
   scheduler
 }
 
@@ -208,7 +195,7 @@ test "a slice is lengthened past a move of its own deadline" {
 
 test "a slice still ends when its deadline moves, if ready work might be late otherwise" {
   var scheduler = with_deadline_about_to_move()
-  add_other(edit scheduler, 6ms, 10ms, 10ms)
+  reserve_with(edit scheduler, 6ms, 10ms, ["other"], 10ms)
 
   // Nothing is asked until 13 ms, so the job that's due at 20 ms has no time to lose.
   expect ask(edit scheduler, 13ms) == "run job for 2ms"
@@ -216,7 +203,7 @@ test "a slice still ends when its deadline moves, if ready work might be late ot
 
 test "a slice goes on when its deadline moves, if ready work can wait" {
   var scheduler = with_deadline_about_to_move()
-  add_other(edit scheduler, 6ms, 10ms, 10ms)
+  reserve_with(edit scheduler, 6ms, 10ms, ["other"], 10ms)
   expect ask(edit scheduler, 10ms) == "run job for 4ms"
 }
 
@@ -245,13 +232,13 @@ test "sporadic ticks don't fall behind beside a shortest slice" {
 test "a slice is lengthened past a sporadic job with a later or equal deadline" {
   (period, granted) = each((9001us, 3ms), (9ms, 3ms), (8999us, 1ms))
   var (scheduler, _) = with_shortest(3ms)
-  add_other(edit scheduler, 100us, period, 1ms, :sporadic)
+  reserve_with(edit scheduler, 100us, period, ["other"], 1ms, :sporadic)
   expect ask(edit scheduler, 0s) == "run job for {granted}"
 }
 
 test "a slice ends when its deadline moves, if a sporadic job is ready to go first" {
   var scheduler = with_deadline_about_to_move()
-  add_other(edit scheduler, 6ms, 10ms, 10ms, :sporadic)
+  reserve_with(edit scheduler, 6ms, 10ms, ["other"], 10ms, :sporadic)
   expect ask(edit scheduler, 10ms) == "run job for 2ms"
 }
 
@@ -259,26 +246,29 @@ test "a slice holds up an earlier deadline only if at most 8 reservations start 
   (others, granted) = each((7, 5ms), (8, 1ms))
   period = each(20ms, 1s)
   var scheduler = with_room_to_spare(90)
-  for _ in 0..others { add_other(edit scheduler, 1us, period, 4999us) }
+  for _ in 0..others { reserve_with(edit scheduler, 1us, period, ["other"], 4999us) }
 
   // These only start as it ends.
-  for _ in 0..20 { add_other(edit scheduler, 1us, period, 5ms) }
+  for _ in 0..20 { reserve_with(edit scheduler, 1us, period, ["other"], 5ms) }
   expect ask(edit scheduler, 0s) == "run job for {granted}"
 }
 
 test "ready work that would come to go first counts toward those 8" {
   (others, granted) = each((8, 4ms), (9, 2ms))
   var scheduler = with_deadline_about_to_move()
-  for _ in 0..others { add_other(edit scheduler, 1us, 10ms, 10ms) }
-  for _ in 0..20 { add_other(edit scheduler, 1us, 18ms, 10ms) }
+  for _ in 0..others { reserve_with(edit scheduler, 1us, 10ms, ["other"], 10ms) }
+  for _ in 0..20 { reserve_with(edit scheduler, 1us, 18ms, ["other"], 10ms) }
   expect ask(edit scheduler, 10ms) == "run job for {granted}"
 }
 
 test "a slice is lengthened past any number of later deadlines, as far as an earlier one" {
   (period, granted) = each((1s, 3ms), (5ms, 2500us))
   var (scheduler, _) = with_shortest(3ms)
-  ids = List.filled_by(200, index => add_other(edit scheduler, 1us, 1s, 10us * (index + 1)))
-  add_other(edit scheduler, 1us, period, 2500us)
+  ids = List.filled_by(
+    200,
+    index => reserve_with(edit scheduler, 1us, 1s, ["other"], 10us * (index + 1)),
+  )
+  reserve_with(edit scheduler, 1us, period, ["other"], 2500us)
   expect ask(edit scheduler, 0s) == "run job for {granted}"
   scheduler.finish(granted)
   for index, id in ids {

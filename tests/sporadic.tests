@@ -1,6 +1,6 @@
 import budgets { ReservationId, Scheduler }
 import random
-import ./helpers { ask, at, four_in_ten, offset_of }
+import ./helpers { ask, at, describe_refills, four_in_ten }
 
 // Runs the job over each span of milliseconds, and describes the refills that are then pending.
 fn refills_after(edit scheduler: Scheduler<Text>, id: ReservationId, spans: [(Int, Int)]) -> Text {
@@ -9,7 +9,7 @@ fn refills_after(edit scheduler: Scheduler<Text>, id: ReservationId, spans: [(In
     scheduler.pause((end - start) * 1ms, job)
   }
 
-  scheduler.status(id).refills.map(each => "{each.amount} at {offset_of(each.at)}").join(", ")
+  describe_refills(scheduler.status(id).refills)
 }
 
 test "each piece of budget returns one period after it was spent" {
