@@ -3,8 +3,7 @@
 import budgets { Policy, RefillLimit, ReservationId, Scheduler }
 import random
 import ./helpers { ask, at, offset_of, reserve_micros }
-
-data Job { left: Int, due: Int? }  // Times are in microseconds. Only regular jobs are due.
+import ./jobs { Job, report }
 
 type Class {
   policy: Policy,
@@ -77,7 +76,7 @@ fn Run.add_hostile(edit self, share: Int, whole: Int, made_at: Int, notice: Int)
   var arrival = made_at
   while arrival < horizon {
     arrival += @rng.below(6 * class.period)
-    job = Job { left: 1 + @rng.below(5 * class.budget), due: none }
+    job = Job.of_micros(1 + @rng.below(5 * class.budget))
     @add_job(job, arrival, notice)
   }
 }
@@ -89,7 +88,7 @@ fn Run.add_regular(edit self, share: Int, whole: Int, made_at: Int, notice: Int)
   for tick in 0..(horizon - made_at) / class.period {
     arrival = made_at + phase + tick * class.period
     left = if @rng.below(4) == 0 { 1 + @rng.below(class.budget) } else { class.budget }
-    @add_job(Job { left, due: arrival + class.period }, arrival, notice)
+    @add_job(Job.of_micros(left, due: arrival + class.period), arrival, notice)
   }
 }
 
@@ -193,7 +192,7 @@ fn Run.tell(edit self, until: Int, stops_at_job: Bool) -> Int {
 // Runs a job from `start`, reports it, and returns the time that it stopped.
 fn Run.perform(edit self, index: Int, job: Job, start: Int, allowed: Int, caller: Caller) -> Int {
   overrun = if @classes[index].is_runaway { caller.overrun } else { 0 }
-  var length = min(job.left, allowed + overrun)
+  var length = min(job.left.micros(), allowed + overrun)
   if caller.pauses_early and @rng.below(3) == 0 { length = @rng.below(length) }
 
   var end = start + length
@@ -214,11 +213,9 @@ fn Run.perform(edit self, index: Int, job: Job, start: Int, allowed: Int, caller
   used = end - start
   edit class = @classes[index]
   for time in start..end { class.ran.push(time) }
-  if used < job.left {
-    @scheduler.pause(used * 1us, Job { ..job, left: job.left - used })
-  } else {
-    @scheduler.finish(used * 1us)
-    if job.due is some(due) { class.lateness = max(class.lateness, end - due) }
+  report(edit @scheduler, job, used * 1us)
+  if used == job.left.micros() and job.due is some(due) {
+    class.lateness = max(class.lateness, end - due.micros())
   }
 
   end
@@ -226,7 +223,7 @@ fn Run.perform(edit self, index: Int, job: Job, start: Int, allowed: Int, caller
 
 // Runs every job, and returns the classes with what they got.
 fn Run.run_all(take self, caller: Caller) -> List<Class> {
-  work = @events.sum(event => if event.action is :submit(job, _) { job.left } else { 0 })
+  work = @events.sum(event => if event.action is :submit(job, _) { job.left.micros() } else { 0 })
   @events.sort_by(event => event.time)
   @events.reverse()
   var now = 0
@@ -327,12 +324,12 @@ fn Run.beside_sporadic_work(seed: u64) -> Run {
   var run = Run { rng: random.new(seed), max_scale: 20 }
   policy: Policy = if seed % 2 == 0 { :deferrable } else { :constant_bandwidth }
   _ = run.add_class(4, 10, policy, 0)
-  run.add_job(Job { left: horizon, due: none }, 0, 0)
+  run.add_job(Job.of_micros(horizon), 0, 0)
   run.max_scale = 4
   for _ in 0..1 + run.rng.below(3) {
     class = run.add_class(2, 10, :sporadic, 0)
     for tick in 0..horizon / class.period {
-      job = Job { left: 1 + run.rng.below(class.budget), due: none }
+      job = Job.of_micros(1 + run.rng.below(class.budget))
       run.add_job(job, tick * class.period + run.rng.below(class.period), 2 * horizon)
     }
   }

@@ -3,7 +3,7 @@
 import budgets { Policy, ReservationId, Scheduler }
 import random
 import ./helpers { admits, ask, at, reserve_with }
-import ./ticks { Job, endless, lateness_of_ticks, submit_tick }
+import ./jobs { Job, endless, lateness_of_ticks, report, submit_tick }
 
 // Returns a scheduler whose other reservations are flooded from 60 s on, and control's id. The
 // background may have a job for 0 as well.
@@ -146,12 +146,7 @@ fn Past.run_slice(edit self) -> Bool {
   :run(slice, job) = @scheduler.next(at(@now)) else return false
   used = min(job.left, slice.length + @some_time())
   @now += used
-  if used < job.left {
-    @scheduler.pause(used, Job { left: job.left - used })
-  } else {
-    @scheduler.finish(used)
-  }
-
+  report(edit @scheduler, job, used)
   true
 }
 

@@ -4,8 +4,7 @@
 import budgets { Policy, ReservationId, Scheduler }
 import random
 import ./helpers { at, offset_of, reserve_micros }
-
-data Job { left: Int, due: Int? }  // Only regular jobs are due.
+import ./jobs { Job, report }
 
 type Engine {
   rng: random.Rng,
@@ -26,7 +25,7 @@ const horizon = 600
 
 fn Engine.submit(edit self, id: ReservationId, job: Job, arrival: Int) {
   @scheduler.submit(id, job, at(arrival * 1us))
-  @outstanding += job.left
+  @outstanding += job.left.micros()
 }
 
 fn Engine.pick_shortest_slice(edit self, id: ReservationId, budget: Int) {
@@ -47,7 +46,7 @@ fn Engine.add_regular(edit self, now: Int) {
 
   @pick_shortest_slice(id, budget)
   for tick in 1..=(horizon - now) / period {
-    @submit(id, Job { left: budget, due: now + tick * period }, now + (tick - 1) * period)
+    @submit(id, Job.of_micros(budget, due: now + tick * period), now + (tick - 1) * period)
   }
 }
 
@@ -63,7 +62,7 @@ fn Engine.grab(edit self, resized: ReservationId?, now: Int) {
         id = reserve_micros(edit @scheduler, budget, period, policy, none, now)
         @plug_ins.push(id)
         @pick_shortest_slice(id, budget)
-        @submit(id, Job { left: 1 + @rng.below(100), due: none }, now)
+        @submit(id, Job.of_micros(1 + @rng.below(100)), now)
       }
     } catch :over_capacity {
       continue
@@ -80,7 +79,7 @@ fn Engine.change_modes(edit self, now: Int) {
       match @rng.below(4) {
         0 => {
           removal = @scheduler.remove(@plug_ins.remove(index), at(now * 1us))
-          @outstanding -= removal.jobs.sum(job => job.left)
+          @outstanding -= removal.jobs.sum(job => job.left.micros())
         }
         1 => {
           _ = @scheduler.resize(@plug_ins[index], 1us, 100us, at(now * 1us))
@@ -97,7 +96,7 @@ fn Engine.change_modes(edit self, now: Int) {
 // Runs a job while modes change, reports it, and returns the time that it stopped.
 fn Engine.perform(edit self, id: ReservationId, job: Job, start: Int, allowed: Int) -> Int {
   overrun = if job.due is none { @rng.below(@max_overrun + 1) } else { 0 }
-  used = min(job.left, allowed + overrun)
+  used = min(job.left.micros(), allowed + overrun)
   edit longest = @longest_overruns.get_or_insert(id, 0)
   @allowed_lateness += max(used - allowed - longest, 0)
   longest = max(longest, used - allowed)
@@ -107,14 +106,10 @@ fn Engine.perform(edit self, id: ReservationId, job: Job, start: Int, allowed: I
   if job.due is none { @plug_ins.push(id) }
 
   @outstanding -= used
-  if used < job.left {
-    @scheduler.pause(used * 1us, Job { ..job, left: job.left - used })
-  } else {
-    @scheduler.finish(used * 1us)
-    if job.due is some(due) {
-      expect start + used - due <= @allowed_lateness
-      @ticks_run += 1
-    }
+  report(edit @scheduler, job, used * 1us)
+  if used == job.left.micros() and job.due is some(due) {
+    expect start + used - due.micros() <= @allowed_lateness
+    @ticks_run += 1
   }
 
   start + used

@@ -1,6 +1,7 @@
 import budgets { RefillLimit, ReservationId, Scheduler, Status }
 import random
 import ./helpers { ask, at, describe_refills, reserve_micros }
+import ./jobs { Job, report, submit_tick }
 
 // Reserves 4 ms in every 10, and runs a job over each span of milliseconds.
 fn after_jobs(max_refills: RefillLimit?, spans: [(Int, Int)]) -> (Scheduler<Text>, ReservationId) {
@@ -69,8 +70,6 @@ test "a limit is 1 or more" {
   expect RefillLimit.of(1) == 1
 }
 
-data Job { left: Duration, due: MonotonicTime? }  // Only ticks are due.
-
 // The slices and time that requests got in the fifth second, and the ticks that were on time.
 data Flood { slices: Int = 0, served: Duration = 0s, ticks_on_time: Int = 0 }
 
@@ -80,12 +79,9 @@ fn flood(max_refills: RefillLimit?, gap: Duration, max_delay: Duration, seed: u6
   var scheduler = Scheduler<Job>.new(), rng = random.new(seed)
   control = scheduler.reserve(2ms, 10ms, :constant_bandwidth, at(0s))
   requests = reserve_micros(edit scheduler, 4_000, 10_000, :sporadic, max_refills, 0)
-  for tick in 0..500 {
-    scheduler.submit(control, Job { left: 2ms, due: at(10ms * (tick + 1)) }, at(10ms * tick))
-  }
-
+  for tick in 0..500 { submit_tick(edit scheduler, control, 10ms * tick) }
   for _ in 0..4_000 {
-    scheduler.submit(requests, Job { left: 200us + rng.below(2_801) * 1us, due: none }, at(0s))
+    scheduler.submit(requests, Job { left: 200us + rng.below(2_801) * 1us }, at(0s))
   }
 
   var outcome = Flood {}, now = at(0s)
@@ -94,11 +90,9 @@ fn flood(max_refills: RefillLimit?, gap: Duration, max_delay: Duration, seed: u6
       :run(slice, job) => {
         done = min(job.left, slice.length)
         used = done + rng.below(max_delay.micros() + 1) * 1us
-        if done < job.left {
-          scheduler.pause(used, Job { ..job, left: job.left - done })
-        } else {
-          scheduler.finish(used)
-          if job.due is some(due) and now + used <= due { outcome.ticks_on_time += 1 }
+        report(edit scheduler, job, done, overhead: used - done)
+        if done == job.left and job.due is some(due) and now + used <= at(due) {
+          outcome.ticks_on_time += 1
         }
 
         if slice.reservation == requests and now >= at(4s) {

@@ -1,6 +1,6 @@
 import budgets { Percent, Policy, Refill, ReservationId, Scheduler }
 import ./helpers { admits, ask, at, four_in_ten, reserve_with }
-import ./ticks { Job, endless, lateness_of_ticks, submit_tick }
+import ./jobs { Job, endless, lateness_of_ticks, submit_tick }
 
 // Returns a scheduler whose one reservation has 4 ms in every 10, a shortest slice and a job for 0.
 fn with_shortest(

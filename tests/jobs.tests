@@ -1,12 +1,26 @@
-// Runs a control loop's ticks beside other work, and says how late they were.
+// Jobs that take time, and a caller that runs them.
 
 import budgets { ReservationId, Scheduler }
 import ./helpers { at, offset_of }
 
-// Only a tick is due. One that repeats submits the next, for when it's due, before it's reported.
+// Only a regular job is due. A tick that repeats submits the next, for when it's due, before it's
+// reported.
 pub data Job { left: Duration, due: Duration? = none, repeats: Bool = false }
 
 pub const endless = Job { left: 24h }
+
+pub fn Job.of_micros(left: Int, due: Int? = none) -> Job {
+  Job { left: left * 1us, due: due.map(time => time * 1us) }
+}
+
+// Reports a slice that got some of a job `done`, and took any `overhead` as well.
+pub fn report(edit scheduler: Scheduler<Job>, job: Job, done: Duration, overhead: Duration = 0s) {
+  if done < job.left {
+    scheduler.pause(done + overhead, Job { ..job, left: job.left - done })
+  } else {
+    scheduler.finish(done + overhead)
+  }
+}
 
 // A tick of 2 ms, which is due 10 ms after it arrives.
 pub fn submit_tick(
