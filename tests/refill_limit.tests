@@ -1,7 +1,7 @@
 import budgets { RefillLimit, ReservationId, Scheduler, Status }
 import random
 import ./helpers { ask, at, describe_refills, reserve_micros }
-import ./jobs { Job, report, submit_tick }
+import ./jobs { Driver, Job, submit_tick }
 
 // Reserves 4 ms in every 10, and runs a job over each span of milliseconds.
 fn after_jobs(max_refills: RefillLimit?, spans: [(Int, Int)]) -> (Scheduler<Text>, ReservationId) {
@@ -71,7 +71,7 @@ test "a limit is 1 or more" {
 }
 
 // The slices and time that requests got in the fifth second, and the ticks that were on time.
-data Flood { slices: Int = 0, served: Duration = 0s, ticks_on_time: Int = 0 }
+data Flood { slices: Int, served: Duration, ticks_on_time: Int }
 
 // Floods 4 ms in every 10 beside a control loop, for five seconds, with a gap after each report.
 // The timers that end each slice and each wait are up to `max_delay` late.
@@ -84,30 +84,13 @@ fn flood(max_refills: RefillLimit?, gap: Duration, max_delay: Duration, seed: u6
     scheduler.submit(requests, Job { left: 200us + rng.below(2_801) * 1us }, at(0s))
   }
 
-  var outcome = Flood {}, now = at(0s)
-  while now < at(5s) {
-    match scheduler.next(now) {
-      :run(slice, job) => {
-        done = min(job.left, slice.length)
-        used = done + rng.below(max_delay.micros() + 1) * 1us
-        report(edit scheduler, job, done, overhead: used - done)
-        if done == job.left and job.due is some(due) and now + used <= at(due) {
-          outcome.ticks_on_time += 1
-        }
-
-        if slice.reservation == requests and now >= at(4s) {
-          outcome.slices += 1
-          outcome.served += used
-        }
-
-        now += used + gap
-      }
-      :wait_until(time) => now = time + rng.below(max_delay.micros() + 1) * 1us
-      :idle => panic("the flood ran out")
-    }
+  turns = Driver { gap, max_delay, rng }.run(edit scheduler, 0s, 5s)
+  served = turns.filter(turn => turn.reservation == requests and turn.start >= 4s)
+  Flood {
+    slices: served.size,
+    served: served.sum(turn => turn.used),
+    ticks_on_time: turns.count(turn => turn.lateness is some(late) and late <= 0s),
   }
-
-  outcome
 }
 
 test "with a limit of 8, a flooded budget doesn't crumble, and no tick is late" {

@@ -1,6 +1,7 @@
 import budgets { ReservationId, Scheduler }
 import random
 import ./helpers { ask, at, describe_refills, four_in_ten }
+import ./jobs { Driver, Job, endless }
 
 // Runs the job over each span of milliseconds, and describes the refills that are then pending.
 fn refills_after(edit scheduler: Scheduler<Text>, id: ReservationId, spans: [(Int, Int)]) -> Text {
@@ -77,50 +78,31 @@ test "slices that have gone on for a whole period start a new refill" {
   expect refills_after(edit scheduler, id, [(0, 7), (7, 10), (10, 12), (12, 13)]) == "3ms at 20ms"
 }
 
+// Like `four_in_ten`, with an endless job.
+fn always_busy() -> (Scheduler<Job>, ReservationId) {
+  var scheduler = Scheduler<Job>.new()
+  id = scheduler.reserve(4ms, 10ms, :sporadic, at(0s))
+  scheduler.submit(id, endless, at(0s))
+  (scheduler, id)
+}
+
 // Each tick cuts a slice short at a new point in the period, without getting to run first. If every
 // cut left a refill of its own, the slices would shrink toward a microsecond.
 test "a busy reservation's budget doesn't crumble into tiny slices" {
-  var (scheduler, id) = four_in_ten(:sporadic, 0s)
+  var (scheduler, id) = always_busy()
   logger = scheduler.reserve(1ms, 30_007us, :constant_bandwidth, at(0s))
-  for tick in 0..2_000 { scheduler.submit(logger, "tick", at(30_007us * tick)) }
-
-  var now = at(0s)
-  while now < at(60s) {
-    match scheduler.next(now) {
-      :run(slice, job) => {
-        if job == "tick" {
-          scheduler.finish(slice.length)
-        } else {
-          scheduler.pause(slice.length, job)
-        }
-
-        now += slice.length
-      }
-      :wait_until(time) => now = time
-      :idle => panic("the sporadic job never finishes")
-    }
+  for tick in 0..2_000 {
+    scheduler.submit(logger, Job { left: 1ms }, at(30_007us * tick))
   }
 
+  _ = Driver {}.run(edit scheduler, 0s, 60s)
   expect scheduler.status(id).refills.size == 1
 }
 
 // This caller does as the README says, and counts its own time as part of each slice. If it left a
 // microsecond between slices instead, they would shrink to a few microseconds each.
 test "a budget doesn't crumble if the caller's own time is charged as small overruns" {
-  var (scheduler, _) = four_in_ten(:sporadic, 0s)
-  var now = at(0s), rng = random.new(1), slices = 0
-  while now < at(60s) {
-    match scheduler.next(now) {
-      :run(slice, job) => {
-        used = min(slice.length, 500us + rng.below(2000) * 1us) + rng.below(3) * 1us
-        scheduler.pause(used, job)
-        now += used
-        slices += 1
-      }
-      :wait_until(time) => now = time + rng.below(3) * 1us
-      :idle => panic("the job never finishes")
-    }
-  }
-
-  expect slices < 20 * (60s / 10ms)
+  var (scheduler, _) = always_busy()
+  driver = Driver { max_delay: 2us, pauses_early: true, rng: random.new(1) }
+  expect driver.run(edit scheduler, 0s, 60s).size < 20 * (60s / 10ms)
 }
