@@ -1,3 +1,4 @@
+import budgets { Scheduler }
 import ./helpers { ask, at, four_in_ten }
 
 test "budget is kept through the period, and is full again at the start of the next" {
@@ -6,6 +7,16 @@ test "budget is kept through the period, and is full again at the start of the n
   scheduler.pause(4ms, "job")
   expect ask(edit scheduler, 9ms) == "wait until 10ms"
   expect ask(edit scheduler, 10ms) == "run job for 4ms"
+}
+
+test "periods count from when the reservation was made" {
+  var scheduler = Scheduler<Text>.new()
+  id = scheduler.reserve(4ms, 10ms, :deferrable, at(3ms))
+  scheduler.submit(id, "job", at(5ms))
+  expect ask(edit scheduler, 5ms) == "run job for 4ms"
+  scheduler.pause(4ms, "job")
+  expect ask(edit scheduler, 9ms) == "wait until 13ms"
+  expect ask(edit scheduler, 13ms) == "run job for 4ms"
 }
 
 test "unused budget isn't saved up" {

@@ -1,5 +1,5 @@
 import budgets { Policy, ReservationId, Scheduler }
-import ./helpers { ask, at }
+import ./helpers { admits, ask, at, reserve_with }
 
 const year = 24h * 365
 
@@ -20,6 +20,17 @@ test "a debt that can't be paid within the clock's range is never paid" {
   expect ask(edit scheduler, 0s) == "run job for 0.001ms"
   scheduler.pause(1s, "job")
   expect scheduler.next(end - 1us) is :wait_until(time) and time == end
+}
+
+test "the share of a debt that can't be paid is held until there's nothing to run" {
+  var scheduler = Scheduler<Text>.new()
+  id = reserve_with(edit scheduler, 1us, year, ["job"], policy: :deferrable)
+  expect ask(edit scheduler, 0s) == "run job for 0.001ms"
+  scheduler.finish(1s)
+  expect scheduler.remove(id, at(1s)).settles_at == MonotonicTime.distant_future()
+  expect not admits(edit scheduler, 1ms, 1ms, year)
+  expect ask(edit scheduler, year) == "idle"
+  expect admits(edit scheduler, 1ms, 1ms, year)
 }
 
 test "a reservation of the whole processor never has to wait" {

@@ -239,6 +239,21 @@ test "a report that leaves nothing to run frees no held share, and forgives no d
   expect scheduler.status(id).deadline == at(120ms)
 }
 
+test "a sleep after a removal is owed, unless the caller asked what to run first" {
+  (asks, deadline) = each((false, 12ms), (true, 110ms))
+  var scheduler = Scheduler<Text>.new()
+  removed = reserve_with(edit scheduler, 2ms, 10ms, ["removed"])
+  id = reserve_with(edit scheduler, 4ms, 10ms, [])
+  expect ask(edit scheduler, 0s) == "run removed for 2ms"
+  scheduler.pause(1ms, "removed")
+  expect scheduler.remove(removed, at(1ms)).settles_at == at(5ms)
+  if asks { expect ask(edit scheduler, 1ms) == "idle" }
+
+  scheduler.submit(id, "job", at(2ms))
+  expect ask(edit scheduler, 100ms) == "run job for 4ms"
+  expect scheduler.status(id).deadline == at(deadline)
+}
+
 // The caller stops at the first report that leaves no job able to run, and may not ask again.
 fn check_that_a_sleep_is_not_owed(seed: u64, asks: Bool) {
   var past = Past.new(seed)

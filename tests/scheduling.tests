@@ -1,5 +1,5 @@
 import budgets { Scheduler }
-import ./helpers { ask, at }
+import ./helpers { ask, at, reserve_with }
 
 test "the earliest deadline runs first, and a tie goes to the older reservation" {
   var scheduler = Scheduler<Text>.new()
@@ -46,6 +46,17 @@ test "a job that's submitted during a slice can preempt it" {
   expect ask(edit scheduler, 3ms) == "run alarm for 1ms"
 }
 
+test "a job that hasn't arrived holds up those that were submitted after it" {
+  var scheduler = Scheduler<Text>.new()
+  id = reserve_with(edit scheduler, 2ms, 10ms, ["late"], 50ms)
+  scheduler.submit(id, "early", at(0s))
+  expect ask(edit scheduler, 0s) == "wait until 50ms"
+  expect ask(edit scheduler, 50ms) == "run late for 2ms"
+  scheduler.finish(500us)
+  expect ask(edit scheduler, 50_500us) == "run early for 1.5ms"
+  expect scheduler.status(id).deadline == at(60ms)
+}
+
 test "time never goes back" {
   var scheduler = Scheduler<Text>.new()
   id = scheduler.reserve(1ms, 5ms, :constant_bandwidth, at(9ms))
@@ -77,6 +88,27 @@ test "each slice is reported once, before the next is granted" {
   expect scheduler.finish(-1us) fails :negative_time
   scheduler.finish(0s)
   expect scheduler.pause(1ms, "job") fails :no_slice
+}
+
+test "a pause that fails charges nothing and queues nothing, and its slice goes on" {
+  var scheduler = Scheduler<Text>.new()
+  id = reserve_with(edit scheduler, 2ms, 10ms, ["job"])
+  expect ask(edit scheduler, 0s) == "run job for 2ms"
+  expect scheduler.pause(-1us, "job") fails :negative_time
+  expect scheduler.status(id).remaining == 2ms and scheduler.status(id).queued_jobs == 0
+  expect scheduler.next(at(0s)) fails :slice_running
+  scheduler.finish(1ms)
+  expect ask(edit scheduler, 1ms) == "idle"
+}
+
+test "another scheduler's id is taken for the reservation that was made in the same position" {
+  var scheduler = Scheduler<Text>.new(), other = Scheduler<Text>.new()
+  first = reserve_with(edit scheduler, 2ms, 10ms, [])
+  reserve_with(edit scheduler, 3ms, 10ms, [])
+  foreign = reserve_with(edit other, 5ms, 10ms, [])
+  expect scheduler.status(foreign).remaining == 2ms
+  _ = scheduler.remove(first, at(0s))
+  expect scheduler.status(foreign) fails :unknown_reservation
 }
 
 test "an id that's beyond the scheduler's reservations is refused" {

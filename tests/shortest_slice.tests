@@ -1,6 +1,6 @@
 import budgets { Percent, Policy, Refill, ReservationId, Scheduler }
 import ./helpers { admits, ask, at, four_in_ten, reserve_with }
-import ./jobs { Job, endless, lateness_of_ticks, submit_tick }
+import ./jobs { Driver, Job, endless, lateness_of_ticks, submit_tick }
 
 // Returns a scheduler whose one reservation has 4 ms in every 10, a shortest slice and a job for 0.
 fn with_shortest(
@@ -176,6 +176,19 @@ test "a tick isn't held up on the strength of capacity that may yet be reserved"
 test "a tick can catch up in the time that's beyond the capacity" {
   var scheduler = with_room_to_spare(90)
   expect ask(edit scheduler, 0s) == "run job for 5ms"
+}
+
+test "a lengthened slice may use up the time that was left for switching" {
+  (shortest, end) = each((0s, 9020us), (3ms, 11_020us))
+  var scheduler = Scheduler<Job>.new(90)
+  background = scheduler.reserve(10ms, 100ms, :constant_bandwidth, at(0s))
+  control = scheduler.reserve(8ms, 10ms, :constant_bandwidth, at(0s))
+  scheduler.set_shortest_slice(background, shortest)
+  scheduler.submit(background, endless, at(0s))
+  scheduler.submit(control, Job { left: 8ms, due: 11ms }, at(1ms))
+
+  turns = Driver { gap: 20us }.run(edit scheduler, 0s, 20ms)
+  expect turns.filter_map(turn => turn.lateness) == [end - 11ms]
 }
 
 // At 10 ms, its deferrable reservation has 4 ms of budget, but its deadline moves from 18 ms to

@@ -1,4 +1,4 @@
-import budgets { ReservationId, Scheduler }
+import budgets { Policy, ReservationId, Scheduler }
 import random
 import ./helpers { ask, at, describe_refills, four_in_ten }
 import ./jobs { Driver, Job, endless }
@@ -76,6 +76,20 @@ test "slices that have gone on for a whole period start a new refill" {
   id = scheduler.reserve(10ms, 10ms, :sporadic, at(0s))
   scheduler.submit(id, "job", at(0s))
   expect refills_after(edit scheduler, id, [(0, 7), (7, 10), (10, 12), (12, 13)]) == "3ms at 20ms"
+}
+
+// Each wait for its turn puts off its refill, while a deferrable budget comes back regardless.
+test "a busy sporadic reservation may get little over half of its share" {
+  (policy, served) = each((Policy.sporadic, 10ms), (Policy.deferrable, 18ms))
+  var scheduler = Scheduler<Job>.new()
+  large = scheduler.reserve(8ms, 9ms, :deferrable, at(0s))
+  small = scheduler.reserve(1ms, 10ms, policy, at(0s))
+  for id in [large, small] { scheduler.submit(id, endless, at(0s)) }
+
+  turns = Driver {}.run(edit scheduler, 0s, 180ms)
+  for (id, total) in [(large, 160ms), (small, served)] {
+    expect turns.filter(turn => turn.reservation == id).sum(turn => turn.used) == total
+  }
 }
 
 // Like `four_in_ten`, with an endless job.
