@@ -84,9 +84,9 @@ pub type Scheduler<Job: Owned> {
   // to run. It saves looking at all the others then.
   debtors: Set<ReservationId> = Set(),
 
-  // The end of the last wait or slice that `next` gave. An early report brings it forward, and one
-  // that leaves nothing to run begins a wait.
-  decided_until: MonotonicTime = MonotonicTime.distant_future(),
+  // The end of the last wait or slice that `next` gave, which may still be ahead. An early report
+  // brings it forward, and one that leaves nothing to run begins a wait.
+  wait_or_slice_end: MonotonicTime = MonotonicTime.distant_future(),
 }
   claim @now < MonotonicTime.distant_future()
   claim every each in @reservations { each.is_no_later_than(@now) }
@@ -132,7 +132,9 @@ pub type Scheduler<Job: Owned> {
     }
   }
 
-  claim every pub method except [next, finish, pause] { @decided_until == old @decided_until }
+  claim every pub method except [next, finish, pause] {
+    @wait_or_slice_end == old @wait_or_slice_end
+  }
 
   // Only a debtor can owe anything, and a removed reservation isn't kept as one.
   claim every id in @debtors {
@@ -160,7 +162,7 @@ pub type Scheduler<Job: Owned> {
   claim if @running is some(slice) {
     @index_of(slice.reservation) < @reservations.size
       and @reservations[@index_of(slice.reservation)].account.is_at(slice.start)
-      and @decided_until == slice.start + slice.length
+      and @wait_or_slice_end == slice.start + slice.length
   }
 
   claim every index, each in @reservations {
@@ -171,7 +173,7 @@ pub type Scheduler<Job: Owned> {
 pub fn Scheduler.new(capacity: Percent = 100) -> Scheduler<Job> {
   claim result.ledger.capacity.limit == capacity and result.rates() == []
   claim result.now == MonotonicTime.distant_past()
-    and result.decided_until == MonotonicTime.distant_future()
+    and result.wait_or_slice_end == MonotonicTime.distant_future()
 
   Scheduler { ledger: Ledger.new(capacity) }
 }
@@ -329,7 +331,7 @@ pub fn Scheduler.set_shortest_slice(edit self, id: ReservationId, length: Durati
     spec was = (old @reservations)[@index_of(id)]
     spec changed = @reservations[@index_of(id)]
     changed.shortest_slice == length
-      and changed.has_work_of(was)
+      and changed.has_jobs_and_budget_of(was)
       and changed.is_expected == was.is_expected
   }
 
@@ -406,10 +408,10 @@ pub fn Scheduler.next(edit self, now: MonotonicTime) -> Decision<Job> fails Prob
   claim if succeeds { @now == max(old @now, now) }
 
   // The last wait ended when it said that it would, or now if that's sooner.
-  spec decision_end = min(old @decided_until, max(old @now, now))
+  spec new_jobs_from = min(old @wait_or_slice_end, max(old @now, now))
 
   claim if succeeds {
-    @decided_until == match result {
+    @wait_or_slice_end == match result {
       :run(slice, _) => slice.start + slice.length
       :wait_until(end) => end
       :idle => MonotonicTime.distant_future()
@@ -457,7 +459,7 @@ pub fn Scheduler.next(edit self, now: MonotonicTime) -> Decision<Job> fails Prob
   claim if succeeds and result is :run(slice, _) {
     0s
         < slice.length
-        <= @reservations[@index_of(slice.reservation)].status(@now, @decision_end()).remaining
+        <= @reservations[@index_of(slice.reservation)].status(@now, @new_jobs_from()).remaining
       and slice.length <= @rates()[@index_of(slice.reservation)].budget
   }
 
@@ -465,8 +467,8 @@ pub fn Scheduler.next(edit self, now: MonotonicTime) -> Decision<Job> fails Prob
   // about to move, when another reservation can start, or at the shortest slice.
   claim if succeeds and result is :run(slice, _) {
     spec chosen = (old @reservations)[@index_of(slice.reservation)]
-    spec credit = chosen.pace_at(@now, decision_end).credit
-    spec allowed = min(chosen.balance_at(@now, decision_end), credit.micros())
+    spec credit = chosen.pace_at(@now, new_jobs_from).credit
+    spec allowed = min(chosen.balance_at(@now, new_jobs_from), credit.micros())
     (slice.length.micros() <= allowed or @may_be_lengthened(slice))
       and (slice.length.micros() >= allowed or any other in old @reservations {
         other.state is :waiting(until)
@@ -500,21 +502,21 @@ pub fn Scheduler.next(edit self, now: MonotonicTime) -> Decision<Job> fails Prob
   // Asking spends nothing, and moves no deadline, except by forgiving those debts.
   claim @reservations.size == old @reservations.size
   claim every index, each in old @reservations {
-    @reservations[index].has_future_of(each, @now, decision_end)
+    @reservations[index].has_future_of(each, @now, new_jobs_from)
       or (each.account is :constant_bandwidth and not (old self).has_work_at(@now))
   }
 
   // Each reservation that has work now has its deadline, and the rest aren't touched, unless
-  // they're forgiven, or a short slice has them marked as expected.
+  // they're forgiven, or a short slice makes them expected.
   claim if succeeds {
     every index, each in old @reservations {
       if each.has_work_at(@now) {
         @reservations[index].state is :ready | :running
-          and @reservations[index].pace == each.pace_at(@now, decision_end)
+          and @reservations[index].pace == each.pace_at(@now, new_jobs_from)
       } else if result is not :run(_, _) {
         @reservations[index].is_only_forgiven_from(each, @now)
       } else if result is :run(slice, _) and @may_be_lengthened(slice) {
-        @reservations[index].is_only_marked_from(each)
+        @reservations[index].is_same_or_expected(each)
       } else {
         identical(@reservations[index], each)
       }
@@ -575,7 +577,7 @@ pub fn Scheduler.next(edit self, now: MonotonicTime) -> Decision<Job> fails Prob
     // Nobody is still behind because of a share that was spent, so none needs to be held or repaid.
     @ledger.release(MonotonicTime.distant_future())
     @forgive_debts()
-    @decided_until = wakeup else MonotonicTime.distant_future()
+    @wait_or_slice_end = wakeup else MonotonicTime.distant_future()
     return if wakeup is some(time) { :wait_until(time) } else { :idle }
   }
 
@@ -587,15 +589,15 @@ pub fn Scheduler.next(edit self, now: MonotonicTime) -> Decision<Job> fails Prob
   id = ReservationId { number: @roster.numbers[chosen.index] }
   slice = TimeSlice { reservation: id, start: @now, length }
   @running = slice
-  @decided_until = @now + length
+  @wait_or_slice_end = @now + length
   prove every index, each in old @reservations {
-    @reservations[index].has_future_of(each, @now, decision_end)
+    @reservations[index].has_future_of(each, @now, new_jobs_from)
   }
 
   prove every index, each in old @reservations {
     if each.has_work_at(@now) {
       @reservations[index].state is :ready | :running
-        and @reservations[index].pace == each.pace_at(@now, decision_end)
+        and @reservations[index].pace == each.pace_at(@now, new_jobs_from)
     } else {
       identical(@reservations[index], each)
     }
@@ -603,7 +605,7 @@ pub fn Scheduler.next(edit self, now: MonotonicTime) -> Decision<Job> fails Prob
 
   prove (old @reservations).get(chosen.index) is some(was)
     and allowed.micros()
-      == min(was.balance_at(@now, decision_end), was.pace_at(@now, decision_end).credit.micros())
+      == min(was.balance_at(@now, new_jobs_from), was.pace_at(@now, new_jobs_from).credit.micros())
   prove @index_of(id) == chosen.index
 
   is_short = length < @reservations[chosen.index].shortest_slice
@@ -636,7 +638,7 @@ pub fn Scheduler.pause(edit self, used: Duration, take job: Job) fails Problem {
 pub fn Scheduler.status(self, id: ReservationId) -> Status fails Problem {
   claim if @index_of(id) < @reservations.size { succeeds } else { fails :unknown_reservation }
   claim if succeeds {
-    result == @reservations[@index_of(id)].status(@now, @decision_end())
+    result == @reservations[@index_of(id)].status(@now, @new_jobs_from())
   }
 
   claim if succeeds and @reservations[@index_of(id)].account.policy() == :sporadic {
@@ -655,7 +657,7 @@ pub fn Scheduler.status(self, id: ReservationId) -> Status fails Problem {
 
   // An exhausted reservation has budget again exactly at `resumes_at`.
   claim if succeeds and @reservations[@index_of(id)].state is not :running {
-    @reservations[@index_of(id)].is_described_by(result, @now, @decision_end())
+    @reservations[@index_of(id)].is_described_by(result, @now, @new_jobs_from())
   }
 
   claim if succeeds and result.resumes_at is some(time) {
@@ -663,7 +665,7 @@ pub fn Scheduler.status(self, id: ReservationId) -> Status fails Problem {
   }
 
   reservation = @reservations.get(@index_of(id)) else fail :unknown_reservation
-  reservation.status(@now, @decision_end())
+  reservation.status(@now, @new_jobs_from())
 }
 
 // An unknown id's index is past the end of the reservations.
@@ -739,7 +741,7 @@ fn Scheduler.report(edit self, used: Duration, take unfinished: Job?) fails Prob
   proof @firsts_are_earliest()
   wakeup = @waiting.first()?.time else MonotonicTime.distant_future()
   is_idle = @ready.first() is none and wakeup > @now
-  @decided_until = if is_idle { wakeup } else { min(@decided_until, end) }
+  @wait_or_slice_end = if is_idle { wakeup } else { min(@wait_or_slice_end, end) }
 }
 
 // Lengthens the slice that has just been granted toward its reservation's shortest slice.
@@ -759,7 +761,7 @@ fn Scheduler.lengthen(edit self, slice: TimeSlice) -> TimeSlice {
   spec longest = min(chosen.shortest_slice, chosen.account.remaining(chosen.pace))
 
   claim @running == result and result == TimeSlice { ..slice, length: result.length }
-  claim @has_only_marked(old self)
+  claim @has_only_set_expected(old self)
   claim slice.length <= result.length <= max(slice.length, longest)
   claim result.length <= chosen.pace.rate.budget
   claim result.length >= longest or @must_give_way(result)
@@ -777,11 +779,9 @@ fn Scheduler.lengthen(edit self, slice: TimeSlice) -> TimeSlice {
   confirm(wanted <= pace.rate.budget)
   var lengthening = Lengthening.new(@now, pace, wanted, @ledger.capacity.limit)
   @add_ready_rivals(edit lengthening)
-  spec unmarked = @reservations
+  spec before = @reservations
   @add_waiting_rivals(edit lengthening)
-  prove every place, each in unmarked {
-    as_rival(@reservations[place], @now) == as_rival(each, @now)
-  }
+  prove every place, each in before { as_rival(@reservations[place], @now) == as_rival(each, @now) }
 
   prove every rival in lengthening.rivals { @is_rival(rival) }
   prove every other in @reservations {
@@ -804,7 +804,7 @@ fn Scheduler.lengthen(edit self, slice: TimeSlice) -> TimeSlice {
   }
 
   @running = lengthened
-  @decided_until = @now + lengthened.length
+  @wait_or_slice_end = @now + lengthened.length
   lengthened
 }
 
@@ -812,7 +812,7 @@ fn Scheduler.lengthen(edit self, slice: TimeSlice) -> TimeSlice {
 fn Scheduler.add_ready_rivals(edit self, edit lengthening: Lengthening) {
   proved require lengthening.start == @now
 
-  claim @has_only_marked(old self) and identical(@reservations, old @reservations)
+  claim @has_only_set_expected(old self) and identical(@reservations, old @reservations)
   claim @running == old @running and lengthening.is_grown_from(old lengthening)
   claim every rival in lengthening.rivals {
     (old lengthening).rivals.has(rival) or @is_rival(rival)
@@ -858,7 +858,7 @@ fn Scheduler.add_ready_rivals(edit self, edit lengthening: Lengthening) {
 
 // Adds the reservations whose wait is over during the slice, and has them keep their deadlines.
 fn Scheduler.add_waiting_rivals(edit self, edit lengthening: Lengthening) {
-  claim @has_only_marked(old self)
+  claim @has_only_set_expected(old self)
   claim @running == old @running and lengthening.is_grown_from(old lengthening)
   claim every rival in lengthening.rivals {
     (old lengthening).rivals.has(rival) or @is_rival(rival)
@@ -886,7 +886,7 @@ fn Scheduler.add_waiting_rivals(edit self, edit lengthening: Lengthening) {
     }
 
     confirm(entry.index < @reservations.size and @reservations[entry.index].state is :waiting(_))
-    @reservations[entry.index].mark_expected()
+    @reservations[entry.index].set_expected()
     lengthening.add(as_rival(@reservations[entry.index], @now))
     _ = @waiting.take_first()
     taken.push(entry)
@@ -902,11 +902,11 @@ fn Scheduler.add_waiting_rivals(edit self, edit lengthening: Lengthening) {
   @waiting.put_back(taken)
 }
 
-// No new job can start until the last wait or slice is over, so no deadline may count from before
-// that. A reservation would then be owed its share of time that's gone, and take it from the
-// others. Asking `next` ends a wait, but only a report ends a slice early.
-fn Scheduler.decision_end(self) -> MonotonicTime {
-  if @running is none { min(@decided_until, @now) } else { @decided_until }
+// The earliest time that a new job's deadline may count from. That's `wait_or_slice_end`, except
+// that asking `next` cuts a wait short, while only a report does that to a slice. If a deadline
+// counted from any sooner, its reservation would be owed time that's gone, at the others' expense.
+fn Scheduler.new_jobs_from(self) -> MonotonicTime {
+  if @running is none { min(@wait_or_slice_end, @now) } else { @wait_or_slice_end }
 }
 
 // Wakes each reservation whose wait is over.
@@ -915,10 +915,10 @@ fn Scheduler.wake_due(edit self) {
 
   claim @now == old @now and @running == old @running and @rates() == (old self).rates()
   claim @waiting.first() is not some(entry) or entry.time > @now
-  claim @decided_until == old @decided_until and @has_only_woken(old self)
+  claim @wait_or_slice_end == old @wait_or_slice_end and @has_only_woken(old self)
   claim identical(@roster, old @roster) and identical(@ledger, old @ledger)
 
-  decision_end = @decision_end()
+  new_jobs_from = @new_jobs_from()
   while @waiting.first() is some(entry) and entry.time <= @now {
     decreases @waiting.size()
 
@@ -926,7 +926,7 @@ fn Scheduler.wake_due(edit self) {
     confirm(entry.index < @reservations.size)
     edit reservation = @reservations[entry.index]
     confirm(reservation.state is :waiting(until) and until < MonotonicTime.distant_future())
-    reservation.wake(decision_end)
+    reservation.wake(new_jobs_from)
     @ready.add(Entry { time: reservation.pace.deadline, index: entry.index })
   }
 }
@@ -952,7 +952,7 @@ fn Scheduler.forgive_debts(edit self) {
         or _rest.has(ReservationId { number: @roster.numbers[index] })
     }
 
-    index = @roster.find_or_end(id.number)
+    index = @index_of(id)
     confirm(index < @reservations.size)
     @reservations[index].forgive(@now)
   }
@@ -1032,9 +1032,9 @@ internal spec fn Scheduler.treats_alike(
   ours = @reservations.get(@index_of(id)) else return false
   theirs = other.reservations.get(other.index_of(id)) else return false
   @now == other.now
-    and @decided_until == other.decided_until
+    and @wait_or_slice_end == other.wait_or_slice_end
     and @has_work_at(asked) == other.has_work_at(asked)
-    and ours.has_future_of(theirs, asked, min(@decided_until, asked))
+    and ours.has_future_of(theirs, asked, min(@wait_or_slice_end, asked))
     and ours.has_work_at(asked) == theirs.has_work_at(asked)
 }
 
@@ -1114,7 +1114,7 @@ spec fn Scheduler.has_reserved(
     and identical(@reservations[..@index_of(id)], before.reservations)
     and made.account.policy() == policy
     and made.account.max_refills() == max_refills
-    and made.balance_at(@now, @decision_end()) == budget.micros()
+    and made.balance_at(@now, @new_jobs_from()) == budget.micros()
     and made.pace.credit == budget
     and made.pace.deadline == @now + period
     and made.queue.size == 0
@@ -1169,9 +1169,9 @@ spec fn Scheduler.has_ended_slice(
   @running is none
     and @now == max(before.now, end)
     and if any each in @reservations { each.can_run(@now) } {
-      @decided_until == slice.start + min(slice.length, used)
+      @wait_or_slice_end == slice.start + min(slice.length, used)
     } else {
-      @is_first_wakeup(@decided_until)
+      @is_first_wakeup(@wait_or_slice_end)
     }
     and index < @reservations.size
     and not @reservations[index].is_expected
@@ -1189,16 +1189,16 @@ spec fn Scheduler.is_first_wakeup(self, time: MonotonicTime) -> Bool {
 spec fn Scheduler.has_only_woken(self, before: Scheduler<Job>) -> Bool {
   @reservations.size == before.reservations.size and every index, each in before.reservations {
     identical(@reservations[index], each)
-      or @reservations[index].is_woken_from(each, @now, @decision_end())
+      or @reservations[index].is_woken_from(each, @now, @new_jobs_from())
   }
 }
 
-spec fn Scheduler.has_only_marked(self, before: Scheduler<Job>) -> Bool {
+spec fn Scheduler.has_only_set_expected(self, before: Scheduler<Job>) -> Bool {
   @now == before.now
     and identical(@roster, before.roster)
     and identical(@ledger, before.ledger)
     and @reservations.size == before.reservations.size
-    and every index, each in before.reservations { @reservations[index].is_only_marked_from(each) }
+    and every index, each in before.reservations { @reservations[index].is_same_or_expected(each) }
 }
 
 spec fn Scheduler.may_be_lengthened(self, slice: TimeSlice) -> Bool {
@@ -1266,7 +1266,7 @@ internal proof fn Scheduler.arrival_is_ignored(
   now: MonotonicTime,
 ) {
   require @waits_like(other, end), @running is none, @index_of(id) < @reservations.size
-  require end <= @decided_until == other.decided_until, end <= max(@now, now)
+  require end <= @wait_or_slice_end == other.wait_or_slice_end, end <= max(@now, now)
 
   claim now == MonotonicTime.distant_future() or @treats_alike(other, id, now)
 
@@ -1295,7 +1295,7 @@ internal proof fn Scheduler.reports_alike(
   require identical(@roster, before.roster) and identical(other.roster, other_before.roster)
   require @rates() == before.rates() and other.rates() == other_before.rates()
 
-  claim @waits_like(other, end) and @decided_until == other.decided_until
+  claim @waits_like(other, end) and @wait_or_slice_end == other.wait_or_slice_end
 
   if before.running is some(slice) {
     index = before.index_of(slice.reservation)

@@ -87,7 +87,7 @@ pub spec fn Pace.woken_at(self, now: MonotonicTime) -> Pace {
   }
 }
 
-// The deadline once `used` has been spent, if that's less than a budget.
+// The deadline once `used` has been spent, if that's at most a whole budget.
 pub spec fn Pace.deadline_after(self, used: Duration) -> MonotonicTime {
   if used < @credit { @deadline } else { @deadline + @rate.period }
 }

@@ -26,7 +26,8 @@ pub type Reservation<Job: Owned> {
   pub readonly queue: Deque<Queued<Job>>,
   pub readonly shortest_slice: Duration = 0s,
 
-  // Whether it was already waiting when a slice was to be lengthened past the end of that wait.
+  // Whether it was already waiting when a slice was to be lengthened past the end of that wait. Its
+  // first job then isn't a new one, so that slice doesn't put off its deadline.
   pub readonly is_expected: Bool = false,
 }
   claim @state is :running or (@state is :idle) == (@queue.size == 0)
@@ -63,36 +64,35 @@ pub fn Reservation.enqueue(edit self, take job: Job, arrival: MonotonicTime) {
 
 pub fn Reservation.set_shortest_slice(edit self, length: Duration) { @shortest_slice = length }
 
-// Keeps a slice that goes on past the end of its wait from putting off its deadline.
-pub fn Reservation.mark_expected(edit self) {
+pub fn Reservation.set_expected(edit self) {
   require @state is :waiting(_)
 
   @is_expected = true
 }
 
 // A deadline counts from when the wait was over, however late that was noticed. Unless the job was
-// expected, that's no sooner than `decision_end`, when the scheduler's last wait or slice ended.
+// expected, that's no sooner than `new_jobs_from`, when the scheduler's last wait or slice ended.
 fn Reservation.counts_from(
   self,
   until: MonotonicTime,
-  decision_end: MonotonicTime,
+  new_jobs_from: MonotonicTime,
 ) -> MonotonicTime {
-  if @is_expected { until } else { max(until, decision_end) }
+  if @is_expected { until } else { max(until, new_jobs_from) }
 }
 
 // Ends a wait.
-pub fn Reservation.wake(edit self, decision_end: MonotonicTime) {
+pub fn Reservation.wake(edit self, new_jobs_from: MonotonicTime) {
   require @state is :waiting(until) and until < MonotonicTime.distant_future()
 
   claim @state is :ready
   claim every now: MonotonicTime {
-    if (old self).is_no_later_than(now) and (old self).can_run(now) and decision_end <= now {
-      @is_no_later_than(now) and @is_woken_from(old self, now, decision_end)
+    if (old self).is_no_later_than(now) and (old self).can_run(now) and new_jobs_from <= now {
+      @is_no_later_than(now) and @is_woken_from(old self, now, new_jobs_from)
     }
   }
 
   :waiting(until) = @state else panic("only a waiting reservation is woken")
-  @pace.wake(@counts_from(until, decision_end))
+  @pace.wake(@counts_from(until, new_jobs_from))
   @account.advance(until)
   @is_expected = false
   @state = :ready
@@ -111,7 +111,7 @@ pub fn Reservation.start(edit self, now: MonotonicTime) -> (Job, Duration) {
 
   claim if (old self).is_no_later_than(now) {
     @account.is_at(now)
-      and every decision_end: MonotonicTime { @has_future_of(old self, now, decision_end) }
+      and every new_jobs_from: MonotonicTime { @has_future_of(old self, now, new_jobs_from) }
   }
 
   first = @queue.pop_front() else panic("a ready reservation has a job")
@@ -210,23 +210,24 @@ pub fn Reservation.into_jobs(take self) -> List<Job> {
 }
 
 // A running reservation is shown as it was when its slice began, since that isn't charged yet.
-pub fn Reservation.status(self, now: MonotonicTime, decision_end: MonotonicTime) -> Status {
+pub fn Reservation.status(self, now: MonotonicTime, new_jobs_from: MonotonicTime) -> Status {
   claim if @state is not :running
       and @is_no_later_than(now)
       and now < MonotonicTime.distant_future() {
-    @is_described_by(result, now, decision_end)
+    @is_described_by(result, now, new_jobs_from)
   }
 
   claim result.queued_jobs == @queue.size
   claim if @state is :running and @account.is_at(now) and now < MonotonicTime.distant_future() {
-    @is_described_by(result, now, decision_end)
+    @is_described_by(result, now, new_jobs_from)
   }
 
   var account = copy @account, pace = copy @pace
   if @state is not :running { account.advance(now) }
   match @state {
     :idle => pace.wake(now)
-    :waiting(until) => pace.wake(if until <= now { @counts_from(until, decision_end) } else { now })
+    :waiting(until) =>
+      pace.wake(if until <= now { @counts_from(until, new_jobs_from) } else { now })
     :ready | :running => {}
   }
 
@@ -255,17 +256,17 @@ pub spec fn Reservation.has_work_at(self, time: MonotonicTime) -> Bool {
 }
 
 // The microseconds of budget that it will have at a time, if it spends none before then.
-pub spec fn Reservation.balance_at(self, time: MonotonicTime, decision_end: MonotonicTime) -> Int {
-  @account.balance_at(@pace_at(time, decision_end), time)
+pub spec fn Reservation.balance_at(self, time: MonotonicTime, new_jobs_from: MonotonicTime) -> Int {
+  @account.balance_at(@pace_at(time, new_jobs_from), time)
 }
 
 // The credit and deadline that it would run with at a time, if no new job could start until
-// `decision_end`.
-pub spec fn Reservation.pace_at(self, time: MonotonicTime, decision_end: MonotonicTime) -> Pace {
+// `new_jobs_from`.
+pub spec fn Reservation.pace_at(self, time: MonotonicTime, new_jobs_from: MonotonicTime) -> Pace {
   match @state {
     :idle => @pace.woken_at(time)
     :waiting(until) if @is_expected => @pace.woken_at(min(until, time))
-    :waiting(until) => @pace.woken_at(if until <= time { max(until, decision_end) } else { time })
+    :waiting(until) => @pace.woken_at(if until <= time { max(until, new_jobs_from) } else { time })
     :ready | :running => @pace
   }
 }
@@ -275,12 +276,12 @@ pub spec fn Reservation.has_future_of(
   self,
   before: Reservation<Job>,
   now: MonotonicTime,
-  decision_end: MonotonicTime,
+  new_jobs_from: MonotonicTime,
 ) -> Bool {
   every time: MonotonicTime {
     if now <= time < MonotonicTime.distant_future() {
-      @balance_at(time, decision_end) == before.balance_at(time, decision_end)
-        and @pace_at(time, decision_end) == before.pace_at(time, decision_end)
+      @balance_at(time, new_jobs_from) == before.balance_at(time, new_jobs_from)
+        and @pace_at(time, new_jobs_from) == before.pace_at(time, new_jobs_from)
         and @account.has_timing_of(before.account, time)
     }
   }
@@ -290,20 +291,22 @@ pub spec fn Reservation.is_woken_from(
   self,
   before: Reservation<Job>,
   now: MonotonicTime,
-  decision_end: MonotonicTime,
+  new_jobs_from: MonotonicTime,
 ) -> Bool {
   before.state is :waiting(until)
     and until <= now
     and @state is :ready
     and identical(@queue, before.queue)
     and @shortest_slice == before.shortest_slice
-    and @has_future_of(before, now, decision_end)
+    and @has_future_of(before, now, new_jobs_from)
 }
 
 // Whether nothing has changed, except that it may now be expected.
-pub spec fn Reservation.is_only_marked_from(self, before: Reservation<Job>) -> Bool {
+pub spec fn Reservation.is_same_or_expected(self, before: Reservation<Job>) -> Bool {
   identical(self, before)
-    or (@is_expected and @shortest_slice == before.shortest_slice and @has_work_of(before))
+    or (@is_expected
+      and @shortest_slice == before.shortest_slice
+      and @has_jobs_and_budget_of(before))
 }
 
 // Whether nothing has changed, except that a constant-bandwidth one may have a new pace.
@@ -330,8 +333,8 @@ pub spec fn Reservation.waits_like(self, other: Reservation<Job>, end: Monotonic
         and not @is_expected))
 }
 
-// Whether it has the same state, budget, deadline and jobs.
-pub spec fn Reservation.has_work_of(self, before: Reservation<Job>) -> Bool {
+// Whether it has the same jobs and budget, in the same state and under the same deadline.
+pub spec fn Reservation.has_jobs_and_budget_of(self, before: Reservation<Job>) -> Bool {
   @state == before.state
     and @pace == before.pace
     and identical(@account, before.account)
@@ -414,15 +417,15 @@ pub spec fn Reservation.is_described_by(
   self,
   status: Status,
   now: MonotonicTime,
-  decision_end: MonotonicTime,
+  new_jobs_from: MonotonicTime,
 ) -> Bool {
-  status.remaining.micros() == max(@balance_at(now, decision_end), 0)
+  status.remaining.micros() == max(@balance_at(now, new_jobs_from), 0)
     and (status.resumes_at is none) == (status.remaining > 0s)
     and (status.deadline is not none) == (@state is :running or @has_work_at(now))
-    and (status.deadline is not some(deadline) or deadline == @pace_at(now, decision_end).deadline)
+    and (status.deadline is not some(deadline) or deadline == @pace_at(now, new_jobs_from).deadline)
     and every time: MonotonicTime {
       if now <= time < MonotonicTime.distant_future() {
-        balance = @balance_at(time, decision_end)
+        balance = @balance_at(time, new_jobs_from)
         (balance > 0) == (status.resumes_at is not some(resumes) or resumes <= time)
           and (@account is not :sporadic(_)
             or balance == status.remaining.micros() + due_by(status.refills, time))
