@@ -1,6 +1,8 @@
 // A reservation's budget, kept by the rules of its policy. An account only learns the time from
 // `advance`, so a reservation costs nothing while it has nothing to do.
 
+part proofs/account
+
 import ./deferrable { Deferrable }
 import ./pace { Pace }
 import ./rate { Rate }
@@ -197,27 +199,4 @@ pub spec fn Account.max_refills(self) -> RefillLimit? {
 pub spec fn Account.is_within_refill_limit(self) -> Bool {
   :sporadic(budget) = self else return true
   budget.max_refills is not some(limit) or budget.refills.size <= limit
-}
-
-pub proof fn Account.is_held_back(
-  self,
-  before: Account,
-  pace: Pace,
-  start: MonotonicTime,
-  used: Duration,
-  time: MonotonicTime,
-) {
-  require @has_rate(pace.rate), before.has_rate(pace.rate), before.is_at(start)
-  require 0s < before.remaining(pace) <= used, @has_paid(before, used)
-  require start + used <= time < MonotonicTime.distant_future()
-
-  claim if self is not :constant_bandwidth and @has_budget_at(time) {
-    time - start > pace.rate.period * ((used - before.remaining(pace)) / pace.rate.budget)
-  }
-
-  if self is :deferrable(budget) and before is :deferrable(was) {
-    budget.is_held_back(was, used, time)
-  }
-
-  if self is :sporadic(budget) and before is :sporadic(was) { budget.is_held_back(was, used, time) }
 }
