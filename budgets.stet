@@ -254,8 +254,6 @@ pub fn Scheduler.resize(
   check_time(now)
   rate = Rate { budget, period }
   settles_at = @settling_time(index, now)
-  confirm(index < @ledger.reserved <= @ledger.shares.size)
-  confirm(settles_at >= @ledger.shares[index].settles_at)
   if not @ledger.resize(index, rate, settles_at, max(@now, now)) { fail :over_capacity }
 
   @now = max(@now, now)
@@ -300,8 +298,6 @@ pub fn Scheduler.remove(edit self, id: ReservationId, now: MonotonicTime) -> Rem
 
   settles_at = @settling_time(index, now)
   @now = max(@now, now)
-  confirm(index < @ledger.reserved <= @ledger.shares.size)
-  confirm(settles_at >= @ledger.shares[index].settles_at)
   @ledger.remove(index, settles_at, @now)
   confirm(index < @roster.numbers.size)
   @roster.remove(index)
@@ -680,12 +676,16 @@ fn Scheduler.index_to_change(self, id: ReservationId) -> Size fails Problem {
 }
 
 // It's never before the last resize settles. The deadline would say as much, unless a very long
-// period has put that beyond the clock's range.
-fn Scheduler.settling_time(self, index: Size, now: MonotonicTime) -> MonotonicTime {
+// period has put that beyond the clock's range. This is inline so that its callers know what it
+// confirms, which the ledger requires of a change.
+inline fn Scheduler.settling_time(self, index: Size, now: MonotonicTime) -> MonotonicTime {
   require index < @reservations.size
 
-  confirm(index < @ledger.shares.size)
-  @reservations[index].settles_at(max(max(@now, now), @ledger.shares[index].settles_at))
+  confirm(index < @ledger.reserved <= @ledger.shares.size)
+  resize_settles_at = @ledger.shares[index].settles_at
+  settles_at = @reservations[index].settles_at(max(max(@now, now), resize_settles_at))
+  confirm(settles_at >= resize_settles_at)
+  settles_at
 }
 
 fn Scheduler.add_reservation(
@@ -1009,6 +1009,11 @@ spec fn Scheduler.has_changed_only(self, id: ReservationId, before: Scheduler<Jo
   @reservations.size == before.reservations.size and every index, each in before.reservations {
     index == @index_of(id) or identical(@reservations[index], each)
   }
+}
+
+// Whether it's in a wait that lasts at least until a time.
+internal spec fn Scheduler.is_waiting_until(self, time: MonotonicTime) -> Bool {
+  @running is none and time <= @wait_or_slice_end
 }
 
 // Whether another scheduler's reservations differ only in when their waits were over, before `end`.

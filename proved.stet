@@ -1,7 +1,7 @@
 // Rules about several calls, stated with nothing but what a user can see. This file is only here
 // for its proofs, and can't be imported.
 
-import ./budgets { Policy, Problem, ReservationId, Scheduler }
+import ./budgets { Decision, Policy, Problem, ReservationId, Scheduler }
 
 // An exhausted reservation has budget again at the time that `status` gave, and not before.
 pub fn resumes_when_status_said(
@@ -75,20 +75,8 @@ pub fn idle_time_is_owed_to_nobody(
 ) -> Bool fails Problem {
   claim if succeeds { result }
 
-  is_idle_until_later = match scheduler.next(now) {
-    :run(_, _) => false
-    :wait_until(end) => later <= end
-    :idle => true
-  }
-
-  if not is_idle_until_later or arrival > later { return true }
-
-  // It gets the same budget and deadline as a job that has only just arrived.
-  var fresh = copy scheduler
-  fresh.submit(id, 0, later)
-  scheduler.submit(id, 0, arrival)
-  proof scheduler.arrival_is_ignored(fresh, id, later, later)
-  agree_after_asking(edit scheduler, edit fresh, id, later)
+  if not is_idle_until(scheduler.next(now), later) or arrival > later { return true }
+  counts_as_just_arrived(edit scheduler, id, arrival, later)
 }
 
 // That holds from a report that leaves nothing to run, even if the caller sleeps without asking.
@@ -104,19 +92,9 @@ pub fn idle_time_after_a_report_is_owed_to_nobody(
 
   if unfinished is some(job) { scheduler.pause(used, job) } else { scheduler.finish(used) }
   var asker = copy scheduler
-  is_idle_until_later = match asker.next(MonotonicTime.distant_past()) {
-    :run(_, _) => false
-    :wait_until(end) => later <= end
-    :idle => true
-  }
-
-  if not is_idle_until_later or arrival > later { return true }
-
-  var fresh = copy scheduler
-  fresh.submit(id, 0, later)
-  scheduler.submit(id, 0, arrival)
-  proof scheduler.arrival_is_ignored(fresh, id, later, later)
-  agree_after_asking(edit scheduler, edit fresh, id, later)
+  decision = asker.next(MonotonicTime.distant_past())
+  if not is_idle_until(decision, later) or arrival > later { return true }
+  counts_as_just_arrived(edit scheduler, id, arrival, later)
 }
 
 // Nor is a job owed any of another reservation's slice, if it's submitted during that slice.
@@ -185,6 +163,33 @@ pub fn a_removed_id_stays_unknown(
   _ = scheduler.reserve(budget, period, policy, now)
   _ = scheduler.status(id) catch :unknown_reservation { return true }
   false
+}
+
+fn is_idle_until(decision: Decision<Int>, time: MonotonicTime) -> Bool {
+  match decision {
+    :run(_, _) => false
+    :wait_until(end) => time <= end
+    :idle => true
+  }
+}
+
+// Submits a job, and asks what to do at `now`. Returns whether it gets the same budget and deadline
+// as a job that has only just arrived.
+fn counts_as_just_arrived(
+  edit scheduler: Scheduler<Int>,
+  id: ReservationId,
+  arrival: MonotonicTime,
+  now: MonotonicTime,
+) -> Bool fails Problem {
+  proved require arrival <= now and scheduler.is_waiting_until(now)
+
+  claim if succeeds { result }
+
+  var fresh = copy scheduler
+  fresh.submit(id, 0, now)
+  scheduler.submit(id, 0, arrival)
+  proof scheduler.arrival_is_ignored(fresh, id, now, now)
+  agree_after_asking(edit scheduler, edit fresh, id, now)
 }
 
 // Asks both schedulers what to do, and compares a reservation's budget and deadline.

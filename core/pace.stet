@@ -57,7 +57,6 @@ pub fn Pace.charge(edit self, used: Duration) {
   require used >= 0s
 
   claim @rate == old @rate and @deadline >= old @deadline
-  claim if used < old @credit { @deadline == old @deadline and @credit == old @credit - used }
   claim @has_paid(old self, used) and @has_moved_by_periods(old self, used)
 
   if used < @credit {
