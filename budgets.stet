@@ -8,13 +8,13 @@ pub module
 
 must only panic explicitly
 
-part scheduler/specs, core/proofs/budgets
+part scheduler/lengthening, scheduler/specs, core/proofs/budgets
 
 import ./core/account
 import ./core/agenda { Agenda, Entry }
 import ./core/capacity
 import ./core/ledger { Ledger }
-import ./core/lengthening { Lengthening, Rival }
+import ./core/pace { Pace }
 import ./core/rate { Rate }
 import ./core/reservation { Queued, Reservation }
 import ./core/roster { Roster }
@@ -746,164 +746,6 @@ fn Scheduler.report(edit self, used: Duration, take unfinished: Job?) fails Prob
   @wait_or_slice_end = if is_idle { wakeup } else { min(@wait_or_slice_end, end) }
 }
 
-// Lengthens the slice that has just been granted toward its reservation's shortest slice.
-fn Scheduler.lengthen(edit self, slice: TimeSlice) -> TimeSlice {
-  proved require @running == slice and slice.start == @now
-  proved require @reservations.get(@index_of(slice.reservation)) is some(own)
-    and 0s < slice.length <= own.pace.credit
-  proved require every other in @reservations {
-    match other.state {
-      :waiting(until) => slice.length <= until - @now
-      :ready => @reservations[@index_of(slice.reservation)].pace.deadline <= other.pace.deadline
-      :idle | :running => true
-    }
-  }
-
-  spec chosen = (old @reservations)[(old self).index_of(slice.reservation)]
-  spec longest = min(chosen.shortest_slice, chosen.account.remaining(chosen.pace))
-
-  claim @running == result and result == TimeSlice { ..slice, length: result.length }
-  claim @has_only_set_expected(old self)
-  claim slice.length <= result.length <= max(slice.length, longest)
-  claim result.length <= chosen.pace.rate.budget
-  claim result.length >= longest or @must_give_way(result)
-  claim @holds_up_no_sporadic_job(result)
-  claim every other in @reservations {
-    if other.state is :waiting(until) and until < @now + result.length { other.is_expected }
-  }
-
-  index = @index_of(slice.reservation)
-  confirm(index < @reservations.size)
-  pace = @reservations[index].pace
-  wanted = min(@reservations[index].shortest_slice, @reservations[index].account.remaining(pace))
-  if wanted <= slice.length { return slice }
-
-  confirm(wanted <= pace.rate.budget)
-  var lengthening = Lengthening.new(@now, pace, wanted, @ledger.capacity.limit)
-  @add_ready_rivals(edit lengthening)
-  spec before = @reservations
-  @add_waiting_rivals(edit lengthening)
-  prove every place, each in before { as_rival(@reservations[place], @now) == as_rival(each, @now) }
-
-  prove every rival in lengthening.rivals { @is_rival(rival) }
-  prove every other in @reservations {
-    if other.state is :ready { lengthening.allows_for(as_rival(other, @now)) }
-  }
-
-  lengthened = TimeSlice { ..slice, length: lengthening.length() }
-  prove every other in @reservations {
-    if other.account is :sporadic(_) and other.state is :ready | :waiting(_) {
-      lengthened.length <= lengthening.time_until_turn(as_rival(other, @now))
-    }
-  }
-
-  spec end = @now + lengthened.length
-  prove every other in @reservations {
-    spec rival = as_rival(other, @now)
-    if other.state is :ready | :waiting(_) and rival.start - @now <= lengthened.length {
-      other.can_run(end) and other.pace_at(end, @now) == rival.pace
-    }
-  }
-
-  @running = lengthened
-  @wait_or_slice_end = @now + lengthened.length
-  lengthened
-}
-
-// Adds the reservations that are ready, and would go first once the slice's own deadline moves.
-fn Scheduler.add_ready_rivals(edit self, edit lengthening: Lengthening) {
-  proved require lengthening.start == @now
-
-  claim @has_only_set_expected(old self) and identical(@reservations, old @reservations)
-  claim @running == old @running and lengthening.is_grown_from(old lengthening)
-  claim every rival in lengthening.rivals {
-    (old lengthening).rivals.has(rival) or @is_rival(rival)
-  }
-
-  claim every other in @reservations {
-    if other.state is :ready { lengthening.allows_for(as_rival(other, @now)) }
-  }
-
-  var taken = List<Entry>()
-  while @ready.first() is some(entry) {
-    decreases @ready.size()
-    invariant every each: Entry {
-      @ready.count(each) + taken.count(other => other == each) == (old @ready).count(each)
-    }
-
-    invariant every each in taken {
-      @reservations.get(each.index) is some(other) and lengthening.rivals.has(as_rival(other, @now))
-    }
-
-    confirm(entry.index < @reservations.size)
-    rival = as_rival(@reservations[entry.index], @now)
-    if lengthening.time_until_turn(rival) >= lengthening.longest() { break }
-
-    lengthening.add(rival)
-    _ = @ready.take_first()
-    taken.push(entry)
-  }
-
-  prove every index, other in @reservations {
-    if other.state is :ready {
-      spec own = Entry { time: other.pace.deadline, index }
-      taken.has(own) or @ready.count(own) > 0
-    }
-  }
-
-  prove if @ready.first() is some(first) {
-    @reservations.get(first.index) is some(other) and other.is_ready_by(first.time)
-  }
-
-  @ready.put_back(taken)
-}
-
-// Adds the reservations whose wait is over during the slice, and has them keep their deadlines.
-fn Scheduler.add_waiting_rivals(edit self, edit lengthening: Lengthening) {
-  claim @has_only_set_expected(old self)
-  claim @running == old @running and lengthening.is_grown_from(old lengthening)
-  claim every rival in lengthening.rivals {
-    (old lengthening).rivals.has(rival) or @is_rival(rival)
-  }
-
-  claim every other in @reservations {
-    if other.state is :waiting(until) and until - @now < lengthening.longest() {
-      other.is_expected and lengthening.rivals.has(as_rival(other, @now))
-    }
-  }
-
-  var taken = List<Entry>()
-  while @waiting.first() is some(entry) and entry.time - @now < lengthening.longest() {
-    decreases @waiting.size()
-
-    // Each entry is either still there, or has been taken.
-    invariant every each: Entry {
-      @waiting.count(each) + taken.count(other => other == each) == (old @waiting).count(each)
-    }
-
-    invariant every each in taken {
-      @reservations.get(each.index) is some(other)
-        and other.is_expected
-        and lengthening.rivals.has(as_rival(other, @now))
-    }
-
-    confirm(entry.index < @reservations.size and @reservations[entry.index].state is :waiting(_))
-    @reservations[entry.index].set_expected()
-    lengthening.add(as_rival(@reservations[entry.index], @now))
-    _ = @waiting.take_first()
-    taken.push(entry)
-  }
-
-  prove every index, other in @reservations {
-    if other.state is :waiting(until) {
-      spec own = Entry { time: until, index }
-      taken.has(own) or @waiting.count(own) > 0
-    }
-  }
-
-  @waiting.put_back(taken)
-}
-
 // The earliest time that a new job's deadline may count from. That's `wait_or_slice_end`, except
 // that asking `next` cuts a wait short, while only a report does that to a slice. If a deadline
 // counted from any sooner, its reservation would be owed time that's gone, at the others' expense.
@@ -960,18 +802,6 @@ fn Scheduler.forgive_debts(edit self) {
   }
 
   @debtors.clear()
-}
-
-// When a reservation that's ready or waiting can start, and the pace that it will have then.
-fn as_rival<Job: Owned>(reservation: Reservation<Job>, now: MonotonicTime) -> Rival {
-  is_sporadic = reservation.account is :sporadic(_)
-  var rival = Rival { start: now, pace: reservation.pace, is_sporadic }
-  if reservation.state is :waiting(until) {
-    rival.start = until
-    rival.pace.wake(until)
-  }
-
-  rival
 }
 
 fn add_to_agenda<Job: Owned>(

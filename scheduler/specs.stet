@@ -243,3 +243,17 @@ spec fn Scheduler.holds_up_no_sporadic_job(self, slice: TimeSlice) -> Bool {
     }
   }
 }
+
+// Whether a rival has been added, or wouldn't go first before the slice ends.
+spec fn Lengthening.allows_for(self, rival: Rival) -> Bool {
+  @rivals.has(rival) or @longest() <= @time_until_turn(rival)
+}
+
+// Whether all that has happened to it is that rivals were added.
+spec fn Lengthening.is_grown_from(self, before: Lengthening) -> Bool {
+  @start == before.start
+    and @pace == before.pace
+    and @wanted == before.wanted
+    and @longest() <= before.longest()
+    and every rival in before.rivals { @rivals.has(rival) }
+}

@@ -1,0 +1,279 @@
+// How far a slice can be lengthened without making another reservation miss a deadline.
+//
+// It does no harm while its own deadline is the earliest. After that it holds up work that should
+// go first, which is safe only if that can be made up in time that nobody can claim. Capacity
+// that's free doesn't count, since it may be reserved as soon as the slice ends. Sporadic work
+// can't make it up at all, since a delay puts off its refills too.
+
+part of budgets
+
+// Another reservation, which can run from `start` on, with that pace.
+data Rival { start: MonotonicTime, pace: Pace, is_sporadic: Bool }
+
+// A slice with more rivals than this holds up none of them. Judging a whole crowd for each short
+// slice would take longer than running it.
+const max_rivals = 8
+
+// A slice that begins at `start`, for a reservation with that pace, and its rivals so far.
+type Lengthening {
+  start: MonotonicTime,
+  pace: Pace,
+  wanted: Duration,
+  rivals: List<Rival> = [],
+  capacity: Percent,
+  harmless: Duration,  // The time until one of the rivals would go first.
+}
+  claim @harmless <= @wanted <= @pace.rate.budget
+  claim every rival in @rivals { @harmless <= @time_until_turn(rival) }
+  claim @harmless == @wanted or any rival in @rivals { @harmless == @time_until_turn(rival) }
+
+// Lengthens the slice that has just been granted toward its reservation's shortest slice.
+fn Scheduler.lengthen(edit self, slice: TimeSlice) -> TimeSlice {
+  proved require @running == slice and slice.start == @now
+  proved require @reservations.get(@index_of(slice.reservation)) is some(own)
+    and 0s < slice.length <= own.pace.credit
+  proved require every other in @reservations {
+    match other.state {
+      :waiting(until) => slice.length <= until - @now
+      :ready => @reservations[@index_of(slice.reservation)].pace.deadline <= other.pace.deadline
+      :idle | :running => true
+    }
+  }
+
+  spec chosen = (old @reservations)[(old self).index_of(slice.reservation)]
+  spec longest = min(chosen.shortest_slice, chosen.account.remaining(chosen.pace))
+
+  claim @running == result and result == TimeSlice { ..slice, length: result.length }
+  claim @has_only_set_expected(old self)
+  claim slice.length <= result.length <= max(slice.length, longest)
+  claim result.length <= chosen.pace.rate.budget
+  claim result.length >= longest or @must_give_way(result)
+  claim @holds_up_no_sporadic_job(result)
+  claim every other in @reservations {
+    if other.state is :waiting(until) and until < @now + result.length { other.is_expected }
+  }
+
+  index = @index_of(slice.reservation)
+  confirm(index < @reservations.size)
+  pace = @reservations[index].pace
+  wanted = min(@reservations[index].shortest_slice, @reservations[index].account.remaining(pace))
+  if wanted <= slice.length { return slice }
+
+  confirm(wanted <= pace.rate.budget)
+  var lengthening = Lengthening.new(@now, pace, wanted, @ledger.capacity.limit)
+  @add_ready_rivals(edit lengthening)
+  spec before = @reservations
+  @add_waiting_rivals(edit lengthening)
+  prove every place, each in before { as_rival(@reservations[place], @now) == as_rival(each, @now) }
+
+  prove every rival in lengthening.rivals { @is_rival(rival) }
+  prove every other in @reservations {
+    if other.state is :ready { lengthening.allows_for(as_rival(other, @now)) }
+  }
+
+  lengthened = TimeSlice { ..slice, length: lengthening.length() }
+  prove every other in @reservations {
+    if other.account is :sporadic(_) and other.state is :ready | :waiting(_) {
+      lengthened.length <= lengthening.time_until_turn(as_rival(other, @now))
+    }
+  }
+
+  spec end = @now + lengthened.length
+  prove every other in @reservations {
+    spec rival = as_rival(other, @now)
+    if other.state is :ready | :waiting(_) and rival.start - @now <= lengthened.length {
+      other.can_run(end) and other.pace_at(end, @now) == rival.pace
+    }
+  }
+
+  @running = lengthened
+  @wait_or_slice_end = @now + lengthened.length
+  lengthened
+}
+
+// Adds the reservations that are ready, and would go first once the slice's own deadline moves.
+fn Scheduler.add_ready_rivals(edit self, edit lengthening: Lengthening) {
+  proved require lengthening.start == @now
+
+  claim @has_only_set_expected(old self) and identical(@reservations, old @reservations)
+  claim @running == old @running and lengthening.is_grown_from(old lengthening)
+  claim every rival in lengthening.rivals {
+    (old lengthening).rivals.has(rival) or @is_rival(rival)
+  }
+
+  claim every other in @reservations {
+    if other.state is :ready { lengthening.allows_for(as_rival(other, @now)) }
+  }
+
+  var taken = List<Entry>()
+  while @ready.first() is some(entry) {
+    decreases @ready.size()
+    invariant every each: Entry {
+      @ready.count(each) + taken.count(other => other == each) == (old @ready).count(each)
+    }
+
+    invariant every each in taken {
+      @reservations.get(each.index) is some(other) and lengthening.rivals.has(as_rival(other, @now))
+    }
+
+    confirm(entry.index < @reservations.size)
+    rival = as_rival(@reservations[entry.index], @now)
+    if lengthening.time_until_turn(rival) >= lengthening.longest() { break }
+
+    lengthening.add(rival)
+    _ = @ready.take_first()
+    taken.push(entry)
+  }
+
+  prove every index, other in @reservations {
+    if other.state is :ready {
+      spec own = Entry { time: other.pace.deadline, index }
+      taken.has(own) or @ready.count(own) > 0
+    }
+  }
+
+  prove if @ready.first() is some(first) {
+    @reservations.get(first.index) is some(other) and other.is_ready_by(first.time)
+  }
+
+  @ready.put_back(taken)
+}
+
+// Adds the reservations whose wait is over during the slice, and has them keep their deadlines.
+fn Scheduler.add_waiting_rivals(edit self, edit lengthening: Lengthening) {
+  claim @has_only_set_expected(old self)
+  claim @running == old @running and lengthening.is_grown_from(old lengthening)
+  claim every rival in lengthening.rivals {
+    (old lengthening).rivals.has(rival) or @is_rival(rival)
+  }
+
+  claim every other in @reservations {
+    if other.state is :waiting(until) and until - @now < lengthening.longest() {
+      other.is_expected and lengthening.rivals.has(as_rival(other, @now))
+    }
+  }
+
+  var taken = List<Entry>()
+  while @waiting.first() is some(entry) and entry.time - @now < lengthening.longest() {
+    decreases @waiting.size()
+
+    // Each entry is either still there, or has been taken.
+    invariant every each: Entry {
+      @waiting.count(each) + taken.count(other => other == each) == (old @waiting).count(each)
+    }
+
+    invariant every each in taken {
+      @reservations.get(each.index) is some(other)
+        and other.is_expected
+        and lengthening.rivals.has(as_rival(other, @now))
+    }
+
+    confirm(entry.index < @reservations.size and @reservations[entry.index].state is :waiting(_))
+    @reservations[entry.index].set_expected()
+    lengthening.add(as_rival(@reservations[entry.index], @now))
+    _ = @waiting.take_first()
+    taken.push(entry)
+  }
+
+  prove every index, other in @reservations {
+    if other.state is :waiting(until) {
+      spec own = Entry { time: until, index }
+      taken.has(own) or @waiting.count(own) > 0
+    }
+  }
+
+  @waiting.put_back(taken)
+}
+
+// When a reservation that's ready or waiting can start, and the pace that it will have then.
+fn as_rival<Job: Owned>(reservation: Reservation<Job>, now: MonotonicTime) -> Rival {
+  is_sporadic = reservation.account is :sporadic(_)
+  var rival = Rival { start: now, pace: reservation.pace, is_sporadic }
+  if reservation.state is :waiting(until) {
+    rival.start = until
+    rival.pace.wake(until)
+  }
+
+  rival
+}
+
+fn Lengthening.new(
+  start: MonotonicTime,
+  pace: Pace,
+  wanted: Duration,
+  capacity: Percent,
+) -> Lengthening {
+  require wanted <= pace.rate.budget
+
+  Lengthening { start, pace, wanted, capacity, harmless: wanted }
+}
+
+fn Lengthening.add(edit self, rival: Rival) {
+  claim @is_grown_from(old self) and @rivals == old @rivals + [rival]
+
+  @harmless = min(@harmless, @time_until_turn(rival))
+  @rivals.push(rival)
+}
+
+// The longest that the slice may yet be. A rival that could only come in after that can't matter.
+fn Lengthening.longest(self) -> Duration {
+  if @rivals.size > max_rivals { @harmless } else { @wanted }
+}
+
+// Returns the `wanted` length if every rival can wait that long. Otherwise it's the time until one
+// of them would go first.
+fn Lengthening.length(self) -> Duration {
+  claim result <= @longest() <= @wanted
+  claim result == @wanted or any rival in @rivals {
+    rival.start - @start <= result and rival.pace.deadline < @pace.deadline_after(result)
+  }
+
+  claim every rival in @rivals {
+    if rival.is_sporadic { result <= @time_until_turn(rival) }
+  }
+
+  if @longest() == @harmless { return @harmless }
+
+  var held_up = @rivals.filter(rival => @time_until_turn(rival) < @wanted)
+  if held_up.any(rival => rival.is_sporadic) { return @harmless }
+  held_up.sort_by(rival => rival.pace.deadline)
+
+  // The slice may be reported at any time between the two. The margin is concave in that time, so
+  // it's enough to try both ends, as long as they agree on whether its own share counts.
+  is_ahead = @lead_after(@harmless) >= 0s
+  can_wait = @can_wait(held_up, @harmless, is_ahead) and @can_wait(held_up, @wanted, is_ahead)
+  if can_wait { @wanted } else { @harmless }
+}
+
+// How long it is until a rival can run and has the earlier deadline. A slice is never longer than a
+// budget, so its own deadline moves once at most.
+fn Lengthening.time_until_turn(self, rival: Rival) -> Duration {
+  if rival.pace.deadline < @pace.deadline {
+    rival.start - @start
+  } else if rival.pace.deadline < @pace.deadline + @pace.rate.period {
+    max(rival.start - @start, @pace.credit)
+  } else {
+    @pace.rate.budget
+  }
+}
+
+// Whether the rivals, which are in order of deadline, can all catch up once `used` has been spent.
+fn Lengthening.can_wait(self, rivals: [Rival], used: Duration, is_ahead: Bool) -> Bool {
+  end = @start + used
+  var owed = 0s
+  for rival in rivals {
+    left = rival.pace.deadline - end
+    if left <= 0s { return false }
+
+    // Nobody can claim what's beyond the capacity, or a share that was spent in advance. That's
+    // held even if its reservation is resized or removed.
+    var spare = Int(i128(left.micros()) * (100 - @capacity) / 100) * 1us
+    if is_ahead { spare += min(@lead_after(used), @pace.rate.share_of(left)) }
+    owed += max(-rival.pace.lead_at(end), 0s)
+    if owed > spare { return false }
+  }
+
+  true
+}
+
+fn Lengthening.lead_after(self, used: Duration) -> Duration { @pace.lead_at(@start + used) + used }
