@@ -45,7 +45,6 @@ pub fn Agenda.take_first(edit self) -> Entry? {
   @entries.pop(is_before)
 }
 
-// Taking out the first few entries and putting them back saves looking at all the others.
 pub fn Agenda.put_back(edit self, taken: [Entry]) {
   claim every entry: Entry {
     @count(entry) == (old self).count(entry) + taken.count(each => each == entry)

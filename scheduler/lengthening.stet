@@ -4,14 +4,17 @@
 // go first, which is safe only if that can be made up in time that nobody can claim. Capacity
 // that's free doesn't count, since it may be reserved as soon as the slice ends. Sporadic work
 // can't make it up at all, since a delay puts off its refills too.
+//
+// `Scheduler.lengthen` finds the slice's rivals, and `Lengthening.length` then judges them.
 
 part of budgets
 
 // Another reservation, which can run from `start` on, with that pace.
 data Rival { start: MonotonicTime, pace: Pace, is_sporadic: Bool }
 
-// A slice with more rivals than this holds up none of them. Judging a whole crowd for each short
-// slice would take longer than running it.
+// The agenda that rivals are looked for in.
+type Source = ready | waiting
+
 const max_rivals = 8
 
 // A slice that begins at `start`, for a reservation with that pace, and its rivals so far.
@@ -61,12 +64,12 @@ fn Scheduler.lengthen(edit self, slice: TimeSlice) -> TimeSlice {
 
   confirm(wanted <= pace.rate.budget)
   var lengthening = Lengthening.new(@now, pace, wanted, @ledger.capacity.limit)
-  @add_ready_rivals(edit lengthening)
+  @add_rivals(:ready, edit lengthening)
   spec before = @reservations
-  @add_waiting_rivals(edit lengthening)
+  @add_rivals(:waiting, edit lengthening)
   prove every place, each in before { as_rival(@reservations[place], @now) == as_rival(each, @now) }
 
-  prove every rival in lengthening.rivals { @is_rival(rival) }
+  prove every rival in lengthening.rivals { @has_reservation_for(rival) }
   prove every other in @reservations {
     if other.state is :ready { lengthening.allows_for(as_rival(other, @now)) }
   }
@@ -91,98 +94,82 @@ fn Scheduler.lengthen(edit self, slice: TimeSlice) -> TimeSlice {
   lengthened
 }
 
-// Adds the reservations that are ready, and would go first once the slice's own deadline moves.
-fn Scheduler.add_ready_rivals(edit self, edit lengthening: Lengthening) {
+// Adds the rivals that are in one of the agendas, and has those that are waiting keep their
+// deadlines. An agenda only shows its first entry, so each rival is taken out to see the next, and
+// they're all put back afterward. That saves looking at every other reservation.
+fn Scheduler.add_rivals(edit self, source: Source, edit lengthening: Lengthening) {
   proved require lengthening.start == @now
 
-  claim @has_only_set_expected(old self) and identical(@reservations, old @reservations)
-  claim @running == old @running and lengthening.is_grown_from(old lengthening)
-  claim every rival in lengthening.rivals {
-    (old lengthening).rivals.has(rival) or @is_rival(rival)
-  }
-
-  claim every other in @reservations {
-    if other.state is :ready { lengthening.allows_for(as_rival(other, @now)) }
-  }
-
-  var taken = List<Entry>()
-  while @ready.first() is some(entry) {
-    decreases @ready.size()
-    invariant every each: Entry {
-      @ready.count(each) + taken.count(other => other == each) == (old @ready).count(each)
-    }
-
-    invariant every each in taken {
-      @reservations.get(each.index) is some(other) and lengthening.rivals.has(as_rival(other, @now))
-    }
-
-    confirm(entry.index < @reservations.size)
-    rival = as_rival(@reservations[entry.index], @now)
-    if lengthening.time_until_turn(rival) >= lengthening.longest() { break }
-
-    lengthening.add(rival)
-    _ = @ready.take_first()
-    taken.push(entry)
-  }
-
-  prove every index, other in @reservations {
-    if other.state is :ready {
-      spec own = Entry { time: other.pace.deadline, index }
-      taken.has(own) or @ready.count(own) > 0
-    }
-  }
-
-  prove if @ready.first() is some(first) {
-    @reservations.get(first.index) is some(other) and other.is_ready_by(first.time)
-  }
-
-  @ready.put_back(taken)
-}
-
-// Adds the reservations whose wait is over during the slice, and has them keep their deadlines.
-fn Scheduler.add_waiting_rivals(edit self, edit lengthening: Lengthening) {
   claim @has_only_set_expected(old self)
   claim @running == old @running and lengthening.is_grown_from(old lengthening)
   claim every rival in lengthening.rivals {
-    (old lengthening).rivals.has(rival) or @is_rival(rival)
+    (old lengthening).rivals.has(rival) or @has_reservation_for(rival)
   }
 
-  claim every other in @reservations {
-    if other.state is :waiting(until) and until - @now < lengthening.longest() {
-      other.is_expected and lengthening.rivals.has(as_rival(other, @now))
+  claim if source is :ready {
+    identical(@reservations, old @reservations) and every other in @reservations {
+      if other.state is :ready { lengthening.allows_for(as_rival(other, @now)) }
     }
   }
 
+  claim if source is :waiting {
+    every other in @reservations {
+      if other.state is :waiting(until) and until - @now < lengthening.longest() {
+        other.is_expected and lengthening.rivals.has(as_rival(other, @now))
+      }
+    }
+  }
+
+  edit agenda = if source is :ready { @ready } else { @waiting }
+  spec whole = agenda
   var taken = List<Entry>()
-  while @waiting.first() is some(entry) and entry.time - @now < lengthening.longest() {
-    decreases @waiting.size()
+  while agenda.first() is some(entry) {
+    decreases agenda.size()
+    invariant @reservations.size == old @reservations.size
+    invariant every index, each in old @reservations {
+      @reservations[index].is_same_or_expected(each)
+    }
 
     // Each entry is either still there, or has been taken.
     invariant every each: Entry {
-      @waiting.count(each) + taken.count(other => other == each) == (old @waiting).count(each)
+      agenda.count(each) + taken.count(other => other == each) == whole.count(each)
     }
 
     invariant every each in taken {
       @reservations.get(each.index) is some(other)
-        and other.is_expected
+        and (source is :ready or other.is_expected)
         and lengthening.rivals.has(as_rival(other, @now))
     }
 
-    confirm(entry.index < @reservations.size and @reservations[entry.index].state is :waiting(_))
-    @reservations[entry.index].set_expected()
-    lengthening.add(as_rival(@reservations[entry.index], @now))
-    _ = @waiting.take_first()
+    confirm(entry.index < @reservations.size)
+    edit reservation = @reservations[entry.index]
+    if not lengthening.is_rivaled_by(reservation) { break }
+
+    if reservation.state is :waiting(_) { reservation.set_expected() }
+    lengthening.add(as_rival(reservation, @now))
+    _ = agenda.take_first()
     taken.push(entry)
   }
 
   prove every index, other in @reservations {
-    if other.state is :waiting(until) {
-      spec own = Entry { time: until, index }
-      taken.has(own) or @waiting.count(own) > 0
+    if source is :ready and other.state is :ready {
+      spec own = Entry { time: other.pace.deadline, index }
+      taken.has(own) or agenda.count(own) > 0
     }
   }
 
-  @waiting.put_back(taken)
+  prove every index, other in @reservations {
+    if source is :waiting and other.state is :waiting(until) {
+      spec own = Entry { time: until, index }
+      taken.has(own) or agenda.count(own) > 0
+    }
+  }
+
+  prove if source is :ready and agenda.first() is some(first) {
+    @reservations.get(first.index) is some(other) and other.is_ready_by(first.time)
+  }
+
+  agenda.put_back(taken)
 }
 
 // When a reservation that's ready or waiting can start, and the pace that it will have then.
@@ -215,13 +202,24 @@ fn Lengthening.add(edit self, rival: Rival) {
   @rivals.push(rival)
 }
 
-// The longest that the slice may yet be. A rival that could only come in after that can't matter.
-fn Lengthening.longest(self) -> Duration {
-  if @rivals.size > max_rivals { @harmless } else { @wanted }
+// Whether a reservation that's ready or waiting is a rival. One that's waiting is if it can start
+// during the slice, and one that's ready is if it would go first once the slice's deadline moves.
+fn Lengthening.is_rivaled_by<Job: Owned>(self, other: Reservation<Job>) -> Bool {
+  if other.state is :waiting(until) { return until - @start < @longest() }
+  @time_until_turn(as_rival(other, @start)) < @longest()
 }
 
-// Returns the `wanted` length if every rival can wait that long. Otherwise it's the time until one
-// of them would go first.
+// In a crowd, a slice holds up none of its rivals. Judging a whole crowd for each short slice would
+// take longer than running it.
+fn Lengthening.is_crowded(self) -> Bool { @rivals.size > max_rivals }
+
+// The longest that the slice may yet be.
+fn Lengthening.longest(self) -> Duration {
+  if @is_crowded() { @harmless } else { @wanted }
+}
+
+// Returns the `wanted` length if every rival may be kept waiting that long. Otherwise it's the time
+// until one of them would go first.
 fn Lengthening.length(self) -> Duration {
   claim result <= @longest() <= @wanted
   claim result == @wanted or any rival in @rivals {
@@ -232,7 +230,8 @@ fn Lengthening.length(self) -> Duration {
     if rival.is_sporadic { result <= @time_until_turn(rival) }
   }
 
-  if @longest() == @harmless { return @harmless }
+  if @harmless == @wanted { return @wanted }
+  if @is_crowded() { return @harmless }
 
   var held_up = @rivals.filter(rival => @time_until_turn(rival) < @wanted)
   if held_up.any(rival => rival.is_sporadic) { return @harmless }

@@ -215,7 +215,7 @@ spec fn Scheduler.may_be_lengthened(self, slice: TimeSlice) -> Bool {
     and slice.length <= chosen.shortest_slice
 }
 
-spec fn Scheduler.is_rival(self, rival: Rival) -> Bool {
+spec fn Scheduler.has_reservation_for(self, rival: Rival) -> Bool {
   any other in @reservations {
     other.state is :ready | :waiting(_) and rival == as_rival(other, @now)
   }
