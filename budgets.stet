@@ -163,7 +163,7 @@ pub type Scheduler<Job: Owned> {
 
   claim if @running is some(slice) {
     @index_of(slice.reservation) < @reservations.size
-      and @reservations[@index_of(slice.reservation)].account.is_at(slice.start)
+      and @owner_of(slice).account.is_at(slice.start)
       and @wait_or_slice_end == slice.start + slice.length
   }
 
@@ -326,8 +326,8 @@ pub fn Scheduler.set_shortest_slice(edit self, id: ReservationId, length: Durati
   claim if fails { identical(self, old self) }
   claim @now == old @now and @running == old @running and @has_changed_only(id, old self)
   claim if succeeds {
-    spec was = (old @reservations)[@index_of(id)]
-    spec changed = @reservations[@index_of(id)]
+    spec was = (old self).reservation(id)
+    spec changed = @reservation(id)
     changed.shortest_slice == length
       and changed.has_jobs_and_budget_of(was)
       and changed.is_expected == was.is_expected
@@ -359,23 +359,22 @@ pub fn Scheduler.submit(edit self, id: ReservationId, take job: Job, arrival: Mo
   // The job goes behind those that are already queued.
   claim if succeeds {
     identical(
-      @reservations[@index_of(id)].queue.items(),
-      (old @reservations)[@index_of(id)].queue.items()
-        + [Queued { job, arrival: max(arrival, @now) }],
+      @reservation(id).queue.items(),
+      (old self).reservation(id).queue.items() + [Queued { job, arrival: max(arrival, @now) }],
     )
   }
 
   // No budget or deadline changes, not even its own reservation's.
   claim @now == old @now and @running == old @running and @has_changed_only(id, old self)
   claim if succeeds {
-    identical(@reservations[@index_of(id)].account, (old @reservations)[@index_of(id)].account)
-      and @reservations[@index_of(id)].pace == (old @reservations)[@index_of(id)].pace
+    identical(@reservation(id).account, (old self).reservation(id).account)
+      and @reservation(id).pace == (old self).reservation(id).pace
   }
 
   // A reservation that had no job doesn't go on under its old deadline, but waits to be woken.
   claim if succeeds {
-    spec was = (old @reservations)[@index_of(id)].state
-    spec state = @reservations[@index_of(id)].state
+    spec was = (old self).reservation(id).state
+    spec state = @reservation(id).state
     if was is :idle { state is :waiting(_) } else { state == was }
   }
 
@@ -402,12 +401,7 @@ pub fn Scheduler.next(edit self, now: MonotonicTime) -> Decision<Job> fails Prob
   }
 
   claim if fails { identical(self, old self) }
-
   claim if succeeds { @now == max(old @now, now) }
-
-  // The last wait ended when it said that it would, or now if that's sooner.
-  spec new_jobs_from = min(old @wait_or_slice_end, max(old @now, now))
-
   claim if succeeds {
     @wait_or_slice_end == match result {
       :run(slice, _) => slice.start + slice.length
@@ -416,31 +410,47 @@ pub fn Scheduler.next(edit self, now: MonotonicTime) -> Decision<Job> fails Prob
     }
   }
 
-  // A held share is freed when it settles, or as soon as there's nothing to run.
-  claim if succeeds {
-    spec freed_until = if result is :run(_, _) { @now } else { MonotonicTime.distant_future() }
-    @ledger.has_released(old @ledger, freed_until)
+  // The last wait ended when it said that it would, or now if that's sooner.
+  spec new_jobs_from = min(old @wait_or_slice_end, max(old @now, now))
+
+  // What runs. Something does whenever a job has arrived and has budget, and only such a job runs.
+  // No reservation that could run is passed over, except for one whose deadline is no later.
+  claim if succeeds { (result is :run(_, _)) == (old self).has_work_at(@now) }
+  claim if succeeds and result is :run(slice, _) {
+    @running == slice and slice.start == @now and (old self).owner_of(slice).has_work_at(@now)
   }
 
-  // Once there's nothing to run, no constant-bandwidth reservation owes anything. Whenever it next
-  // has a job, that gets the whole budget and a fresh deadline.
-  claim if succeeds and result is not :run(_, _) {
-    every each in @reservations {
-      every time: MonotonicTime {
-        if each.account is :constant_bandwidth and time >= @now { each.is_settled_at(time) }
+  claim if succeeds {
+    every other in @reservations {
+      if other.can_run(@now) {
+        result is :run(slice, _) and @owner_of(slice).pace.deadline <= other.pace.deadline
       }
     }
   }
 
-  // Something runs whenever a job has arrived and has budget, and only such a job runs.
-  claim if succeeds { (result is :run(_, _)) == (old self).has_work_at(@now) }
+  claim if succeeds and result is :run(slice, _) { @is_oldest_in_tie(slice) }
+  claim if succeeds { @has_only_handed_over(old self, result) }
+
+  // How long its slice is. It's never empty, and never longer than the remaining budget. It ends
+  // only when that's spent, when its deadline is about to move, or when another reservation can
+  // start. If that's too short, it's lengthened, unless it gives way to an earlier deadline.
   claim if succeeds and result is :run(slice, _) {
-    @running == slice
-      and slice.start == @now
-      and (old @reservations)[@index_of(slice.reservation)].has_work_at(@now)
+    0s < slice.length <= @owner_of(slice).status(@now, @new_jobs_from()).remaining
+      and slice.length <= @rates()[@index_of(slice.reservation)].budget
   }
 
-  // A wait ends at the very first time when something can run. It's idle only if it has no job.
+  claim if succeeds and result is :run(slice, _) {
+    spec allowed = (old self).owner_of(slice).allowance_at(@now, new_jobs_from)
+    (slice.length.micros() <= allowed or @may_be_lengthened(slice))
+      and (slice.length.micros() >= allowed or (old self).has_wakeup_during(slice))
+  }
+
+  claim if succeeds and result is :run(slice, _) { @is_long_enough(slice) or @must_give_way(slice) }
+  claim if succeeds and result is :run(slice, _) { @holds_up_no_sporadic_job(slice) }
+  claim if succeeds { @ends_in_time_for_others(result) }
+
+  // When nothing runs. A wait ends at the very first time when something can run, and it's idle
+  // only if it has no job.
   claim if succeeds and result is :wait_until(end) {
     @now < end
       and (end == MonotonicTime.distant_future() or (old self).has_work_at(end))
@@ -453,48 +463,12 @@ pub fn Scheduler.next(edit self, now: MonotonicTime) -> Decision<Job> fails Prob
     (result is :idle) == every each in old @reservations { each.queue.size == 0 }
   }
 
-  // A slice is never empty, and never longer than the remaining budget.
-  claim if succeeds and result is :run(slice, _) {
-    0s
-        < slice.length
-        <= @reservations[@index_of(slice.reservation)].status(@now, @new_jobs_from()).remaining
-      and slice.length <= @rates()[@index_of(slice.reservation)].budget
-  }
+  claim if succeeds and result is not :run(_, _) { @has_no_constant_bandwidth_debt() }
 
-  // A slice is as long as it may be. It ends only when its budget is spent, when its deadline is
-  // about to move, when another reservation can start, or at the shortest slice.
-  claim if succeeds and result is :run(slice, _) {
-    spec chosen = (old @reservations)[@index_of(slice.reservation)]
-    spec credit = chosen.pace_at(@now, new_jobs_from).credit
-    spec allowed = min(chosen.balance_at(@now, new_jobs_from), credit.micros())
-    (slice.length.micros() <= allowed or @may_be_lengthened(slice))
-      and (slice.length.micros() >= allowed or any other in old @reservations {
-        other.state is :waiting(until)
-          and until - @now <= slice.length
-          and (until == MonotonicTime.distant_future() or other.has_work_at(until))
-          and not other.has_work_at(@now)
-      })
-  }
-
-  // It's under the shortest slice only if its budget is, or if it gives way to an earlier deadline.
-  claim if succeeds and result is :run(slice, _) {
-    spec chosen = @reservations[@index_of(slice.reservation)]
-    slice.length >= min(chosen.shortest_slice, chosen.account.remaining(chosen.pace))
-      or @must_give_way(slice)
-  }
-
-  // No slice goes on past the moment when a sporadic reservation's job would go first.
-  claim if succeeds and result is :run(slice, _) { @holds_up_no_sporadic_job(slice) }
-
-  // The job is the first in its reservation's queue, and every other job stays where it was.
+  // What else changes. A held share is freed when it settles, or as soon as there's nothing to run.
   claim if succeeds {
-    @reservations.size == old @reservations.size and every index, each in old @reservations {
-      if result is :run(slice, job) and @index_of(slice.reservation) == index {
-        @reservations[index].has_handed_over(each, job)
-      } else {
-        identical(@reservations[index].queue, each.queue)
-      }
-    }
+    spec freed_until = if result is :run(_, _) { @now } else { MonotonicTime.distant_future() }
+    @ledger.has_released(old @ledger, freed_until)
   }
 
   // Asking spends nothing, and moves no deadline, except by forgiving those debts.
@@ -517,40 +491,6 @@ pub fn Scheduler.next(edit self, now: MonotonicTime) -> Decision<Job> fails Prob
         @reservations[index].is_same_or_expected(each)
       } else {
         identical(@reservations[index], each)
-      }
-    }
-  }
-
-  // A tie goes to the reservation that was made first.
-  claim if succeeds and result is :run(slice, _) {
-    every other in @reservations[..@index_of(slice.reservation)] {
-      if other.can_run(@now) {
-        @reservations[@index_of(slice.reservation)].pace.deadline < other.pace.deadline
-      }
-    }
-  }
-
-  // No reservation that could run is passed over, except for one whose deadline is no later.
-  claim if succeeds {
-    every other in @reservations {
-      if other.can_run(@now) {
-        result is :run(slice, _)
-          and @reservations[@index_of(slice.reservation)].pace.deadline <= other.pace.deadline
-      }
-    }
-  }
-
-  // No slice or wait goes on past the time when another reservation can start, unless the slice is
-  // lengthened. Even then, that reservation's deadline counts from when it could have started.
-  claim if succeeds {
-    every other in @reservations {
-      if other.state is :waiting(until) {
-        match result {
-          :run(slice, _) => (slice.length <= until - @now or @may_be_lengthened(slice))
-            and (slice.start + slice.length <= until or other.is_expected)
-          :wait_until(time) => @now < time <= until
-          :idle => false
-        }
       }
     }
   }
@@ -635,31 +575,27 @@ pub fn Scheduler.pause(edit self, used: Duration, take job: Job) fails Problem {
 // running hasn't been charged, and is taken to end as it was granted.
 pub fn Scheduler.status(self, id: ReservationId) -> Status fails Problem {
   claim if @index_of(id) < @reservations.size { succeeds } else { fails :unknown_reservation }
-  claim if succeeds {
-    result == @reservations[@index_of(id)].status(@now, @new_jobs_from())
-  }
+  claim if succeeds { result == @reservation(id).status(@now, @new_jobs_from()) }
 
-  claim if succeeds and @reservations[@index_of(id)].account.policy() == :sporadic {
+  claim if succeeds and @reservation(id).account.policy() == :sporadic {
     result.remaining.micros() + sporadic.total(result.refills)
       == @rates()[@index_of(id)].budget.micros()
   }
 
-  claim if succeeds and @reservations[@index_of(id)].account.max_refills() is some(limit) {
+  claim if succeeds and @reservation(id).account.max_refills() is some(limit) {
     result.refills.size <= limit
   }
 
   claim if succeeds { sporadic.is_in_order(result.refills) }
-  claim if succeeds {
-    result.queued_jobs == @reservations[@index_of(id)].queue.size
-  }
+  claim if succeeds { result.queued_jobs == @reservation(id).queue.size }
 
   // An exhausted reservation has budget again exactly at `resumes_at`.
-  claim if succeeds and @reservations[@index_of(id)].state is not :running {
-    @reservations[@index_of(id)].is_described_by(result, @now, @new_jobs_from())
+  claim if succeeds and @reservation(id).state is not :running {
+    @reservation(id).is_described_by(result, @now, @new_jobs_from())
   }
 
   claim if succeeds and result.resumes_at is some(time) {
-    time > @now and @reservations[@index_of(id)].account is not :constant_bandwidth
+    time > @now and @reservation(id).account is not :constant_bandwidth
   }
 
   reservation = @reservations.get(@index_of(id)) else fail :unknown_reservation

@@ -260,6 +260,16 @@ pub spec fn Reservation.balance_at(self, time: MonotonicTime, new_jobs_from: Mon
   @account.balance_at(@pace_at(time, new_jobs_from), time)
 }
 
+// The microseconds that it could run for from a time, until its budget is spent or its deadline
+// moves.
+pub spec fn Reservation.allowance_at(
+  self,
+  time: MonotonicTime,
+  new_jobs_from: MonotonicTime,
+) -> Int {
+  min(@balance_at(time, new_jobs_from), @pace_at(time, new_jobs_from).credit.micros())
+}
+
 // The credit and deadline that it would run with at a time, if no new job could start until
 // `new_jobs_from`.
 pub spec fn Reservation.pace_at(self, time: MonotonicTime, new_jobs_from: MonotonicTime) -> Pace {

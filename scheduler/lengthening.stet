@@ -38,12 +38,12 @@ fn Scheduler.lengthen(edit self, slice: TimeSlice) -> TimeSlice {
   proved require every other in @reservations {
     match other.state {
       :waiting(until) => slice.length <= until - @now
-      :ready => @reservations[@index_of(slice.reservation)].pace.deadline <= other.pace.deadline
+      :ready => @owner_of(slice).pace.deadline <= other.pace.deadline
       :idle | :running => true
     }
   }
 
-  spec chosen = (old @reservations)[(old self).index_of(slice.reservation)]
+  spec chosen = (old self).owner_of(slice)
   spec longest = min(chosen.shortest_slice, chosen.account.remaining(chosen.pace))
 
   claim @running == result and result == TimeSlice { ..slice, length: result.length }

@@ -5,6 +5,18 @@ part of budgets
 
 spec fn Scheduler.rates(self) -> [Rate] { @reservations.map(each => each.pace.rate) }
 
+spec fn Scheduler.reservation(self, id: ReservationId) -> Reservation<Job> {
+  require @index_of(id) < @reservations.size
+
+  @reservations[@index_of(id)]
+}
+
+spec fn Scheduler.owner_of(self, slice: TimeSlice) -> Reservation<Job> {
+  require @index_of(slice.reservation) < @reservations.size
+
+  @reservation(slice.reservation)
+}
+
 spec fn Scheduler.has_work_at(self, time: MonotonicTime) -> Bool {
   any each in @reservations { each.has_work_at(time) }
 }
@@ -208,6 +220,70 @@ spec fn Scheduler.has_only_set_expected(self, before: Scheduler<Job>) -> Bool {
     and identical(@ledger, before.ledger)
     and @reservations.size == before.reservations.size
     and every index, each in before.reservations { @reservations[index].is_same_or_expected(each) }
+}
+
+// Whether each older reservation that could run has a later deadline than the slice's own.
+spec fn Scheduler.is_oldest_in_tie(self, slice: TimeSlice) -> Bool {
+  index = @index_of(slice.reservation)
+  index < @reservations.size and every other in @reservations[..index] {
+    if other.can_run(@now) { @owner_of(slice).pace.deadline < other.pace.deadline }
+  }
+}
+
+// Whether any job that runs was first in its queue, and every other job is still where it was.
+spec fn Scheduler.has_only_handed_over(
+  self,
+  before: Scheduler<Job>,
+  decision: Decision<Job>,
+) -> Bool {
+  @reservations.size == before.reservations.size and every index, each in before.reservations {
+    if decision is :run(slice, job) and @index_of(slice.reservation) == index {
+      @reservations[index].has_handed_over(each, job)
+    } else {
+      identical(@reservations[index].queue, each.queue)
+    }
+  }
+}
+
+// Whether each constant-bandwidth reservation will get its whole budget and a fresh deadline,
+// whenever it next has a job.
+spec fn Scheduler.has_no_constant_bandwidth_debt(self) -> Bool {
+  every each in @reservations {
+    every time: MonotonicTime {
+      if each.account is :constant_bandwidth and time >= @now { each.is_settled_at(time) }
+    }
+  }
+}
+
+// Whether a reservation that has no work at a slice's start can start by its end.
+spec fn Scheduler.has_wakeup_during(self, slice: TimeSlice) -> Bool {
+  any other in @reservations {
+    other.state is :waiting(until)
+      and until - slice.start <= slice.length
+      and (until == MonotonicTime.distant_future() or other.has_work_at(until))
+      and not other.has_work_at(slice.start)
+  }
+}
+
+// Whether a slice or a wait is over by the time that another reservation can start. A slice that's
+// lengthened needn't be, but that reservation's deadline still counts from when it could start.
+spec fn Scheduler.ends_in_time_for_others(self, decision: Decision<Job>) -> Bool {
+  every other in @reservations {
+    if other.state is :waiting(until) {
+      match decision {
+        :run(slice, _) => (slice.length <= until - @now or @may_be_lengthened(slice))
+          and (slice.start + slice.length <= until or other.is_expected)
+        :wait_until(time) => @now < time <= until
+        :idle => false
+      }
+    }
+  }
+}
+
+// Whether a slice has its reservation's shortest slice, or else all of its remaining budget.
+spec fn Scheduler.is_long_enough(self, slice: TimeSlice) -> Bool {
+  chosen = @reservations.get(@index_of(slice.reservation)) else return false
+  slice.length >= min(chosen.shortest_slice, chosen.account.remaining(chosen.pace))
 }
 
 spec fn Scheduler.may_be_lengthened(self, slice: TimeSlice) -> Bool {
