@@ -8,6 +8,7 @@ pub module
 
 must only panic explicitly
 
+// This file has the types, the public calls and their claims. The parts have the rest.
 part scheduler/steps, scheduler/lengthening, scheduler/specs, core/proofs/budgets
 
 import ./core/account
@@ -162,8 +163,8 @@ pub type Scheduler<Job: Owned> {
   }
 
   claim if @running is some(slice) {
-    @index_of(slice.reservation) < @reservations.size
-      and @owner_of(slice).account.is_at(slice.start)
+    @reservations.get(@index_of(slice.reservation)) is some(owner)
+      and owner.account.is_at(slice.start)
       and @wait_or_slice_end == slice.start + slice.length
   }
 
@@ -501,53 +502,13 @@ pub fn Scheduler.next(edit self, now: MonotonicTime) -> Decision<Job> fails Prob
   @now = max(@now, now)
   @wake_due()
   proof @firsts_are_earliest()
-  wakeup = @waiting.first()?.time
+  proof @just_those_with_work_are_ready(old self)
+  chosen = @ready.first() else return @begin_wait()
 
-  // This names the reservation that a slice may end for, which is slow to find otherwise.
-  prove if @waiting.first() is some(first) {
-    (old @reservations).get(first.index) is some(other)
-      and other.state == :waiting(first.time)
-      and (first.time == MonotonicTime.distant_future() or other.has_work_at(first.time))
-      and not other.has_work_at(@now)
-  }
-
-  chosen = @ready.take_first() else {
-    // Nobody is still behind because of a share that was spent, so none needs to be held or repaid.
-    @ledger.release(MonotonicTime.distant_future())
-    @forgive_debts()
-    @wait_or_slice_end = wakeup else MonotonicTime.distant_future()
-    return if wakeup is some(time) { :wait_until(time) } else { :idle }
-  }
-
-  @ledger.release(@now)
-  confirm(chosen.index < @reservations.size and chosen.index < @roster.numbers.size)
-  confirm(@reservations[chosen.index].state is :ready)
-  (job, allowed) = @reservations[chosen.index].start(@now)
-  length = if wakeup is some(time) { min(allowed, time - @now) } else { allowed }
-  id = ReservationId { number: @roster.numbers[chosen.index] }
-  slice = TimeSlice { reservation: id, start: @now, length }
-  @running = slice
-  @wait_or_slice_end = @now + length
-  prove every index, each in old @reservations {
-    @reservations[index].has_future_of(each, @now, new_jobs_from)
-  }
-
-  prove every index, each in old @reservations {
-    if each.has_work_at(@now) {
-      @reservations[index].state is :ready | :running
-        and @reservations[index].pace == each.pace_at(@now, new_jobs_from)
-    } else {
-      identical(@reservations[index], each)
-    }
-  }
-
-  prove (old @reservations).get(chosen.index) is some(was)
-    and allowed.micros()
-      == min(was.balance_at(@now, new_jobs_from), was.pace_at(@now, new_jobs_from).credit.micros())
-  prove @index_of(id) == chosen.index
-
-  is_short = length < @reservations[chosen.index].shortest_slice
-  :run(if is_short { @lengthen(slice) } else { slice }, job)
+  spec woken = self
+  (slice, job) = @grant_slice(chosen.index)
+  proof @granting_keeps_futures(woken, old self)
+  :run(@lengthen(chosen.index, slice), job)
 }
 
 // Reports that the job is over, and how long it ran from the start of its slice. All of that is

@@ -30,11 +30,10 @@ type Lengthening {
   claim every rival in @rivals { @harmless <= @time_until_turn(rival) }
   claim @harmless == @wanted or any rival in @rivals { @harmless == @time_until_turn(rival) }
 
-// Lengthens the slice that has just been granted toward its reservation's shortest slice.
-fn Scheduler.lengthen(edit self, slice: TimeSlice) -> TimeSlice {
-  proved require @running == slice and slice.start == @now
-  proved require @reservations.get(@index_of(slice.reservation)) is some(own)
-    and 0s < slice.length <= own.pace.credit
+// Lengthens the slice that has just been granted, if it's under its reservation's shortest slice.
+inline fn Scheduler.lengthen(edit self, index: Size, slice: TimeSlice) -> TimeSlice {
+  proved require @running == slice and slice.start == @now and index == @index_of(slice.reservation)
+  proved require @reservations.get(index) is some(own) and 0s < slice.length <= own.pace.credit
   proved require every other in @reservations {
     match other.state {
       :waiting(until) => slice.length <= until - @now
@@ -48,6 +47,7 @@ fn Scheduler.lengthen(edit self, slice: TimeSlice) -> TimeSlice {
 
   claim @running == result and result == TimeSlice { ..slice, length: result.length }
   claim @has_only_set_expected(old self)
+  claim if slice.length >= chosen.shortest_slice { identical(self, old self) }
   claim slice.length <= result.length <= max(slice.length, longest)
   claim result.length <= chosen.pace.rate.budget
   claim result.length >= longest or @must_give_way(result)
@@ -56,8 +56,9 @@ fn Scheduler.lengthen(edit self, slice: TimeSlice) -> TimeSlice {
     if other.state is :waiting(until) and until < @now + result.length { other.is_expected }
   }
 
-  index = @index_of(slice.reservation)
   confirm(index < @reservations.size)
+  if slice.length >= @reservations[index].shortest_slice { return slice }
+
   pace = @reservations[index].pace
   wanted = min(@reservations[index].shortest_slice, @reservations[index].account.remaining(pace))
   if wanted <= slice.length { return slice }
@@ -97,7 +98,7 @@ fn Scheduler.lengthen(edit self, slice: TimeSlice) -> TimeSlice {
 // Adds the rivals that are in one of the agendas, and has those that are waiting keep their
 // deadlines. An agenda only shows its first entry, so each rival is taken out to see the next, and
 // they're all put back afterward. That saves looking at every other reservation.
-fn Scheduler.add_rivals(edit self, source: Source, edit lengthening: Lengthening) {
+inline fn Scheduler.add_rivals(edit self, source: Source, edit lengthening: Lengthening) {
   proved require lengthening.start == @now
 
   claim @has_only_set_expected(old self)
@@ -204,7 +205,7 @@ fn Lengthening.add(edit self, rival: Rival) {
 
 // Whether a reservation that's ready or waiting is a rival. One that's waiting is if it can start
 // during the slice, and one that's ready is if it would go first once the slice's deadline moves.
-fn Lengthening.is_rivaled_by<Job: Owned>(self, other: Reservation<Job>) -> Bool {
+inline fn Lengthening.is_rivaled_by<Job: Owned>(self, other: Reservation<Job>) -> Bool {
   if other.state is :waiting(until) { return until - @start < @longest() }
   @time_until_turn(as_rival(other, @start)) < @longest()
 }

@@ -207,6 +207,10 @@ spec fn Scheduler.is_first_wakeup(self, time: MonotonicTime) -> Bool {
     and every each in @reservations { each.state is not :waiting(until) or time <= until }
 }
 
+spec fn Scheduler.has_nobody_to_wake(self) -> Bool {
+  @waiting.first() is not some(entry) or entry.time > @now
+}
+
 spec fn Scheduler.has_only_woken(self, before: Scheduler<Job>) -> Bool {
   @reservations.size == before.reservations.size and every index, each in before.reservations {
     identical(@reservations[index], each)

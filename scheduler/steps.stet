@@ -1,4 +1,5 @@
-// The private steps that the scheduler's public calls are made of.
+// The private steps that the scheduler's public calls are made of. Those of `next` are inline,
+// since it runs for every slice.
 
 part of budgets
 
@@ -90,11 +91,11 @@ fn Scheduler.new_jobs_from(self) -> MonotonicTime {
 }
 
 // Wakes each reservation whose wait is over.
-fn Scheduler.wake_due(edit self) {
+inline fn Scheduler.wake_due(edit self) {
   proved require @running is none
 
   claim @now == old @now and @running == old @running and @rates() == (old self).rates()
-  claim @waiting.first() is not some(entry) or entry.time > @now
+  claim @has_nobody_to_wake()
   claim @wait_or_slice_end == old @wait_or_slice_end and @has_only_woken(old self)
   claim identical(@roster, old @roster) and identical(@ledger, old @ledger)
 
@@ -109,6 +110,38 @@ fn Scheduler.wake_due(edit self) {
     reservation.wake(new_jobs_from)
     @ready.add(Entry { time: reservation.pace.deadline, index: entry.index })
   }
+}
+
+// Starts the first ready reservation's job. Its slice ends when another reservation can start, if
+// it's allowed that long.
+inline fn Scheduler.grant_slice(edit self, index: Size) -> (TimeSlice, Job) {
+  proved require @running is none and @has_nobody_to_wake()
+  proved require @ready.first() is some(first) and first.index == index
+
+  _ = @ready.take_first()
+  @ledger.release(@now)
+  confirm(index < @reservations.size and index < @roster.numbers.size)
+  confirm(@reservations[index].state is :ready)
+  (job, allowed) = @reservations[index].start(@now)
+  length = if @waiting.first() is some(wakeup) { min(allowed, wakeup.time - @now) } else { allowed }
+  id = ReservationId { number: @roster.numbers[index] }
+  slice = TimeSlice { reservation: id, start: @now, length }
+  @running = slice
+  @wait_or_slice_end = @now + length
+  (slice, job)
+}
+
+// With nothing to run, nobody is still behind because of a share that was spent. So none needs to
+// be held or repaid.
+inline fn Scheduler.begin_wait(edit self) -> Decision<Job> {
+  proved require @running is none
+  proved require every each in @reservations { each.state is :idle | :waiting(_) }
+
+  wakeup = @waiting.first()?.time
+  @ledger.release(MonotonicTime.distant_future())
+  @forgive_debts()
+  @wait_or_slice_end = wakeup else MonotonicTime.distant_future()
+  if wakeup is some(time) { :wait_until(time) } else { :idle }
 }
 
 fn Scheduler.forgive_debts(edit self) {

@@ -24,6 +24,44 @@ proof fn Scheduler.firsts_are_earliest(self) {
   }
 }
 
+// What `next` knows once it has woken the reservations whose wait is over.
+proof fn Scheduler.just_those_with_work_are_ready(self, before: Scheduler<Job>) {
+  require @running is none and @has_only_woken(before) and @has_nobody_to_wake()
+  require before.running is none and before.now <= @now
+
+  claim every index, each in before.reservations {
+    if each.has_work_at(@now) {
+      @reservations[index].state is :ready
+        and @reservations[index].pace == each.pace_at(@now, @new_jobs_from())
+    } else {
+      identical(@reservations[index], each)
+    }
+  }
+
+  // This names the reservation that a slice may end for, which is slow to find otherwise.
+  claim if @waiting.first() is some(first) {
+    before.reservations.get(first.index) is some(other)
+      and other.state == :waiting(first.time)
+      and (first.time == MonotonicTime.distant_future() or other.has_work_at(first.time))
+      and not other.has_work_at(@now)
+  }
+
+  @firsts_are_earliest()
+}
+
+// Neither waking nor granting a slice changes what a budget or a deadline is going to be.
+proof fn Scheduler.granting_keeps_futures(self, woken: Scheduler<Job>, before: Scheduler<Job>) {
+  require woken.has_only_woken(before) and @reservations.size == woken.reservations.size
+  require every index, each in woken.reservations {
+    identical(@reservations[index], each)
+      or @reservations[index].has_future_of(each, woken.now, woken.new_jobs_from())
+  }
+
+  claim every index, each in before.reservations {
+    @reservations[index].has_future_of(each, woken.now, woken.new_jobs_from())
+  }
+}
+
 // It makes no difference when a job arrived, if that was before the last wait or slice ended.
 internal proof fn Scheduler.arrival_is_ignored(
   self,
