@@ -53,7 +53,22 @@ pub fn a_shortest_slice_only_lengthens(
   var plain = copy scheduler
   plain.set_shortest_slice(id, 0s)
   usual = plain.next(now)
-  match scheduler.next(now) {
+  decision = scheduler.next(now)
+
+  // The proof is slow unless it takes these one at a time.
+  prove (decision is :run(_, _)) == (usual is :run(_, _))
+  prove (decision is :idle) == (usual is :idle)
+  prove if decision is :wait_until(time) and usual is :wait_until(usual_time) { time == usual_time }
+  prove if decision is :run(slice, _) and usual is :run(usual_slice, _) {
+    slice.reservation == usual_slice.reservation
+  }
+
+  prove if decision is :run(_, job) and usual is :run(_, usual_job) { job == usual_job }
+  prove if decision is :run(slice, _) and usual is :run(usual_slice, _) {
+    slice.reservation != id or slice.length >= usual_slice.length
+  }
+
+  match decision {
     :run(slice, job) => usual is :run(usual_slice, usual_job)
       and slice.reservation == usual_slice.reservation
       and slice.start == usual_slice.start
