@@ -1,17 +1,51 @@
 # budgets
 
-Shares one processor among classes of work, so that a control loop or an audio engine can serve
-unpredictable requests without endangering its regular work. Each class reserves a time budget per
-period. You queue jobs and report the time that they use, and the scheduler says what runs, for how
-long, and when an exhausted reservation resumes. It reads no clock and runs nothing itself.
+This Stet package shares one processor among classes of work, so that a control loop or an audio
+engine can serve unpredictable requests without endangering its regular work. You queue jobs and
+report the time that they use, and the scheduler says what runs, for how long, and when work that
+has spent its budget resumes. It reads no clock and runs nothing itself.
+
+## The basics
+
+Each class of work has a *reservation*, which is a budget of time in each period, such as 2 ms in
+every 10. That's a *share* of 20%. A reservation is refused if the shares would total more than the
+scheduler's *capacity*.
+
+Each reservation also has a deadline, which starts a period away and moves a period later for each
+budget that it spends. Of the reservations that have a job and some budget, the one with the
+earliest deadline goes first. Its job is granted a *slice*, which is the longest that it may run
+before you report back. A job that runs for longer *overruns*, and its own reservation pays for it.
+
+A reservation's *policy* says how the budget that it has spent comes back. There are three.
+
+| Policy | Budget returns | An overrun | Suits |
+|-|-|-|-|
+| `:deferrable` | In full each period | Comes out of the next periods' budgets | Bursts, with a hard limit in each period |
+| `:sporadic` | One period after it was spent | Spends the next refills in advance | Requests, with a hard limit in any window of one period |
+| `:constant_bandwidth` | At once, with a later deadline | Moves the deadline later still | Regular work, and work that may use spare time |
+
+demo/main.stet charts the same requests under each policy, beside a control loop. You can run it
+with `stet run demo/main.stet`. Each `#` is a millisecond, and `!` is an overrun.
+
+    control              ##........##........##........##........##........##........##........
+    deferrable           ......####..####.................####!!!..#.........####......####....
+    sporadic             ......####......####.............####!!!...#.........####......####...
+    constant_bandwidth   ......####..####.................####!!!..########..#.................
+
+*Regular work* is one job in each period that fits its budget, such as a control loop's tick. It
+needs a constant-bandwidth reservation, or a deferrable one whose jobs arrive as each period starts.
+It's on time if each job ends within a period of its arrival. A flood of other jobs doesn't make it
+late, as long as jobs keep to their slices and you follow the advice below.
 
 ## Using it
 
-Add this folder to your project with `stet add DIR realtime/budgets`.
+Add this folder to your project with `stet add DIR realtime/budgets`. Then save this program as
+src/main.stet, and run it with `stet run src/main.stet`. It runs three ticks of a control loop
+beside one long request.
 
 ```stet
-import realtime/budgets { Scheduler }
 import tasks
+import realtime/budgets { Scheduler }
 
 data Job { name: Text, left: Duration }
 
@@ -27,7 +61,10 @@ fn main() {
   requests = scheduler.reserve_sporadic(4ms, 10ms, 8, now)
 
   // A job can be queued ahead of its arrival, and other slices then end in time for it.
-  for tick in 0..3 { scheduler.submit(control, Job { name: "tick", left: 1ms }, now + 10ms * tick) }
+  for tick in 0..3 {
+    scheduler.submit(control, Job { name: "tick", left: 1ms }, now + 10ms * tick)
+  }
+
   scheduler.submit(requests, Job { name: "request", left: 9ms }, now)
 
   loop {
@@ -54,6 +91,12 @@ fn main() {
 }
 ```
 
+It prints a line for each slice, beginning with `tick may run for 2ms`. The request needs 9 ms but
+has only 4 in each period, so it's paused, and goes on between the ticks. The exact lengths depend
+on the clock.
+
+These are the scheduler's calls.
+
 | Call | What it does |
 |-|-|
 | `reserve(budget, period, policy, now)` | Makes a reservation, unless the total would be over the capacity. |
@@ -67,7 +110,7 @@ fn main() {
 | `pause(used, job)` | Charges the slice, and puts the job back at the front of its queue. |
 | `status(id)` | Gives the remaining budget, when it resumes, the pending refills and the deadline. |
 
-To keep regular work on time:
+## Keeping regular work on time
 
 - **Queue it ahead,** so that `next` knows of it and ends other slices in time for it.
 - **Use one reading of the clock** to report a slice and to ask for the next, as the example does.
@@ -76,6 +119,8 @@ To keep regular work on time:
   deadline counts from the report.
 - **Submit a control loop's next tick before you report this one,** as the demo does. Otherwise each
   late tick makes all the later deadlines slip.
+- **After removing or resizing a reservation, ask `next` before you sleep.** Otherwise a job with an
+  old arrival can be owed that sleep, and make regular work late while it catches up.
 
 You can submit a job during a slice, and needn't pause for it. Work that turns up during another
 reservation's slice bears its own wait, since its deadline counts from the slice's end: as granted
@@ -84,7 +129,10 @@ be late by its longest such wait, on top of any overruns.
 
 You can sleep without asking `next` after a report that leaves no job able to run. A job that turns
 up then has its deadline counted from your next asking, or from when a job that was queued by the
-report could first run, if that's sooner. Only asking frees held shares and forgives debts.
+report could first run, if that's sooner. But only asking forgives debts and frees held shares,
+which are both explained below.
+
+## Overruns and debts
 
 The scheduler can't interrupt a job, so an overrun delays everyone before it's charged. **The
 overruns of different reservations add up.** Regular constant-bandwidth work may be late by the sum
@@ -92,6 +140,7 @@ of each reservation's longest overrun, so two runaways that each overrun by 20 m
 to 40 ms late. Only overruns since `next` last had nothing to run count. A reservation that has been
 removed since then still counts, and one that was resized counts once more for each resize.
 
+A reservation is in *debt* when it has spent budget in advance, on an overrun or in spare time.
 **Once `next` says to wait or that there are no jobs, no constant-bandwidth reservation owes
 anything.** Its next job gets the whole budget and a fresh deadline, so no earlier wait, overrun or
 use of spare time makes regular work late, if you queue it ahead. Deferrable and sporadic debts
@@ -103,19 +152,11 @@ that it used, and any wait that its deadline was counted from the end of, as aft
 `next`. Its deadlines stay that much later, and only budget that it leaves unused pays that off.
 Other work catches up out of the budget that it has to spare, so if it has none, it stays behind.
 
-| Policy | Budget returns | An overrun | Suits |
-|-|-|-|-|
-| `:deferrable` | In full each period | Comes out of the next periods' budgets | Bursts, with a hard limit in each period |
-| `:sporadic` | One period after it was spent | Spends the next refills in advance | Requests, with a hard limit in any window of one period |
-| `:constant_bandwidth` | At once, with a later deadline | Moves the deadline later still | Regular work, and work that may use spare time |
+## Busy sporadic reservations
 
-demo/main.stet charts the same requests under each policy, beside a control loop. Each `#` is a
-millisecond, and `!` is an overrun.
-
-    control              ##........##........##........##........##........##........##........
-    deferrable           ......####..####.................####!!!..#.........####......####....
-    sporadic             ......####......####.............####!!!...#.........####......####...
-    constant_bandwidth   ......####..####.................####!!!..########..#.................
+**A busy sporadic reservation may get little over half of its share,** since each wait for its turn
+puts off its refills too. Beside a busy deferrable 8 ms in 9, a sporadic 1 ms in 10 gets 10 ms of
+the first 180, where a deferrable one would get 18.
 
 **Limit the refills of a sporadic reservation that may be busy.** Each gap between slices and each
 overrun can split a refill, so without a limit the budget can crumble into slices of a few
@@ -132,11 +173,8 @@ slices, a flooded budget of 4 ms in 10 got this much in a second:
 A limit is a `RefillLimit`, which is 1 or more. A lower one is a compile error, or a panic if it's
 only known at run time, so check a number from outside with `RefillLimit.of(n)`.
 
-In bench/main.stet, granting and charging a slice takes about 40 ns with 3 reservations, and 200 ns
-with 10,000. Queues allocate as they grow, and `reserve` and `status` allocate too. `reserve` gets
-slower with each reservation: making 10,000 takes 0.1 s in all, and 100,000 takes 7 s. A report that
-joins refills looks at all of them, so a slice then takes about 100 ns with a limit of 8, and 4 µs
-with a limit of 1,000.
+**`status` copies every pending refill,** so it's slow on a budget that has crumbled. Set a limit if
+you call it often.
 
 ## A shortest slice
 
@@ -173,13 +211,10 @@ from zero up, under any policy and at any time, though a slice that's running st
 Setting it moves no time on and takes no capacity, and resizing keeps it. It fails with
 `:unknown_reservation`, or else with `:negative_time`.
 
-Lengthening a slice allocates, and looks at each reservation whose start it passes, and at up to 9
-others. With a shortest slice of 200 µs for every reservation, the benchmark's slices take about
-twice as long. Beside 1,000 small streams that leave no slice long enough, scheduling takes about
-five times as long as with none. Keep a shortest slice near the length of its jobs, since a slice
-that ends early has the same starts looked at again for the next.
+Keep a shortest slice near the length of its jobs. A much longer one can make scheduling slow, since
+a slice that ends early has the same reservations looked at again for the next.
 
-## Changing modes
+## Resizing and removing
 
 You can resize or remove a reservation at any time, except during its own slice. It *settles* at the
 first microsecond when it would have both its whole budget and a fresh deadline. Its old share may
@@ -226,10 +261,34 @@ its present and held shares, so growth needs room only for the difference.
   in 10 that has had the whole processor for a minute settles four minutes later. If other work
   always has something to run, its share is held for all that time.
 
-Resizing and removing allocate, and look at every reservation. Each takes about 1 µs with 100
-reservations, and 40 to 70 µs with 10,000. The call that frees a held share, which may be `next`,
-allocates too, and takes up to about as long again for each. Freeing 10,000 at once takes 0.2 s.
-Nothing is kept of a share once it's freed, though lists keep the room that they once needed.
+## Speed
+
+These timings are rough, and depend on the machine. bench/main.stet reproduces only the three that
+say so, since it sets no shortest slice and no limit on refills, and never resizes or removes. Build
+it with `stet build bench/main.stet -o tmp/bench`, and run tmp/bench.
+
+| What | Time | Where it's measured |
+|-|-|-|
+| Granting and charging a slice, with 3 reservations | 40 ns | bench/main.stet |
+| The same, with 10,000 | 200 ns | bench/main.stet |
+| A slice whose report joins refills, with a limit of 8 | 100 ns | By hand |
+| The same, with a limit of 1,000 | 4 µs | By hand |
+| The benchmark's slices, if each reservation has a shortest slice of 200 µs | Twice as long | By hand |
+| Scheduling with a shortest slice, beside 1,000 small streams that leave no slice long enough | Five times as long as with none | test/many_streams.stet |
+| Making 10,000 reservations | 0.1 s in all | bench/main.stet |
+| Making 100,000 | 7 s in all | By hand |
+| Resizing or removing, with 100 reservations | 1 µs | By hand |
+| The same, with 10,000 | 40 to 70 µs | By hand |
+| Freeing 10,000 held shares at once | 0.2 s | By hand |
+
+- `reserve` and `status` allocate, and so do queues as they grow. `reserve` gets slower with each
+  reservation.
+- A report that joins refills looks at all of that reservation's refills.
+- Lengthening a slice allocates, and looks at each reservation whose start it passes, and at up
+  to 10 others.
+- Resizing and removing allocate, and look at every reservation. The call that frees a held share,
+  which may be `next`, allocates too, and takes up to about as long again for each. Nothing is kept
+  of a share once it's freed, though lists keep the room that they once needed.
 
 ## What's proved
 
@@ -306,12 +365,11 @@ Where the proofs stop:
 ## What's only tested
 
 - Regular work meets its deadlines on a fully reserved processor, whatever floods the other
-  reservations, as long as jobs keep to their slices. Regular work means one job per period that
-  fits its budget, on a constant-bandwidth reservation, or at the start of each deferrable period.
-  The runs have random splits of the processor, reservations that are made while others are busy,
-  slices that are paused early, and jobs that turn up during a slice, for which the caller pauses at
-  once. In other runs regular work is queued ahead, and the caller doesn't pause for new jobs, or
-  only looks for them after each wait or report. No time passes between slices.
+  reservations, as long as jobs keep to their slices. The runs have random splits of the processor,
+  reservations that are made while others are busy, slices that are paused early, and jobs that turn
+  up during a slice, for which the caller pauses at once. In other runs regular work is queued
+  ahead, and the caller doesn't pause for new jobs, or only looks for them after each wait or
+  report. No time passes between slices.
 - Regular work that's queued ahead stays on time while other reservations keep being made, resized
   and removed, during slices and between them, and take all the capacity that they can get. With
   overruns, constant-bandwidth work keeps to the limit on lateness above.
