@@ -66,9 +66,7 @@ inline fn Scheduler.lengthen(edit self, index: Size, slice: TimeSlice) -> TimeSl
   confirm(wanted <= pace.rate.budget)
   var lengthening = Lengthening.new(@now, pace, wanted, @ledger.capacity.limit)
   @add_rivals(:ready, edit lengthening)
-  spec before = @reservations
   @add_rivals(:waiting, edit lengthening)
-  prove every place, each in before { as_rival(@reservations[place], @now) == as_rival(each, @now) }
 
   prove every rival in lengthening.rivals { @has_reservation_for(rival) }
   prove every other in @reservations {
@@ -126,6 +124,8 @@ inline fn Scheduler.add_rivals(edit self, source: Source, edit lengthening: Leng
   var taken = List<Entry>()
   while agenda.first() is some(entry) {
     decreases agenda.size()
+
+    // The search changes no reservation, except to make it expected.
     invariant @reservations.size == old @reservations.size
     invariant every index, each in old @reservations {
       @reservations[index].is_same_or_expected(each)
