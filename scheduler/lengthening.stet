@@ -56,6 +56,15 @@ inline fn Scheduler.lengthen(edit self, index: Size, slice: TimeSlice) -> TimeSl
     if other.state is :waiting(until) and until < @now + result.length { other.is_expected }
   }
 
+  // Making a reservation expected keeps the deadline that it was going to have.
+  claim every place, each in old @reservations {
+    every new_jobs_from: MonotonicTime {
+      if new_jobs_from <= @now {
+        @reservations[place].has_future_of(each, @now, new_jobs_from)
+      }
+    }
+  }
+
   confirm(index < @reservations.size)
   if slice.length >= @reservations[index].shortest_slice { return slice }
 
