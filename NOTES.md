@@ -36,9 +36,9 @@
 - Another scheduler's id is taken for the reservation that was made in the same position, if any.
 - A job that hasn't arrived yet holds up those that were submitted after it to that reservation.
 - The capacity only limits what may be reserved. Constant-bandwidth work may use all the spare time.
-- Deadlines follow the constant-bandwidth rule under every policy. So a reservation that had to wait
-  catches up first, and a deferrable burst at the end of one period can leave its reservation with
-  no turn at all in the next.
+- Under every policy, a reservation that had to wait keeps its deadline, and so catches up first.
+- A deferrable burst at the end of one period can put its deadline so far off that its reservation
+  gets no turn at all in the next.
 - A job that turns up during a wait, while the scheduler is idle, or before the first `next` has its
   deadline counted from the following `next`, or from the end of the wait if that's sooner.
 - Until a slice is reported, `status` takes it to end as it was granted. So an early report can
@@ -46,9 +46,8 @@
 - A deferrable reservation's periods count from when it was made, or when its last resize settled.
   Budget that isn't spent in its period is lost, and a slice that crosses into a new period is
   charged to each period for its part.
-- Sporadic budget counts as spent when its slice began, so it never makes up for a wait for its turn
-  or for another's overrun. Work that needs its whole sporadic budget can fall further behind in
-  every period, even if nothing overruns.
+- Sporadic work that needs its whole budget can fall further behind in every period, even if nothing
+  overruns. Nor does it get back what another's overrun kept it from using.
 - Sporadic slices with no gap between them share a refill only until that refill has come. A slice
   that starts after that begins a new one. An overrun among them still comes back a period after the
   refills that it spent in advance.

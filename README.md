@@ -284,8 +284,8 @@ it with `stet build bench/main.stet -o tmp/bench`, and run tmp/bench.
 - `reserve` and `status` allocate, and so do queues as they grow. `reserve` gets slower with each
   reservation.
 - A report that joins refills looks at all of that reservation's refills.
-- Lengthening a slice allocates, and looks at each reservation whose start it passes, and at up
-  to 10 others.
+- Lengthening a slice allocates, and looks at each reservation whose start it passes, and at no
+  more than a dozen others.
 - Resizing and removing allocate, and look at every reservation. The call that frees a held share,
   which may be `next`, allocates too, and takes up to about as long again for each. Nothing is kept
   of a share once it's freed, though lists keep the room that they once needed.
