@@ -16,7 +16,8 @@ budget that it spends. Of the reservations that have a job and some budget, the 
 earliest deadline goes first. Its job is granted a *slice*, which is the longest that it may run
 before you report back. A job that runs for longer *overruns*, and its own reservation pays for it.
 
-A reservation's *policy* says how the budget that it has spent comes back. There are three.
+A reservation's *policy* says how the budget that it has spent comes back, and each piece that
+comes back is a *refill*. There are three policies.
 
 | Policy | Budget returns | An overrun | Suits |
 |-|-|-|-|
